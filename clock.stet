@@ -32,13 +32,12 @@ pub fn time_run(start: Moment, end: Moment, stoppages: [Stoppage]) -> Duration {
 // Returns the first moment at which the clock shows `length`, or none if it doesn't by `end`.
 pub fn time_up(start: Moment, end: Moment, length: Duration, stoppages: [Stoppage]) -> Moment? {
   require length >= 0s
-  claim (result is none) == (end < start or ticks(start, end, stoppages) < length)
-  claim if result is some(time) {
-    start <= time <= end
-      and ticks(start, time, stoppages) == length
-      and (time == start or ticks(start, time - 1us, stoppages) < length)
+  claim every at: Moment {
+    (result is some(time) and time <= at)
+      == (start <= min(at, end) and ticks(start, min(at, end), stoppages) >= length)
   }
 
+  proof every_step_is_forward(start, stoppages)
   if end < start { return none }
   var cursor = start, left = length
   in_order = stoppages.sorted_by(stoppage => stoppage.from)
@@ -50,7 +49,6 @@ pub fn time_up(start: Moment, end: Moment, length: Duration, stoppages: [Stoppag
     (stop, restart) = stoppage.part_between(cursor, end)
     if left <= stop - cursor {
       proof runs_through(start, cursor, cursor + left, stoppages)
-      proof never_runs_back(start, cursor + left, end, stoppages)
       return cursor + left
     }
 
@@ -89,7 +87,19 @@ pub spec fn Stoppage.covers(self, time: Moment) -> Bool { @from <= time and not 
 
 spec fn Stoppage.is_over_by(self, time: Moment) -> Bool { @until is some(end) and end <= time }
 
-pub proof fn never_runs_back(start: Moment, from: Moment, until: Moment, stoppages: [Stoppage]) {
+proof fn every_step_is_forward(start: Moment, stoppages: [Stoppage]) {
+  claim every from: Moment {
+    every until: Moment {
+      if from <= until {
+        ticks(start, from, stoppages) <= ticks(start, until, stoppages)
+      }
+    }
+  } by {
+    never_runs_back(start, from, until, stoppages)
+  }
+}
+
+proof fn never_runs_back(start: Moment, from: Moment, until: Moment, stoppages: [Stoppage]) {
   require from <= until
   decreases (until - from).micros()
   claim ticks(start, from, stoppages) <= ticks(start, until, stoppages)
