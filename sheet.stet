@@ -4,14 +4,10 @@
 // that's logged late moves every time that depends on it.
 
 import ./clock { Stoppage }
-
-pub type Laytime = Duration where it >= 0s
-
-// What the charter party agrees.
-pub data Terms { allowed: Laytime }
+import ./terms { Money, Terms }
 
 pub type TimeSheet {
-  pub terms: Terms,
+  pub readonly terms: Terms,
   // When notice of readiness was given. Nothing counts before then, or while this is none.
   pub notice: Moment? = none,
   // When loading or discharging ended. Nothing counts after that.
@@ -75,6 +71,33 @@ pub fn TimeSheet.expiry(self) -> Moment? {
   clock.time_up(notice, @end(), @terms.allowed, @stoppages.values())
 }
 
+// Returns the demurrage that had accrued by a given time.
+pub fn TimeSheet.demurrage(self, at: Moment) -> Money {
+  claim 0 <= result <= @terms.cap
+  claim if not @is_expired(at) { result == 0 }
+  claim result.units == min(@terms.uncapped_cents(@overrun(at)), @terms.cap.units)
+
+  (some(notice), some(expiry)) = (@notice, @expiry()) else return 0
+  if at < expiry { return 0 }
+  until = min(at, @end())
+  if @terms.is_always_on_demurrage { return @terms.cost(until - expiry) }
+  @terms.cost(clock.time_run(notice, until, @stoppages.values()) - @terms.allowed)
+}
+
+// Returns when demurrage reaches the cap. As with `expiry`, it's none if that isn't in sight.
+pub fn TimeSheet.cap_time(self) -> Moment? {
+  claim every at: Moment { (result is some(time) and time <= at) == @is_capped(at) }
+
+  needed = try @terms.time_to_cap()
+  if @terms.is_always_on_demurrage {
+    expiry = try @expiry()
+    return if needed <= @end() - expiry { expiry + needed } else { none }
+  }
+
+  total = try Duration.checked_from_micros(@terms.allowed.micros() + needed.micros())
+  clock.time_up(try @notice, @end(), total, @stoppages.values())
+}
+
 fn TimeSheet.end(self) -> Moment { @completion else end_of_time }
 
 // The rest says what the answers mean, for proofs.
@@ -89,6 +112,20 @@ pub spec fn TimeSheet.is_expired(self, at: Moment) -> Bool {
   @notice is some(notice)
     and notice <= min(at, @completion else at)
     and @counted(at) >= @terms.allowed
+}
+
+// The time on demurrage.
+pub spec fn TimeSheet.overrun(self, at: Moment) -> Duration {
+  if not @is_expired(at) { return 0s }
+  if @terms.is_always_on_demurrage and @expiry() is some(expiry) {
+    return min(at, @completion else at) - expiry
+  }
+
+  @counted(at) - @terms.allowed
+}
+
+pub spec fn TimeSheet.is_capped(self, at: Moment) -> Bool {
+  @is_expired(at) and @terms.uncapped_cents(@overrun(at)) >= @terms.cap.units
 }
 
 spec fn TimeSheet.differs_only_at(self, reference: Str, before: TimeSheet) -> Bool {

@@ -1,12 +1,12 @@
 import ./hours { hour, stopped }
 
-// Notice is given at hour 10, so laytime runs out at hour 82 if nothing stops it.
-fn berthed() -> TimeSheet {
-  TimeSheet { terms: Terms { allowed: 72h }, notice: hour(10) }
-}
+const usual = Terms { allowed: 72h, daily_rate: 24_000, cap: 60_000 }
+
+// If nothing stops the clock, laytime runs out at hour 82 and the cap is reached at hour 142.
+fn berthed() -> TimeSheet { TimeSheet { terms: usual, notice: hour(10) } }
 
 test "nothing counts until notice is given" {
-  var sheet = TimeSheet.new(Terms { allowed: 72h })
+  var sheet = TimeSheet.new(usual)
   expect sheet.expiry() is none and sheet.laytime_used(hour(500)) == 0s
   sheet.notice = hour(10)
   expect sheet.expiry() == hour(82)
@@ -50,4 +50,30 @@ test "laytime that outlasts the calendar never runs out" {
   var sheet = berthed()
   sheet.terms.allowed = 20_000 * 366 * 24h
   expect sheet.expiry() is none
+}
+
+test "demurrage accrues from expiry to the cap" {
+  sheet = berthed()
+  expect sheet.demurrage(hour(82)) == 0 and sheet.demurrage(hour(106)) == 24_000
+  expect sheet.cap_time() == hour(142)
+  expect sheet.demurrage(hour(142) - 1us) == 59_999.99 and sheet.demurrage(hour(9999)) == 60_000
+}
+
+test "a stoppage pauses demurrage, unless the terms say otherwise" {
+  var sheet = berthed()
+  sheet.log_stoppage("storm", stopped(90, 100))
+  expect sheet.demurrage(hour(106)) == 14_000 and sheet.cap_time() == hour(152)
+  sheet.terms.is_always_on_demurrage = true
+  expect sheet.demurrage(hour(106)) == 24_000 and sheet.cap_time() == hour(142)
+
+  // One that begins within laytime holds the clock to its end under either clause.
+  sheet.log_stoppage("storm", stopped(80, 100))
+  expect sheet.expiry() == hour(102) and sheet.cap_time() == hour(162)
+}
+
+test "demurrage ends when the work is completed" {
+  var sheet = berthed()
+  sheet.terms.is_always_on_demurrage = each(false, true)
+  sheet.completion = hour(94)
+  expect sheet.demurrage(hour(9999)) == 12_000 and sheet.cap_time() is none
 }
