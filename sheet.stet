@@ -17,6 +17,9 @@ pub type TimeSheet {
 }
   claim every _, stoppage in @stoppages { not is_backward(stoppage) }
 
+// What an action can wait for, in the order that they happen.
+pub type Trigger = expiry | cap
+
 pub type LogError = ends_before_it_starts(Text) | no_such_stoppage(Text)
 
 LogError is Shown {
@@ -98,6 +101,17 @@ pub fn TimeSheet.cap_time(self) -> Moment? {
   clock.time_up(try @notice, @end(), total, @stoppages.values())
 }
 
+pub fn TimeSheet.due(self, trigger: Trigger) -> Moment? {
+  claim every at: Moment {
+    (result is some(time) and time <= at) == @has_reached(trigger, at)
+  }
+
+  match trigger {
+    :expiry => @expiry()
+    :cap => @cap_time()
+  }
+}
+
 fn TimeSheet.end(self) -> Moment { @completion else end_of_time }
 
 // The rest says what the answers mean, for proofs.
@@ -126,6 +140,13 @@ pub spec fn TimeSheet.overrun(self, at: Moment) -> Duration {
 
 pub spec fn TimeSheet.is_capped(self, at: Moment) -> Bool {
   @is_expired(at) and @terms.uncapped_cents(@overrun(at)) >= @terms.cap.units
+}
+
+pub spec fn TimeSheet.has_reached(self, trigger: Trigger, at: Moment) -> Bool {
+  match trigger {
+    :expiry => @is_expired(at)
+    :cap => @is_capped(at)
+  }
 }
 
 spec fn TimeSheet.differs_only_at(self, reference: Str, before: TimeSheet) -> Bool {
