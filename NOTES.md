@@ -13,3 +13,11 @@
 4. An action that has fired is never fired again.
 5. If the time of an action that has fired moves, its owner gets a correction. Nobody gets one otherwise.
 6. An action whose time has come isn't skipped.
+
+## Other rules
+- A stoppage includes its start but not its end. So laytime that's used up just as a stoppage begins, or just as the work is completed, has run out.
+- A stoppage that ends before it starts is refused. One of no length is accepted, and changes nothing.
+- Times are taken as they're given, even if they're in the future, so a holiday can be logged ahead. If completion is before notice, nothing counts and nothing fires.
+- With no laytime allowed, it runs out at notice. A cap of 0 is reached at expiry, and a rate of 0 never reaches any other.
+- Several shifts between two calls of `fire_due` make one correction, or none if they cancel out.
+- A correction follows the time and not the amount. If the expiry action quoted the demurrage so far, a later stoppage that changes only that amount doesn't correct it.

@@ -25,17 +25,40 @@ pub type LogError = sheet.LogError
 // What an action is told. The demurrage is what has accrued by `now`.
 pub data Firing { name: Text, trigger: Trigger, due: Moment, now: Moment, demurrage: Money }
 
-pub type Action = later fn(Firing) fails error.Error
+// What a correction is told. `was_due` is the time that its owner last heard, and `due` is the time
+// by the sheet as it stands. Either is none if no time is in sight.
+pub data Shift {
+  name: Text,
+  trigger: Trigger,
+  was_due: Moment?,
+  due: Moment?,
+  now: Moment,
+  demurrage: Money,
+}
 
-type Alarm { trigger: Trigger, action: Action }
+pub type Action = later fn(Firing) fails error.Error
+pub type Correction = later fn(Shift) fails error.Error
+
+// A pending action's time is none if it isn't in sight.
+pub type Status = pending(Moment?) | fired | correction_queued
+
+type Alarm { trigger: Trigger, action: Action, correction: Correction }
+
+// An action that has fired, with the time that its owner last heard. A correction is queued for as
+// long as that differs from the sheet's, so one that's run is never out of date.
+data Fired { due: Moment? }
 
 // The alarms of one port call. It's unique because a copy would fire the same actions again.
 pub unique type Alarms {
   // A pending action has no time of its own, so any change to this reschedules them all.
   pub sheet: TimeSheet,
   alarms: Map<Text, Alarm> = Map(),
-  fired: Set<Text> = Set(),
+  fired: Map<Text, Fired> = Map(),
 }
+  // Nothing makes an action pending again.
+  claim every method {
+    every name, _ in old @fired { @fired.has(name) }
+  }
 
 pub data NameTaken { name: Text }
 
@@ -43,75 +66,147 @@ NameTaken is Shown {
   fn text(self) -> Text { "there's already an alarm named {@name}" }
 }
 
-pub data ActionFailed { name: Text, cause: error.Error }
+pub data ActionFailed { name: Text, is_correction: Bool, cause: error.Error }
 
 ActionFailed is Shown {
-  fn text(self) -> LogLine { "the action of alarm {@name} failed: {@cause}" }
+  fn text(self) -> LogLine {
+    if @is_correction { return "the correction of alarm {@name} failed: {@cause}" }
+    "the action of alarm {@name} failed: {@cause}"
+  }
 }
 
 pub fn Alarms.new(terms: Terms) -> Alarms { Alarms { sheet: TimeSheet.new(terms) } }
 
-// Registers an action. If its time has already come, the next `fire_due` runs it.
-pub fn Alarms.register(edit self, name: Str, trigger: Trigger, take action: Action)
-    fails NameTaken {
+// Registers an action, and the correction to run if its time moves after it has fired. If its time
+// has already come, the next `fire_due` runs it.
+pub fn Alarms.register(
+  edit self,
+  name: Str,
+  trigger: Trigger,
+  take action: Action,
+  take correction: Correction,
+) fails NameTaken {
   if @alarms.has(name) { fail NameTaken { name } }
-  @alarms[name] = Alarm { trigger, action }
+  @alarms[name] = Alarm { trigger, action, correction }
 }
 
-pub fn Alarms.has_fired(self, name: Str) -> Bool { @fired.has(name) }
+// Returns none if no alarm has this name.
+pub fn Alarms.status(self, name: Str) -> Status? {
+  alarm = try @alarms.get(name)
+  status_of(@fired.get(name), @sheet.due(alarm.trigger))
+}
 
-// Returns when `fire_due` next has something to do, which is `now` if it's overdue. It's none if
-// nothing will happen until the sheet changes.
+fn status_of(fired: read Fired?, due: Moment?) -> Status {
+  match fired {
+    none => :pending(due)
+    some(heard) => if heard.due == due { :fired } else { :correction_queued }
+  }
+}
+
+// Returns when `fire_due` next has something to do, which is `now` if it's overdue or a correction
+// is queued. It's none if nothing will happen until the sheet changes.
 pub fn Alarms.next_due(self, now: Moment) -> Moment? {
-  times = Trigger.all.filter_map(trigger => {
-    is_awaited = @alarms.any((name, alarm) => alarm.trigger == trigger and not @fired.has(name))
-    if is_awaited { @sheet.due(trigger) } else { none }
-  })
+  // A caller who sleeps until then misses nothing, and isn't woken for nothing.
+  claim every at: Moment {
+    if at >= now {
+      (result is some(time) and time <= at)
+        == any name, alarm in @alarms { not @is_settled(name, alarm.trigger, at) }
+    }
+  }
 
-  max(try times.min(), now)
+  due_times = Trigger.all.map(trigger => @sheet.due(trigger))
+  @alarms
+    .filter_map((name, alarm) => match status_of(@fired.get(name), due_times[Int(alarm.trigger)]) {
+      :pending(due) => due.map(time => max(time, now))
+      :correction_queued => some(now)
+      :fired => none
+    })
+    .min()
 }
 
-// Runs each action whose time has come: those for expiry and then those for the cap, in the order
-// that they were registered.
+// Runs each action whose time has come, and each correction that's queued. Alarms for expiry go
+// before those for the cap, and otherwise they're in the order that they were registered.
 //
-// It stops at the first that fails. That one may have done part of its work, so it counts as fired.
+// It stops at the first that fails. That one may have done part of its work, so it isn't run again.
 // Call this again to run the rest.
 pub fn Alarms.fire_due(edit self, now: Moment) fails ActionFailed uses tasks {
-  // No action fires early or twice, and none is skipped.
+  // No action fires early or twice.
   claim before fire(_, alarm, _) { (old @sheet).has_reached(alarm.trigger, now) }
   claim before fire(each, _, _) { not (old @fired).has(each) and fire(name: each) never called }
   claim every each: Text {
     @fired.has(each) == ((old @fired).has(each) or fire(name: each) called)
   }
 
-  claim if succeeds {
-    every name, alarm in @alarms {
-      if @sheet.has_reached(alarm.trigger, now) { @fired.has(name) }
-    }
+  // Only an action that had fired is corrected, and only if its time has moved.
+  claim before correct(each, alarm, shift) {
+    (old @fired).get(each) is some(heard)
+      and shift.was_due == heard.due
+      and shift.due != heard.due
+      and shift.due == (old @sheet).due(alarm.trigger)
+      and correct(name: each) never called
   }
+
+  // What an owner last heard changes only when they're told, and nobody is skipped.
+  claim every each, heard in old @fired { @fired.get(each) == heard or correct(name: each) called }
+  claim if succeeds {
+    every name, alarm in @alarms { @is_settled(name, alarm.trigger, now) }
+  }
+
+  claim fails == (fire failed or correct failed)
+  claim identical(@sheet, old @sheet) and identical(@alarms, old @alarms)
 
   demurrage = @sheet.demurrage(now)
   for at, trigger in Trigger.all {
     invariant every name, alarm in @alarms {
-      if Int(alarm.trigger) < at and @sheet.has_reached(alarm.trigger, now) { @fired.has(name) }
+      if Int(alarm.trigger) < at { @is_settled(name, alarm.trigger, now) }
     }
 
-    due = @sheet.due(trigger) else continue
-    if due > now { continue }
-    spec earlier = @fired
+    invariant every name, alarm in @alarms {
+      if Int(alarm.trigger) >= at {
+        @fired.get(name) == (old @fired).get(name) and correct(name: name) never called
+      }
+    }
+
+    due = @sheet.due(trigger)
     for name, alarm in @alarms {
-      invariant @fired.has_all(earlier)
-      invariant every done, each in @alarms {
-        if each.trigger == trigger and not _rest.has(done) { @fired.has(done) }
+      invariant every other, each in @alarms {
+        if Int(each.trigger) > at or (each.trigger == trigger and _rest.has(other)) {
+          @fired.get(other) == (old @fired).get(other) and correct(name: other) never called
+        }
       }
 
-      if alarm.trigger == trigger and @fired.add(name) {
-        fire(name, alarm, Firing { name, trigger, due, now, demurrage })
+      invariant every other, each in @alarms {
+        if Int(each.trigger) < at or (each.trigger == trigger and not _rest.has(other)) {
+          @is_settled(other, each.trigger, now)
+        }
+      }
+
+      if alarm.trigger != trigger { continue }
+      if @fired.get(name) is some(heard) {
+        was_due = heard.due
+        if was_due == due { continue }
+        @fired[name] = Fired { due }
+        correct(name, alarm, Shift { name, trigger, was_due, due, now, demurrage })
+      } else if due is some(time) and time <= now {
+        @fired[name] = Fired { due }
+        fire(name, alarm, Firing { name, trigger, due: time, now, demurrage })
       }
     }
   }
 }
 
 fn fire(name: Str, alarm: Alarm, firing: Firing) {
-  alarm.action(firing) catch cause { fail ActionFailed { name, cause } }
+  alarm.action(firing) catch cause { fail ActionFailed { name, is_correction: false, cause } }
+}
+
+fn correct(name: Str, alarm: Alarm, shift: Shift) {
+  alarm.correction(shift) catch cause { fail ActionFailed { name, is_correction: true, cause } }
+}
+
+// Either the alarm's owner has heard its current time, or it's pending and its time hasn't come.
+spec fn Alarms.is_settled(self, name: Str, trigger: Trigger, now: Moment) -> Bool {
+  match @fired.get(name) {
+    some(heard) => heard.due == @sheet.due(trigger)
+    none => not @sheet.has_reached(trigger, now)
+  }
 }

@@ -18,11 +18,22 @@ fn hours(time: Moment) -> Int { (time - hour(0)) / 1h }
 
 fn announce(firing: Firing) { Outbox.send("{firing.name} at {hours(firing.due)}") }
 
+fn announce_and_fail(firing: Firing) {
+  announce(firing)
+  fail error.other("the line dropped")
+}
+
+fn retract(shift: Shift) {
+  Outbox.send("{shift.name} from {hours_or_never(shift.was_due)} to {hours_or_never(shift.due)}")
+}
+
+fn hours_or_never(time: Moment?) -> Text { time.map(known => "{hours(known)}") else "never" }
+
 // If nothing stops the clock, "alert" is due at hour 82 and "invoice" at hour 142.
 fn berthed() -> Alarms {
   var alarms = Alarms.new(Terms { allowed: 72h, daily_rate: 24_000, cap: 60_000 })
-  alarms.register("invoice", :cap, announce)
-  alarms.register("alert", :expiry, announce)
+  alarms.register("invoice", :cap, announce, retract)
+  alarms.register("alert", :expiry, announce, retract)
   alarms.sheet.notice = hour(10)
   alarms
 }
@@ -35,7 +46,7 @@ test "each action fires once, when its time comes" {
     alarms.fire_due(hour(82))
     alarms.fire_due(hour(83))
     expect Outbox.lines == ["alert at 82"] and alarms.next_due(hour(83)) == hour(142)
-    expect alarms.has_fired("alert") and not alarms.has_fired("invoice")
+    expect alarms.status("alert") == :fired and alarms.status("invoice") == :pending(hour(142))
     alarms.fire_due(hour(142))
     expect Outbox.lines == ["alert at 82", "invoice at 142"] and alarms.next_due(hour(142)) is none
   })
@@ -57,7 +68,7 @@ test "an action that's registered late fires, and is told the demurrage so far" 
   runs.keeping(() => {
     var alarms = berthed()
     alarms.fire_due(hour(100))
-    alarms.register("broker", :expiry, firing => Outbox.send("{firing.demurrage} so far"))
+    alarms.register("broker", :expiry, firing => Outbox.send("{firing.demurrage} so far"), retract)
     alarms.fire_due(hour(100))
     expect Outbox.lines == ["alert at 82", "18000.00 so far"]
   })
@@ -66,7 +77,7 @@ test "an action that's registered late fires, and is told the demurrage so far" 
 test "a name can't be registered twice" {
   runs.keeping(() => {
     var alarms = berthed()
-    expect alarms.register("alert", :cap, announce) fails NameTaken { name: "alert" }
+    expect alarms.register("alert", :cap, announce, retract) fails NameTaken { name: "alert" }
     expect alarms.next_due(hour(0)) == hour(82)
   })
 }
@@ -74,14 +85,72 @@ test "a name can't be registered twice" {
 test "an action that fails is reported, isn't run again, and doesn't lose the others" {
   runs.keeping(() => {
     var alarms = berthed()
-    alarms.register("fax", :expiry, firing => {
-      announce(firing)
-      fail error.other("the line dropped")
-    })
-
-    expect alarms.fire_due(hour(200)) fails ActionFailed { name: "fax", .. }
+    alarms.register("fax", :expiry, announce_and_fail, retract)
+    expect alarms.fire_due(hour(200)) fails ActionFailed { name: "fax", is_correction: false, .. }
     expect alarms.next_due(hour(200)) == hour(200)
     alarms.fire_due(hour(200))
     expect Outbox.lines == ["alert at 82", "fax at 82", "invoice at 142"]
+  })
+}
+
+test "an action that has fired is corrected, and doesn't fire again at its new time" {
+  runs.keeping(() => {
+    var alarms = berthed()
+    alarms.fire_due(hour(85))
+    alarms.sheet.log_stoppage("rain", stopped(20, 30))
+    expect alarms.status("alert") == :correction_queued and alarms.next_due(hour(86)) == hour(86)
+    alarms.fire_due(hour(86))
+    expect alarms.status("alert") == :fired and alarms.next_due(hour(86)) == hour(152)
+    alarms.fire_due(hour(152))
+    expect Outbox.lines == ["alert at 82", "alert from 82 to 92", "invoice at 152"]
+  })
+}
+
+test "only an action whose time has moved is corrected" {
+  runs.keeping(() => {
+    var alarms = berthed()
+    alarms.fire_due(hour(200))
+    alarms.sheet.log_stoppage("before notice", stopped(0, 10))
+    alarms.sheet.log_stoppage("after expiry", stopped(100, 105))
+    alarms.fire_due(hour(200))
+    expect Outbox.lines[2..] == ["invoice from 142 to 147"]
+  })
+}
+
+test "shifts that are queued together make one correction, or none if they cancel out" {
+  runs.keeping(() => {
+    var alarms = berthed()
+    alarms.fire_due(hour(85))
+    alarms.sheet.log_stoppage("rain", stopped(20, 30))
+    alarms.sheet.withdraw_stoppage("rain")
+    alarms.fire_due(hour(85))
+    alarms.sheet.log_stoppage("wind", stopped(20, 22))
+    alarms.sheet.log_stoppage("swell", stopped(21, 25))
+    alarms.fire_due(hour(85))
+    expect Outbox.lines == ["alert at 82", "alert from 82 to 87"]
+  })
+}
+
+test "a time can go out of sight, and come back" {
+  runs.keeping(() => {
+    var alarms = berthed()
+    alarms.fire_due(hour(85))
+    alarms.sheet.log_stoppage("strike", Stoppage { from: hour(80) })
+    alarms.fire_due(hour(86))
+    alarms.sheet.log_stoppage("strike", stopped(80, 90))
+    alarms.fire_due(hour(95))
+    expect Outbox.lines == ["alert at 82", "alert from 82 to never", "alert from never to 92"]
+  })
+}
+
+test "a correction that fails is reported, and isn't run again" {
+  runs.keeping(() => {
+    var alarms = berthed()
+    alarms.register("fax", :expiry, announce, _ => fail error.other("the line dropped"))
+    alarms.fire_due(hour(85))
+    alarms.sheet.log_stoppage("rain", stopped(20, 30))
+    expect alarms.fire_due(hour(85)) fails ActionFailed { name: "fax", is_correction: true, .. }
+    alarms.fire_due(hour(85))
+    expect alarms.status("fax") == :fired
   })
 }
