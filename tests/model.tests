@@ -1,0 +1,155 @@
+// Compares the package with a model that's written from the spec, and counts one hour at a time.
+
+import laytime { Alarms, Money, Stoppage, Terms, Trigger }
+import runs
+import ../hours { hour }
+
+// The ranges are small, so that steps often overlap and tie.
+type Hour = Int where 0 <= it <= 12
+type Few = Int where 0 <= it <= 3
+
+// Whatever hasn't happened by this hour never will.
+const horizon = 24
+
+type Step =
+  | notice(Hour?)
+  | complete(Hour?)
+  | stop(Few, Hour, Few?)
+  | withdraw(Few)
+  | register(Trigger)
+  | fire(Hour)
+
+type Event = fired(Int, Moment) | corrected(Int, Moment?, Moment?)
+
+data ModelAlarm { trigger: Trigger, has_fired: Bool = false, heard: Moment? = none }
+
+// Demurrage is 1 an hour.
+data Model {
+  allowed: Few,
+  cap: Few,
+  is_always_on_demurrage: Bool,
+  notice: Hour? = none,
+  completion: Hour? = none,
+  stoppages: Map<Int, (Int, Int)> = Map(),
+  alarms: List<ModelAlarm> = [],
+  events: List<Event> = [],
+}
+
+// Returns the laytime used and the demurrage accrued by an hour.
+fn Model.totals(self, by: Int) -> (Int, Int) {
+  var used = 0, owed = 0
+  for each in (@notice else by)..min(by, @completion else by) {
+    is_stopped = @stoppages.any((_, (from, until)) => from <= each < until)
+    if used < @allowed {
+      if not is_stopped { used += 1 }
+    } else if owed < @cap and (@is_always_on_demurrage or not is_stopped) {
+      owed += 1
+    }
+  }
+
+  (used, owed)
+}
+
+fn Model.due(self, trigger: Trigger) -> Moment? {
+  for each in (try @notice)..=(@completion else horizon) {
+    (used, owed) = @totals(each)
+    if used == @allowed and (trigger == :expiry or owed == @cap) { return hour(each) }
+  }
+
+  none
+}
+
+fn Model.fire(edit self, now: Moment) {
+  for trigger in [Trigger.expiry, Trigger.cap] {
+    due = @due(trigger)
+    for number, edit alarm in @alarms {
+      if alarm.trigger != trigger { continue }
+      if alarm.has_fired and alarm.heard != due {
+        @events.push(:corrected(number, alarm.heard, due))
+      } else if not alarm.has_fired and due is some(time) and time <= now {
+        @events.push(:fired(number, time))
+        alarm.has_fired = true
+      }
+
+      alarm.heard = due
+    }
+  }
+}
+
+port Heard {
+  note(event: Event)
+}
+
+shared type FakeHeard { events: List<Event> = [] }
+
+FakeHeard is Heard {
+  fn note(edit self, event: Event) { @events.push(event) }
+}
+
+fn register(edit alarms: Alarms, number: Int, trigger: Trigger) {
+  alarms.register(
+    "{number}",
+    trigger,
+    firing => Heard.note(:fired(number, firing.due)),
+    shift => Heard.note(:corrected(number, shift.was_due, shift.due)),
+  )
+}
+
+fn take_step(edit alarms: Alarms, edit model: Model, step: Step) {
+  match step {
+    :notice(at) => {
+      alarms.sheet.notice = at.map(n => hour(n))
+      model.notice = at
+    }
+    :complete(at) => {
+      alarms.sheet.completion = at.map(n => hour(n))
+      model.completion = at
+    }
+    :stop(reference, from, length) => {
+      until = length.map(n => hour(from + n))
+      alarms.sheet.log_stoppage("{reference}", Stoppage { from: hour(from), until })
+      model.stoppages[reference] = (from, from + (length else 1000))
+    }
+    :withdraw(reference) => if model.stoppages.swap_remove(reference) is not none {
+      alarms.sheet.withdraw_stoppage("{reference}")
+    }
+    :register(trigger) => {
+      register(edit alarms, model.alarms.size, trigger)
+      model.alarms.push(ModelAlarm { trigger })
+    }
+    :fire(now) => {
+      alarms.fire_due(hour(now))
+      model.fire(hour(now))
+    }
+  }
+}
+
+test "it agrees with the model" (
+  allowed: Few,
+  cap: Few,
+  is_always_on_demurrage: Bool,
+  notice: Few,
+  steps: List<Step>,
+) with Heard = FakeHeard {} {
+  runs.keeping(() => {
+    var model = Model { allowed, cap, is_always_on_demurrage }
+    var alarms = Alarms.new(Terms {
+      allowed: allowed * 1h,
+      daily_rate: 24,
+      cap: Money(cap),
+      is_always_on_demurrage,
+    })
+
+    opening: List<Step> = [:notice(notice), :register(:cap), :register(:expiry)]
+    for step in opening + steps + [:fire(12)] {
+      take_step(edit alarms, edit model, step)
+      expect Heard.events == model.events
+      expect Trigger.all.all(trigger => alarms.sheet.due(trigger) == model.due(trigger))
+      for each in 0..=horizon {
+        (used, owed) = model.totals(each)
+        expect alarms.sheet.laytime_used(hour(each)) == used * 1h
+        expect alarms.sheet.demurrage(hour(each)) == Money(owed)
+      }
+    }
+  })
+}
