@@ -21,3 +21,4 @@
 - With no laytime allowed, it runs out at notice. A cap of 0 is reached at expiry, and a rate of 0 never reaches any other.
 - Several shifts between two calls of `fire_due` make one correction, or none if they cancel out.
 - A correction follows the time and not the amount. If the expiry action quoted the demurrage so far, a later stoppage that changes only that amount doesn't correct it.
+- An alarm's name is taken for good. After a restart, one that had fired can only be registered for the same trigger, and its correction waits until it is.

@@ -9,6 +9,7 @@ pub module
 must only panic explicitly
 
 import error
+import json { Json }
 import ./clock
 import ./sheet
 import ./terms
@@ -46,7 +47,19 @@ type Alarm { trigger: Trigger, action: Action, correction: Correction }
 
 // An action that has fired, with the time that its owner last heard. A correction is queued for as
 // long as that differs from the sheet's, so one that's run is never out of date.
-data Fired { due: Moment? }
+data Fired { trigger: Trigger, due: Moment? }
+
+// All that has to outlive the process. It has no actions, since those can't be saved.
+pub type Snapshot {
+  sheet: TimeSheet,
+  fired: Map<Text, Fired>,
+  // The alarm whose action or correction was about to run when this was saved. If that's so of the
+  // last one saved, it may or may not have done its work, and it won't be run again.
+  pub readonly unconfirmed: Text? = none,
+}
+
+pub Snapshot is Json { is_saved = true }
+pub Snapshot is Equal
 
 // The alarms of one port call. It's unique because a copy would fire the same actions again.
 pub unique type Alarms {
@@ -77,6 +90,14 @@ ActionFailed is Shown {
 
 pub fn Alarms.new(terms: Terms) -> Alarms { Alarms { sheet: TimeSheet.new(terms) } }
 
+// Carries on after a restart. Register the alarms again under the same names, and those that had
+// fired won't fire again.
+pub fn Alarms.resume(snapshot: Snapshot) -> Alarms {
+  claim identical(result.sheet, snapshot.sheet) and identical(result.fired, snapshot.fired)
+
+  Alarms { sheet: snapshot.sheet, fired: snapshot.fired }
+}
+
 // Registers an action, and the correction to run if its time moves after it has fired. If its time
 // has already come, the next `fire_due` runs it.
 pub fn Alarms.register(
@@ -86,7 +107,8 @@ pub fn Alarms.register(
   take action: Action,
   take correction: Correction,
 ) fails NameTaken {
-  if @alarms.has(name) { fail NameTaken { name } }
+  fired_for_another = @fired.get(name) is some(heard) and heard.trigger != trigger
+  if @alarms.has(name) or fired_for_another { fail NameTaken { name } }
   @alarms[name] = Alarm { trigger, action, correction }
 }
 
@@ -130,6 +152,26 @@ pub fn Alarms.next_due(self, now: Moment) -> Moment? {
 // It stops at the first that fails. That one may have done part of its work, so it isn't run again.
 // Call this again to run the rest.
 pub fn Alarms.fire_due(edit self, now: Moment) fails ActionFailed uses tasks {
+  @run_due(now, (_, _, _) => {})
+}
+
+// Like `fire_due`, for alarms that have to survive a restart. It saves before each action or
+// correction, so that a crash can't repeat one, and again at the end. If a save fails, so does
+// this, and what hasn't run stays due.
+pub fn Alarms.fire_due_saving<E>(edit self, now: Moment, save: fn(Snapshot) fails E)
+    fails ActionFailed | E uses tasks {
+  @run_due(now, (alarms, name, heard) => {
+    var snapshot = Snapshot { sheet: alarms.sheet, fired: alarms.fired, unconfirmed: name }
+    snapshot.fired[name] = heard
+    save(snapshot)
+  })
+
+  save(Snapshot { sheet: @sheet, fired: @fired })
+}
+
+// `prepare` is shown each entry before it goes into `fired`, and stops the run if it fails.
+fn Alarms.run_due<E>(edit self, now: Moment, prepare: fn(Alarms, Str, Fired) fails E)
+    fails ActionFailed | E {
   // No action fires early or twice.
   claim before fire(_, alarm, _) { (old @sheet).has_reached(alarm.trigger, now) }
   claim before fire(each, _, _) { not (old @fired).has(each) and fire(name: each) never called }
@@ -152,7 +194,7 @@ pub fn Alarms.fire_due(edit self, now: Moment) fails ActionFailed uses tasks {
     every name, alarm in @alarms { @is_settled(name, alarm.trigger, now) }
   }
 
-  claim fails == (fire failed or correct failed)
+  claim (fails ActionFailed) == (fire failed or correct failed)
   claim identical(@sheet, old @sheet) and identical(@alarms, old @alarms)
 
   demurrage = @sheet.demurrage(now)
@@ -168,6 +210,7 @@ pub fn Alarms.fire_due(edit self, now: Moment) fails ActionFailed uses tasks {
     }
 
     due = @sheet.due(trigger)
+    told = Fired { trigger, due }
     for name, alarm in @alarms {
       invariant every other, each in @alarms {
         if Int(each.trigger) > at or (each.trigger == trigger and _rest.has(other)) {
@@ -185,10 +228,12 @@ pub fn Alarms.fire_due(edit self, now: Moment) fails ActionFailed uses tasks {
       if @fired.get(name) is some(heard) {
         was_due = heard.due
         if was_due == due { continue }
-        @fired[name] = Fired { due }
+        prepare(self, name, told)
+        @fired[name] = told
         correct(name, alarm, Shift { name, trigger, was_due, due, now, demurrage })
       } else if due is some(time) and time <= now {
-        @fired[name] = Fired { due }
+        prepare(self, name, told)
+        @fired[name] = told
         fire(name, alarm, Firing { name, trigger, due: time, now, demurrage })
       }
     }

@@ -3,6 +3,7 @@
 // Every answer is worked out from the log as it stands, and none is cached. That's how a stoppage
 // that's logged late moves every time that depends on it.
 
+import json { Json }
 import ./clock { Stoppage }
 import ./terms { Money, Terms }
 
@@ -16,6 +17,9 @@ pub type TimeSheet {
   pub readonly stoppages: Map<Text, Stoppage> = Map(),
 }
   claim every _, stoppage in @stoppages { not is_backward(stoppage) }
+
+pub TimeSheet is Json
+pub TimeSheet is Equal
 
 // What an action can wait for, in the order that they happen.
 pub type Trigger = expiry | cap

@@ -1,9 +1,11 @@
 // What the charter party agrees, and what time on demurrage costs under it.
 
+import time { Seconds }
+
 // An amount in the charter's currency.
 pub type Money = Decimal(2)
 pub type Amount = Money where it >= 0
-pub type Laytime = Duration where it >= 0s
+pub type Laytime = Seconds where it >= 0s
 
 pub data Terms {
   allowed: Laytime,

@@ -1,0 +1,144 @@
+import error
+import json
+import laytime { Alarms, NameTaken, Snapshot, Stoppage, Terms }
+import runs
+import sim
+import ../hours { hour, stopped }
+
+// What outlives the process: the last snapshot, and what was sent.
+port World {
+  save(text: Text) keeps within 5s -> saved | full
+  load() -> Text?
+  send(line: Text) within 5s -> sent
+}
+
+shared type FakeWorld { saved: Text? = none, sent: List<Text> = [] }
+
+FakeWorld is World {
+  fn save(edit self, text: Text) -> World.save {
+    @saved = text
+    :saved
+  }
+
+  fn load(self) -> Text? { @saved }
+
+  fn send(edit self, line: Text) -> World.send {
+    @sent.push(line)
+    :sent
+  }
+}
+
+with World = FakeWorld {}
+
+data NotSaved {}
+
+const usual = Terms { allowed: 72h, daily_rate: 24_000, cap: 60_000 }
+
+fn save(snapshot: Snapshot) {
+  if World.save(json.encode(snapshot)) is not :saved { fail NotSaved {} }
+}
+
+fn load() -> Snapshot? { json.decode<Snapshot>(try World.load()) }
+
+fn send(line: Text) {
+  if World.send(line) is not :sent { fail error.other("no answer") }
+}
+
+// Starts as a program would. "alert" is due at hour 82 and "invoice" at hour 142.
+fn start() -> Alarms {
+  var alarms = if load() is some(snapshot) { Alarms.resume(snapshot) } else { Alarms.new(usual) }
+  alarms.sheet.notice = hour(10)
+  alarms.register("alert", :expiry, _ => send("alert"), _ => send("alert corrected"))
+  alarms.register("invoice", :cap, _ => send("invoice"), _ => send("invoice corrected"))
+  alarms
+}
+
+test "after a restart, what had fired is corrected and the rest is rescheduled" {
+  runs.keeping(() => {
+    var before = start()
+    before.fire_due_saving(hour(85), save)
+    before.sheet.log_stoppage("wind", stopped(100, 101))
+    before.fire_due_saving(hour(101), save)
+    expect load() is some(snapshot) and snapshot.unconfirmed is none
+
+    var after = start()
+    after.sheet.log_stoppage("rain", stopped(20, 30))
+    expect after.status("invoice") == :pending(hour(153))
+    after.fire_due_saving(hour(200), save)
+    expect World.sent == ["alert", "alert corrected", "invoice"]
+  })
+}
+
+test "an action doesn't run until its firing is saved" {
+  runs.keeping(() => {
+    var alarms = start()
+    World.save.answer_next(:full)
+    expect alarms.fire_due_saving(hour(85), save) fails NotSaved {}
+    expect World.sent == [] and alarms.status("alert") == :pending(hour(82))
+    alarms.fire_due_saving(hour(85), save)
+    expect World.sent == ["alert"]
+  })
+}
+
+test "a name that had fired can't be taken for the other trigger" {
+  runs.keeping(() => {
+    var before = start()
+    before.fire_due_saving(hour(85), save)
+    var after = Alarms.resume(load() else panic("it was saved"))
+    expect after.register("alert", :cap, _ => {}, _ => {}) fails NameTaken { name: "alert" }
+  })
+}
+
+test "any snapshot reads back" (
+  terms: Terms,
+  notice: Moment?,
+  from: Moment,
+  length: Duration?,
+  now: Moment,
+) {
+  runs.keeping(() => {
+    var alarms = Alarms.new(terms)
+    alarms.sheet.notice = notice
+    alarms.sheet.log_stoppage("any", Stoppage {
+      from,
+      until: length.map(time => from + time.abs()),
+    })
+
+    alarms.register("alert", :expiry, _ => {}, _ => {})
+    alarms.fire_due_saving(now, snapshot => {
+      expect json.decode<Snapshot>(json.encode(snapshot)) == snapshot
+    })
+  })
+}
+
+port Doubts {
+  note(name: Text)
+}
+
+// Carries on from the last snapshot, and notes any alarm that it leaves in doubt.
+fn work() {
+  if load() is some(snapshot) and snapshot.unconfirmed is some(name) { Doubts.note(name) }
+  runs.keeping(() => {
+    var alarms = start()
+    alarms.fire_due_saving(hour(200), save)
+  })
+}
+
+shared type FakeDoubts { names: Set<Text> = Set() }
+
+FakeDoubts is Doubts {
+  fn note(edit self, name: Text) { @names.add(name) }
+}
+
+test "whatever crashes, nothing is sent twice, and what may be lost is named"
+    with Doubts = FakeDoubts {} {
+  simulate(() => sim.with_crashes(() => {
+    work() catch _ {}
+  }))
+
+  work()
+  for name in ["alert", "invoice"] {
+    times = World.sent.count(line => line == name)
+    expect times == 1 or (times == 0 and Doubts.names.has(name))
+  }
+}
