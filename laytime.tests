@@ -1,4 +1,5 @@
 import runs
+import tasks
 import ./hours { hour, stopped }
 
 // Stands for whatever a chartering system sends.
@@ -152,5 +153,26 @@ test "a correction that fails is reported, and isn't run again" {
     expect alarms.fire_due(hour(85)) fails ActionFailed { name: "fax", is_correction: true, .. }
     alarms.fire_due(hour(85))
     expect alarms.status("fax") == :fired
+  })
+}
+
+test "a loop that sleeps until each time fires on time, with actions that wait" {
+  runs.keeping(() => {
+    start = Clock.now()
+    var alarms = Alarms.new(Terms { allowed: 72h, daily_rate: 24_000, cap: 60_000 })
+    alarms.sheet.notice = start
+    for trigger in Trigger.all {
+      alarms.register(trigger.name, trigger, firing => {
+        _ = tasks.sleep(2h)
+        Outbox.send("{firing.name} sent at {(Clock.now() - start) / 1h}")
+      }, retract)
+    }
+
+    while alarms.next_due(Clock.now()) is some(due) {
+      _ = tasks.sleep(due - Clock.now())
+      alarms.fire_due(Clock.now())
+    }
+
+    expect Outbox.lines == ["expiry sent at 74", "cap sent at 134"]
   })
 }
