@@ -152,6 +152,11 @@ pub fn Alarms.next_due(self, now: Moment) -> Moment? {
 // It stops at the first that fails. That one may have done part of its work, so it isn't run again.
 // Call this again to run the rest.
 pub fn Alarms.fire_due(edit self, now: Moment) fails ActionFailed uses tasks {
+  claim before Alarms.run_due(_, at, _) { at == now }
+  claim if succeeds {
+    every name, alarm in @alarms { @is_settled(name, alarm.trigger, now) }
+  }
+
   @run_due(now, (_, _, _) => {})
 }
 
@@ -160,6 +165,11 @@ pub fn Alarms.fire_due(edit self, now: Moment) fails ActionFailed uses tasks {
 // this, and what hasn't run stays due.
 pub fn Alarms.fire_due_saving<E>(edit self, now: Moment, save: fn(Snapshot) fails E)
     fails ActionFailed | E uses tasks {
+  claim before Alarms.run_due(_, at, _) { at == now }
+  claim if succeeds {
+    every name, alarm in @alarms { @is_settled(name, alarm.trigger, now) }
+  }
+
   @run_due(now, (alarms, name, heard) => {
     var snapshot = Snapshot { sheet: alarms.sheet, fired: alarms.fired, unconfirmed: name }
     snapshot.fired[name] = heard
