@@ -75,6 +75,44 @@ test "an action that's registered late fires, and is told the demurrage so far" 
   })
 }
 
+test "an invoice and its credit note are told the trigger, the times and the amount" {
+  runs.keeping(() => {
+    var alarms = berthed()
+    alarms.register(
+      "bill",
+      :cap,
+      firing => {
+        expect firing == Firing {
+          name: "bill",
+          trigger: :cap,
+          due: hour(142),
+          now: hour(143),
+          demurrage: 60_000,
+        }
+
+        Outbox.send("invoice")
+      },
+      shift => {
+        expect shift == Shift {
+          name: "bill",
+          trigger: :cap,
+          was_due: hour(142),
+          due: hour(152),
+          now: hour(145),
+          demurrage: 53_000,
+        }
+
+        Outbox.send("credit note")
+      },
+    )
+
+    alarms.fire_due(hour(143))
+    alarms.sheet.log_stoppage("rain", stopped(20, 30))
+    alarms.fire_due(hour(145))
+    expect Outbox.lines.has("invoice") and Outbox.lines.has("credit note")
+  })
+}
+
 test "a name can't be registered twice" {
   runs.keeping(() => {
     var alarms = berthed()

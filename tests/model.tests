@@ -1,6 +1,6 @@
 // Compares the package with a model that's written from the spec, and counts one hour at a time.
 
-import laytime { Alarms, Money, Stoppage, Terms, Trigger }
+import laytime { Alarms, Firing, Money, Shift, Status, Stoppage, Terms, Trigger }
 import runs
 import ../hours { hour }
 
@@ -19,7 +19,8 @@ type Step =
   | register(Trigger)
   | fire(Hour)
 
-type Event = fired(Int, Moment) | corrected(Int, Moment?, Moment?)
+// Each call of an action or a correction, with the number of its alarm and all that it was told.
+type Event = fired(Int, Firing) | corrected(Int, Shift)
 
 data ModelAlarm { trigger: Trigger, has_fired: Bool = false, heard: Moment? = none }
 
@@ -59,19 +60,56 @@ fn Model.due(self, trigger: Trigger) -> Moment? {
   none
 }
 
-fn Model.fire(edit self, now: Moment) {
-  for trigger in [Trigger.expiry, Trigger.cap] {
-    due = @due(trigger)
-    for number, edit alarm in @alarms {
-      if alarm.trigger != trigger { continue }
-      if alarm.has_fired and alarm.heard != due {
-        @events.push(:corrected(number, alarm.heard, due))
-      } else if not alarm.has_fired and due is some(time) and time <= now {
-        @events.push(:fired(number, time))
-        alarm.has_fired = true
-      }
+fn Model.status(self, alarm: ModelAlarm) -> Status {
+  due = @due(alarm.trigger)
+  if not alarm.has_fired {
+    :pending(due)
+  } else if alarm.heard == due {
+    :fired
+  } else {
+    :correction_queued
+  }
+}
 
-      alarm.heard = due
+// Returns what an alarm's owner is owed at an hour, if anything.
+fn Model.news(self, number: Int, at: Int) -> Event? {
+  alarm = @alarms[number]
+  (name, trigger, now, demurrage) = ("{number}", alarm.trigger, hour(at), Money(@totals(at).1))
+  match @status(alarm) {
+    :pending(some(due)) if due <= now =>
+      :fired(number, Firing { name, trigger, due, now, demurrage })
+    :correction_queued => {
+      :corrected(number, Shift {
+        name,
+        trigger,
+        was_due: alarm.heard,
+        due: @due(trigger),
+        now,
+        demurrage,
+      })
+    }
+    else => none
+  }
+}
+
+fn Model.next_due(self, from: Int) -> Moment? {
+  for at in from..=horizon {
+    for number in 0..@alarms.size {
+      if @news(number, at) is not none { return hour(at) }
+    }
+  }
+
+  none
+}
+
+fn Model.fire(edit self, at: Int) {
+  for trigger in [Trigger.expiry, Trigger.cap] {
+    for number in 0..@alarms.size {
+      if @alarms[number].trigger != trigger { continue }
+      event = @news(number, at) else continue
+      @alarms[number].has_fired = true
+      @alarms[number].heard = @due(trigger)
+      @events.push(event)
     }
   }
 }
@@ -90,8 +128,8 @@ fn register(edit alarms: Alarms, number: Int, trigger: Trigger) {
   alarms.register(
     "{number}",
     trigger,
-    firing => Heard.note(:fired(number, firing.due)),
-    shift => Heard.note(:corrected(number, shift.was_due, shift.due)),
+    firing => Heard.note(:fired(number, firing)),
+    shift => Heard.note(:corrected(number, shift)),
   )
 }
 
@@ -119,7 +157,7 @@ fn take_step(edit alarms: Alarms, edit model: Model, step: Step) {
     }
     :fire(now) => {
       alarms.fire_due(hour(now))
-      model.fire(hour(now))
+      model.fire(now)
     }
   }
 }
@@ -145,6 +183,9 @@ test "it agrees with the model" (
       take_step(edit alarms, edit model, step)
       expect Heard.events == model.events
       expect Trigger.all.all(trigger => alarms.sheet.due(trigger) == model.due(trigger))
+      for number, alarm in model.alarms { expect alarms.status("{number}") == model.status(alarm) }
+      expect alarms.status("{model.alarms.size}") is none
+      expect [0, 6].all(from => alarms.next_due(hour(from)) == model.next_due(from))
       for each in 0..=horizon {
         (used, owed) = model.totals(each)
         expect alarms.sheet.laytime_used(hour(each)) == used * 1h
