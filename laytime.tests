@@ -28,6 +28,11 @@ fn retract(shift: Shift) {
   Outbox.send("{shift.name} from {hours_or_never(shift.was_due)} to {hours_or_never(shift.due)}")
 }
 
+fn retract_and_fail(shift: Shift) {
+  retract(shift)
+  fail error.other("the line dropped")
+}
+
 fn hours_or_never(time: Moment?) -> Text { time.map(known => "{hours(known)}") else "never" }
 
 // If nothing stops the clock, "alert" is due at hour 82 and "invoice" at hour 142.
@@ -185,13 +190,23 @@ test "a time can go out of sight, and come back" {
 test "a correction that fails is reported, and isn't run again" {
   runs.keeping(() => {
     var alarms = berthed()
-    alarms.register("fax", :expiry, announce, _ => fail error.other("the line dropped"))
+    alarms.register("fax", :expiry, announce, retract_and_fail)
     alarms.fire_due(hour(85))
     alarms.sheet.log_stoppage("rain", stopped(20, 30))
     expect alarms.fire_due(hour(85)) fails ActionFailed { name: "fax", is_correction: true, .. }
     alarms.fire_due(hour(85))
     expect alarms.status("fax") == :fired
+    expect Outbox.lines[2..] == ["alert from 82 to 92", "fax from 82 to 92"]
   })
+}
+
+test "a failure says which alarm it's about" {
+  cause = error.new(409, "already paid")
+  expect "{ActionFailed { name: "fax", is_correction: false, cause }}"
+    == "the action of alarm fax failed: {cause}"
+  expect "{ActionFailed { name: "fax", is_correction: true, cause }}"
+    == "the correction of alarm fax failed: {cause}"
+  expect "{NameTaken { name: "fax" }}" == "there's already an alarm named fax"
 }
 
 test "a loop that sleeps until each time fires on time, with actions that wait" {

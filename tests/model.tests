@@ -1,5 +1,6 @@
 // Compares the package with a model that's written from the spec, and counts one hour at a time.
 
+import error
 import laytime { Alarms, Firing, Money, Shift, Status, Stoppage, Terms, Trigger }
 import runs
 import ../hours { hour }
@@ -11,18 +12,24 @@ type Few = Int where 0 <= it <= 3
 // Whatever hasn't happened by this hour never will.
 const horizon = 24
 
+// Which of an alarm's functions fails, after it has done its work.
+type Flaw = action | correction
+
 type Step =
   | notice(Hour?)
   | complete(Hour?)
   | stop(Few, Hour, Few?)
   | withdraw(Few)
-  | register(Trigger)
+  | register(Trigger, Flaw?)
   | fire(Hour)
 
 // Each call of an action or a correction, with the number of its alarm and all that it was told.
 type Event = fired(Int, Firing) | corrected(Int, Shift)
 
-data ModelAlarm { trigger: Trigger, has_fired: Bool = false, heard: Moment? = none }
+// How a call to fire the alarms ended.
+type Outcome = done | failed(Text, Flaw)
+
+data ModelAlarm { trigger: Trigger, flaw: Flaw?, has_fired: Bool = false, heard: Moment? = none }
 
 // Demurrage is 1 an hour.
 data Model {
@@ -102,7 +109,7 @@ fn Model.next_due(self, from: Int) -> Moment? {
   none
 }
 
-fn Model.fire(edit self, at: Int) {
+fn Model.fire(edit self, at: Int) -> Outcome {
   for trigger in [Trigger.expiry, Trigger.cap] {
     for number in 0..@alarms.size {
       if @alarms[number].trigger != trigger { continue }
@@ -110,8 +117,12 @@ fn Model.fire(edit self, at: Int) {
       @alarms[number].has_fired = true
       @alarms[number].heard = @due(trigger)
       @events.push(event)
+      ran: Flaw = if event is :fired(_, _) { :action } else { :correction }
+      if @alarms[number].flaw == ran { return :failed("{number}", ran) }
     }
   }
+
+  :done
 }
 
 port Heard {
@@ -124,13 +135,26 @@ FakeHeard is Heard {
   fn note(edit self, event: Event) { @events.push(event) }
 }
 
-fn register(edit alarms: Alarms, number: Int, trigger: Trigger) {
+fn hear(event: Event, is_failing: Bool) {
+  Heard.note(event)
+  if is_failing { fail error.other("the line dropped") }
+}
+
+fn register(edit alarms: Alarms, number: Int, trigger: Trigger, flaw: Flaw?) {
   alarms.register(
     "{number}",
     trigger,
-    firing => Heard.note(:fired(number, firing)),
-    shift => Heard.note(:corrected(number, shift)),
+    firing => hear(:fired(number, firing), flaw == :action),
+    shift => hear(:corrected(number, shift), flaw == :correction),
   )
+}
+
+fn fire(edit alarms: Alarms, now: Moment) -> Outcome {
+  alarms.fire_due(now) catch failure {
+    return :failed(failure.name, if failure.is_correction { :correction } else { :action })
+  }
+
+  :done
 }
 
 fn take_step(edit alarms: Alarms, edit model: Model, step: Step) {
@@ -151,13 +175,14 @@ fn take_step(edit alarms: Alarms, edit model: Model, step: Step) {
     :withdraw(reference) => if model.stoppages.swap_remove(reference) is not none {
       alarms.sheet.withdraw_stoppage("{reference}")
     }
-    :register(trigger) => {
-      register(edit alarms, model.alarms.size, trigger)
-      model.alarms.push(ModelAlarm { trigger })
+    :register(trigger, flaw) => {
+      register(edit alarms, model.alarms.size, trigger, flaw)
+      model.alarms.push(ModelAlarm { trigger, flaw })
     }
     :fire(now) => {
-      alarms.fire_due(hour(now))
-      model.fire(now)
+      outcome = fire(edit alarms, hour(now))
+      expected = model.fire(now)
+      expect outcome == expected
     }
   }
 }
@@ -178,7 +203,7 @@ test "it agrees with the model" (
       is_always_on_demurrage,
     })
 
-    opening: List<Step> = [:notice(notice), :register(:cap), :register(:expiry)]
+    opening: List<Step> = [:notice(notice), :register(:cap, none), :register(:expiry, none)]
     for step in opening + steps + [:fire(12)] {
       take_step(edit alarms, edit model, step)
       expect Heard.events == model.events
