@@ -1,19 +1,27 @@
 // Compares the package with a model that's written from the spec, and counts one hour at a time.
 
 import error
-import laytime { Alarms, Firing, Money, Shift, Status, Stoppage, Terms, Trigger }
+import json
+import laytime {
+  ActionFailed, Alarms, Firing, Money, Shift, Snapshot, Status, Stoppage, Terms, Trigger,
+}
 import runs
 import ../hours { hour }
 
 // The ranges are small, so that steps often overlap and tie.
 type Hour = Int where 0 <= it <= 12
 type Few = Int where 0 <= it <= 3
+type Room = Int where 0 <= it <= 5
 
 // Whatever hasn't happened by this hour never will.
 const horizon = 24
 
 // Which of an alarm's functions fails, after it has done its work.
 type Flaw = action | correction
+
+// The store takes `room` snapshots and refuses the next. The program may then restart from the
+// last.
+data Saving { room: Room, restarts: Bool }
 
 type Step =
   | notice(Hour?)
@@ -22,12 +30,14 @@ type Step =
   | withdraw(Few)
   | register(Trigger, Flaw?)
   | fire(Hour)
+  | fire_saving(Hour, Saving)
 
-// Each call of an action or a correction, with the number of its alarm and all that it was told.
-type Event = fired(Int, Firing) | corrected(Int, Shift)
+// Each call of an action or a correction, with the number of its alarm and all that it was told,
+// and each save, with the alarm that it leaves in doubt.
+type Event = fired(Int, Firing) | corrected(Int, Shift) | saved(Text?)
 
 // How a call to fire the alarms ended.
-type Outcome = done | failed(Text, Flaw)
+type Outcome = done | failed(Text, Flaw) | full
 
 data ModelAlarm { trigger: Trigger, flaw: Flaw?, has_fired: Bool = false, heard: Moment? = none }
 
@@ -109,19 +119,34 @@ fn Model.next_due(self, from: Int) -> Moment? {
   none
 }
 
-fn Model.fire(edit self, at: Int) -> Outcome {
+// Keeps the model as it was at each save. With no room given, nothing is saved.
+data ModelStore { room: Int? = none, kept: List<Model> = [] }
+
+fn ModelStore.is_full(self) -> Bool { @room == @kept.size }
+
+fn Model.save(edit self, edit store: ModelStore, unconfirmed: Text?) {
+  if store.room is none { return }
+  @events.push(:saved(unconfirmed))
+  store.kept.push(self)
+}
+
+fn Model.fire(edit self, at: Int, edit store: ModelStore) -> Outcome {
   for trigger in [Trigger.expiry, Trigger.cap] {
     for number in 0..@alarms.size {
       if @alarms[number].trigger != trigger { continue }
       event = @news(number, at) else continue
+      if store.is_full() { return :full }
       @alarms[number].has_fired = true
       @alarms[number].heard = @due(trigger)
+      @save(edit store, "{number}")
       @events.push(event)
       ran: Flaw = if event is :fired(_, _) { :action } else { :correction }
       if @alarms[number].flaw == ran { return :failed("{number}", ran) }
     }
   }
 
+  if store.is_full() { return :full }
+  @save(edit store, none)
   :done
 }
 
@@ -134,6 +159,8 @@ shared type FakeHeard { events: List<Event> = [] }
 FakeHeard is Heard {
   fn note(edit self, event: Event) { @events.push(event) }
 }
+
+with Heard = FakeHeard {}
 
 fn hear(event: Event, is_failing: Bool) {
   Heard.note(event)
@@ -149,12 +176,51 @@ fn register(edit alarms: Alarms, number: Int, trigger: Trigger, flaw: Flaw?) {
   )
 }
 
-fn fire(edit alarms: Alarms, now: Moment) -> Outcome {
-  alarms.fire_due(now) catch failure {
-    return :failed(failure.name, if failure.is_correction { :correction } else { :action })
+data Full {}
+
+fn outcome_of(firing: fn() fails ActionFailed | Full) -> Outcome {
+  firing() catch problem {
+    return match problem {
+      ActionFailed(failure) =>
+        :failed(failure.name, if failure.is_correction { :correction } else { :action })
+      Full(_) => :full
+    }
   }
 
   :done
+}
+
+fn resume(saved: Str, model: Model) -> Alarms {
+  var alarms = Alarms.resume(json.decode<Snapshot>(saved))
+  for number, alarm in model.alarms { register(edit alarms, number, alarm.trigger, alarm.flaw) }
+  alarms
+}
+
+fn fire_saving(edit alarms: Alarms, edit model: Model, now: Int, saving: Saving) {
+  var kept = List<Text>(), store = ModelStore { room: saving.room }
+  outcome = outcome_of(() => alarms.fire_due_saving(hour(now), snapshot => {
+    if kept.size == saving.room { fail Full {} }
+    Heard.note(:saved(snapshot.unconfirmed))
+    kept.push(json.encode(snapshot))
+  }))
+
+  expected = model.fire(now, edit store)
+  expect outcome == expected and Heard.events == model.events
+
+  // A crash could leave any of the snapshots as the last, so each has to be right.
+  for at, saved in kept {
+    resumed = resume(saved, model)
+    expect resumed.sheet == alarms.sheet
+    expect_same_alarms(resumed, store.kept[at])
+  }
+
+  if saving.restarts and kept.last() is some(saved) { alarms = resume(saved, model) }
+}
+
+fn expect_same_alarms(alarms: Alarms, model: Model) {
+  for number, alarm in model.alarms { expect alarms.status("{number}") == model.status(alarm) }
+  expect alarms.status("{model.alarms.size}") is none
+  expect [0, 6].all(from => alarms.next_due(hour(from)) == model.next_due(from))
 }
 
 fn take_step(edit alarms: Alarms, edit model: Model, step: Step) {
@@ -180,10 +246,12 @@ fn take_step(edit alarms: Alarms, edit model: Model, step: Step) {
       model.alarms.push(ModelAlarm { trigger, flaw })
     }
     :fire(now) => {
-      outcome = fire(edit alarms, hour(now))
-      expected = model.fire(now)
+      var no_store = ModelStore {}
+      outcome = outcome_of(() => alarms.fire_due(hour(now)))
+      expected = model.fire(now, edit no_store)
       expect outcome == expected
     }
+    :fire_saving(now, saving) => fire_saving(edit alarms, edit model, now, saving)
   }
 }
 
@@ -193,7 +261,7 @@ test "it agrees with the model" (
   is_always_on_demurrage: Bool,
   notice: Few,
   steps: List<Step>,
-) with Heard = FakeHeard {} {
+) {
   runs.keeping(() => {
     var model = Model { allowed, cap, is_always_on_demurrage }
     var alarms = Alarms.new(Terms {
@@ -208,9 +276,7 @@ test "it agrees with the model" (
       take_step(edit alarms, edit model, step)
       expect Heard.events == model.events
       expect Trigger.all.all(trigger => alarms.sheet.due(trigger) == model.due(trigger))
-      for number, alarm in model.alarms { expect alarms.status("{number}") == model.status(alarm) }
-      expect alarms.status("{model.alarms.size}") is none
-      expect [0, 6].all(from => alarms.next_due(hour(from)) == model.next_due(from))
+      expect_same_alarms(alarms, model)
       for each in 0..=horizon {
         (used, owed) = model.totals(each)
         expect alarms.sheet.laytime_used(hour(each)) == used * 1h
