@@ -115,9 +115,13 @@ port Doubts {
   note(name: Text)
 }
 
+fn note_doubt() {
+  if load() is some(snapshot) and snapshot.unconfirmed is some(name) { Doubts.note(name) }
+}
+
 // Carries on from the last snapshot, and notes any alarm that it leaves in doubt.
 fn work() {
-  if load() is some(snapshot) and snapshot.unconfirmed is some(name) { Doubts.note(name) }
+  note_doubt()
   runs.keeping(() => {
     var alarms = start()
     alarms.fire_due_saving(hour(200), save)
@@ -139,6 +143,39 @@ test "whatever crashes, nothing is sent twice, and what may be lost is named"
   work()
   for name in ["alert", "invoice"] {
     times = World.sent.count(line => line == name)
+    expect times == 1 or (times == 0 and Doubts.names.has(name))
+  }
+}
+
+// Takes in a late report of wind, which moves "alert". "broker" is new, and is overdue.
+fn report_wind() {
+  note_doubt()
+  runs.keeping(() => {
+    var alarms = start()
+    alarms.register("broker", :expiry, _ => send("broker"), _ => send("broker corrected"))
+    alarms.sheet.log_stoppage("wind", stopped(40, 42))
+    alarms.fire_due_saving(hour(150), save)
+  })
+}
+
+test "whatever crashes, no correction is sent twice, and no stoppage is forgotten"
+    with Doubts = FakeDoubts {} {
+  // Only the snapshots know of the rain. Without it, "invoice" would be due by hour 150.
+  runs.keeping(() => {
+    var alarms = start()
+    alarms.sheet.log_stoppage("rain", stopped(20, 30))
+    alarms.fire_due_saving(hour(95), save)
+  })
+
+  simulate(() => sim.with_crashes(() => {
+    report_wind() catch _ {}
+  }))
+
+  report_wind()
+  expect World.sent[0] == "alert"
+  expect World.sent[1..].all(line => line == "alert corrected" or line == "broker")
+  for (name, news) in [("alert", "alert corrected"), ("broker", "broker")] {
+    times = World.sent.count(line => line == news)
     expect times == 1 or (times == 0 and Doubts.names.has(name))
   }
 }
