@@ -111,6 +111,39 @@ test "any snapshot reads back" (
   })
 }
 
+// As it was saved at hour 95, with rain from hour 20 to 30 and "alert" fired.
+const on_disk = `{"sheet":{`
+  + `"terms":{"allowed":259200,"daily_rate":24000.00,"cap":60000.00,"is_always_on_demurrage":false},`
+  + `"notice":"1970-01-01T10:00:00.000Z",`
+  + `"stoppages":{"rain":{"from":"1970-01-01T20:00:00.000Z","until":"1970-01-02T06:00:00.000Z"}}},`
+  + `"fired":{"alert":{"trigger":"expiry","due":"1970-01-04T20:00:00.000Z"}}}`
+
+test "a correction waits until its alarm is registered again, however often it's saved" {
+  runs.keeping(() => {
+    var bare = Alarms.resume(json.decode<Snapshot>(on_disk))
+    bare.sheet.withdraw_stoppage("rain")
+    bare.fire_due_saving(hour(96), save)
+    expect bare.status("alert") is none and bare.next_due(hour(96)) is none
+
+    var after = start()
+    after.fire_due_saving(hour(97), save)
+    expect World.sent == ["alert corrected"]
+  })
+}
+
+test "a snapshot that breaks a rule, or doesn't say what has fired, is refused" {
+  (good, bad) = each(
+    (`"until":"1970-01-02`, `"until":"1970-01-01`),
+    (`"allowed":`, `"allowed":-`),
+    (`"daily_rate":`, `"daily_rate":-`),
+    (`"cap":`, `"cap":-`),
+    (`,"fired":{"alert":{"trigger":"expiry","due":"1970-01-04T20:00:00.000Z"}}`, ""),
+  )
+
+  expect json.try_decode<Snapshot>(on_disk) is not none
+  expect json.try_decode<Snapshot>(on_disk.replace(good, bad)) is none
+}
+
 port Doubts {
   note(name: Text)
 }
