@@ -183,15 +183,19 @@ pub fn Alarms.fire_due_saving<E>(edit self, now: Moment, save: fn(Snapshot) fail
 fn Alarms.run_due<E>(edit self, now: Moment, prepare: fn(Alarms, Str, Fired) fails E)
     fails ActionFailed | E {
   // No action fires early or twice.
-  claim before fire(_, alarm, _) { (old @sheet).has_reached(alarm.trigger, now) }
+  claim before fire(each, _, _) {
+    (old @alarms).get(each) is some(alarm) and (old @sheet).has_reached(alarm.trigger, now)
+  }
+
   claim before fire(each, _, _) { not (old @fired).has(each) and fire(name: each) never called }
   claim every each: Text {
     @fired.has(each) == ((old @fired).has(each) or fire(name: each) called)
   }
 
   // Only an action that had fired is corrected, and only if its time has moved.
-  claim before correct(each, alarm, shift) {
+  claim before correct(each, shift, _) {
     (old @fired).get(each) is some(heard)
+      and (old @alarms).get(each) is some(alarm)
       and shift.was_due == heard.due
       and shift.due != heard.due
       and shift.due == (old @sheet).due(alarm.trigger)
@@ -240,22 +244,24 @@ fn Alarms.run_due<E>(edit self, now: Moment, prepare: fn(Alarms, Str, Fired) fai
         if was_due == due { continue }
         prepare(self, name, told)
         @fired[name] = told
-        correct(name, alarm, Shift { name, trigger, was_due, due, now, demurrage })
+        correct(name, Shift { name, trigger, was_due, due, now, demurrage }, alarm.correction)
       } else if due is some(time) and time <= now {
         prepare(self, name, told)
         @fired[name] = told
-        fire(name, alarm, Firing { name, trigger, due: time, now, demurrage })
+        fire(name, Firing { name, trigger, due: time, now, demurrage }, alarm.action)
       }
     }
   }
 }
 
-fn fire(name: Str, alarm: Alarm, firing: Firing) {
-  alarm.action(firing) catch cause { fail ActionFailed { name, is_correction: false, cause } }
+// A proof can't count the calls of a later function, but it can count a closure's. So this and
+// `correct` take the alarm's function as a closure, and proved.stet shows that they call it once.
+internal fn fire(name: Str, firing: Firing, action: fn(Firing) fails error.Error) {
+  action(firing) catch cause { fail ActionFailed { name, is_correction: false, cause } }
 }
 
-fn correct(name: Str, alarm: Alarm, shift: Shift) {
-  alarm.correction(shift) catch cause { fail ActionFailed { name, is_correction: true, cause } }
+internal fn correct(name: Str, shift: Shift, correction: fn(Shift) fails error.Error) {
+  correction(shift) catch cause { fail ActionFailed { name, is_correction: true, cause } }
 }
 
 // Either the alarm's owner has heard its current time, or it's pending and its time hasn't come.
