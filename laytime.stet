@@ -192,6 +192,28 @@ fn Alarms.run_due<E>(edit self, now: Moment, prepare: fn(Alarms, Str, Fired) fai
     @fired.has(each) == ((old @fired).has(each) or fire(name: each) called)
   }
 
+  // Each is told its own name and trigger, and the times and the amount by the sheet as it stands.
+  claim before fire(each, firing, _) {
+    (old @alarms).get(each) is some(alarm)
+      and (firing.name, firing.trigger, firing.now) == (each, alarm.trigger, now)
+      and firing.due == (old @sheet).due(alarm.trigger)
+      and firing.demurrage == (old @sheet).demurrage(now)
+  }
+
+  claim before correct(each, shift, _) {
+    (old @alarms).get(each) is some(alarm)
+      and (shift.name, shift.trigger, shift.now) == (each, alarm.trigger, now)
+      and shift.demurrage == (old @sheet).demurrage(now)
+  }
+
+  // An invoice that waits for the cap is for the cap exactly, and nobody is quoted more.
+  claim before fire(_, firing, _) {
+    cap = (old @sheet).terms.cap
+    0 <= firing.demurrage <= cap and (firing.trigger == :expiry or firing.demurrage == cap)
+  }
+
+  claim before correct(_, shift, _) { 0 <= shift.demurrage <= (old @sheet).terms.cap }
+
   // Only an action that had fired is corrected, and only if its time has moved.
   claim before correct(each, shift, _) {
     (old @fired).get(each) is some(heard)
