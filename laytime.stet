@@ -170,13 +170,34 @@ pub fn Alarms.fire_due_saving<E>(edit self, now: Moment, save: fn(Snapshot) fail
     every name, alarm in @alarms { @is_settled(name, alarm.trigger, now) }
   }
 
+  // Nothing is sent until the latest snapshot says that it has been.
+  claim before fire(name, firing, _) { is_saved_as_told(name, firing.trigger, firing.due) }
+  claim before correct(name, shift, _) { is_saved_as_told(name, shift.trigger, shift.due) }
+
+  // Each snapshot has the whole sheet, and what each owner has heard or is about to.
+  claim before store(snapshot, _) { identical(snapshot.sheet, old @sheet) }
+  claim before store(snapshot, _) {
+    every name: Text {
+      snapshot.fired.get(name)
+        == (old self).heard_by(name, is_told(name) or snapshot.unconfirmed == name)
+    }
+  }
+
+  claim if succeeds {
+    last store(snapshot, _) returned _
+      and identical(snapshot.fired, @fired)
+      and snapshot.unconfirmed is none
+  }
+
+  claim fails == (fire failed or correct failed or store failed)
+
   @run_due(now, (alarms, name, heard) => {
     var snapshot = Snapshot { sheet: alarms.sheet, fired: alarms.fired, unconfirmed: name }
     snapshot.fired[name] = heard
-    save(snapshot)
+    store(snapshot, save)
   })
 
-  save(Snapshot { sheet: @sheet, fired: @fired })
+  store(Snapshot { sheet: @sheet, fired: @fired }, save)
 }
 
 // `prepare` is shown each entry before it goes into `fired`, and stops the run if it fails.
@@ -235,6 +256,7 @@ fn Alarms.run_due<E>(edit self, now: Moment, prepare: fn(Alarms, Str, Fired) fai
 
   demurrage = @sheet.demurrage(now)
   for at, trigger in Trigger.all {
+    invariant every each: Text { @fired.get(each) == (old self).heard_by(each, is_told(each)) }
     invariant every name, alarm in @alarms {
       if Int(alarm.trigger) < at { @is_settled(name, alarm.trigger, now) }
     }
@@ -248,6 +270,7 @@ fn Alarms.run_due<E>(edit self, now: Moment, prepare: fn(Alarms, Str, Fired) fai
     due = @sheet.due(trigger)
     told = Fired { trigger, due }
     for name, alarm in @alarms {
+      invariant every each: Text { @fired.get(each) == (old self).heard_by(each, is_told(each)) }
       invariant every other, each in @alarms {
         if Int(each.trigger) > at or (each.trigger == trigger and _rest.has(other)) {
           @fired.get(other) == (old @fired).get(other) and correct(name: other) never called
@@ -284,6 +307,26 @@ internal fn fire(name: Str, firing: Firing, action: fn(Firing) fails error.Error
 
 internal fn correct(name: Str, shift: Shift, correction: fn(Shift) fails error.Error) {
   correction(shift) catch cause { fail ActionFailed { name, is_correction: true, cause } }
+}
+
+// A claim can't name a parameter's calls, so every save goes through this.
+internal fn store<E>(snapshot: Snapshot, save: fn(Snapshot) fails E) fails E { save(snapshot) }
+
+spec fn is_told(owner: Str) -> Bool { fire(name: owner) called or correct(name: owner) called }
+
+// What an alarm's owner has last heard: the time by the sheet if they've just been told it.
+spec fn Alarms.heard_by(self, name: Str, is_just_told: Bool) -> Fired? {
+  if is_just_told and @alarms.get(name) is some(alarm) {
+    return Fired { trigger: alarm.trigger, due: @sheet.due(alarm.trigger) }
+  }
+
+  @fired.get(name)
+}
+
+spec fn is_saved_as_told(name: Str, trigger: Trigger, due: Moment?) -> Bool {
+  last store(snapshot, _) returned _
+    and snapshot.unconfirmed == name
+    and snapshot.fired.get(name) == Fired { trigger, due }
 }
 
 // Either the alarm's owner has heard its current time, or it's pending and its time hasn't come.

@@ -1,9 +1,9 @@
-// The claims in laytime.stet are about the calls of `fire` and `correct`. These laws carry them on
-// to the function that each is given: it's called once, with what was meant for it, and its failure
-// is passed on. `outcome` stands for however that call ends.
+// The claims in laytime.stet are about the calls of `fire`, `correct` and `store`. These laws carry
+// them on to the function that each is given: it's called once, with what was meant for it, and its
+// failure is passed on. `outcome` stands for however that call ends.
 
 import error
-import ./laytime { ActionFailed, Firing, Shift }
+import ./laytime { ActionFailed, Firing, Shift, Snapshot }
 
 pub fn fire_calls_once(name: Str, firing: Firing, outcome: error.Error?) -> ProofOnly<Bool> {
   claim result
@@ -31,6 +31,20 @@ pub fn correct_calls_once(name: Str, shift: Shift, outcome: error.Error?) -> Pro
   }
 
   proof_only(told == [shift] and is_report_of(reported, outcome, name, is_correction: true))
+}
+
+pub fn store_calls_once(snapshot: Snapshot, outcome: error.Error?) -> ProofOnly<Bool> {
+  claim result
+
+  var saved = List<Snapshot>(), reported: error.Error? = none
+  laytime.store(snapshot, given => {
+    saved.push(given)
+    if outcome is some(cause) { fail cause }
+  }) catch cause {
+    reported = cause
+  }
+
+  proof_only(saved.size == 1 and identical(saved[0], snapshot) and identical(reported, outcome))
 }
 
 spec fn is_report_of(
