@@ -73,6 +73,17 @@ pub unique type Alarms {
     every name, _ in old @fired { @fired.has(name) }
   }
 
+  // An action is recorded if it fires and not otherwise, even if the call then fails.
+  claim every method {
+    every each: Text {
+      @fired.has(each) == ((old @fired).has(each) or fire(name: each) called)
+    }
+  }
+
+// The rules on `run_due` cover every action and correction.
+claim never uses fire except [Alarms.run_due]
+claim never uses correct except [Alarms.run_due]
+
 pub data NameTaken { name: Text }
 
 NameTaken is Shown {
@@ -152,10 +163,14 @@ pub fn Alarms.next_due(self, now: Moment) -> Moment? {
 // It stops at the first that fails. That one may have done part of its work, so it isn't run again.
 // Call this again to run the rest.
 pub fn Alarms.fire_due(edit self, now: Moment) fails ActionFailed uses tasks {
-  claim before Alarms.run_due(_, at, _) { at == now }
+  claim before Alarms.run_due(alarms, at, _) { at == now and is_first_run(alarms, old self) }
+  claim every name: Text { @fired.get(name) == (old self).heard_by(name, is_told(name)) }
+  claim identical(@sheet, old @sheet) and identical(@alarms, old @alarms)
   claim if succeeds {
     every name, alarm in @alarms { @is_settled(name, alarm.trigger, now) }
   }
+
+  claim fails == (fire failed or correct failed)
 
   @run_due(now, (_, _, _) => {})
 }
@@ -165,7 +180,9 @@ pub fn Alarms.fire_due(edit self, now: Moment) fails ActionFailed uses tasks {
 // this, and what hasn't run stays due.
 pub fn Alarms.fire_due_saving<E>(edit self, now: Moment, save: fn(Snapshot) fails E)
     fails ActionFailed | E uses tasks {
-  claim before Alarms.run_due(_, at, _) { at == now }
+  claim before Alarms.run_due(alarms, at, _) { at == now and is_first_run(alarms, old self) }
+  claim every name: Text { @fired.get(name) == (old self).heard_by(name, is_told(name)) }
+  claim identical(@sheet, old @sheet) and identical(@alarms, old @alarms)
   claim if succeeds {
     every name, alarm in @alarms { @is_settled(name, alarm.trigger, now) }
   }
@@ -311,6 +328,10 @@ internal fn correct(name: Str, shift: Shift, correction: fn(Shift) fails error.E
 
 // A claim can't name a parameter's calls, so every save goes through this.
 internal fn store<E>(snapshot: Snapshot, save: fn(Snapshot) fails E) fails E { save(snapshot) }
+
+spec fn is_first_run(alarms: Alarms, given: Alarms) -> Bool {
+  Alarms.run_due never called and identical(alarms, given)
+}
 
 spec fn is_told(owner: Str) -> Bool { fire(name: owner) called or correct(name: owner) called }
 
