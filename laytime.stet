@@ -68,6 +68,16 @@ pub unique type Alarms {
   alarms: Map<Text, Alarm> = Map(),
   fired: Map<Text, Fired> = Map(),
 }
+  // A correction compares two times for the same trigger, even after a restart.
+  claim every name, alarm in @alarms {
+    if @fired.get(name) is some(heard) { heard.trigger == alarm.trigger }
+  }
+
+  // No alarm is dropped or replaced.
+  claim every method {
+    every name, alarm in old @alarms { @alarms.get(name) is some(kept) and identical(kept, alarm) }
+  }
+
   // Nothing makes an action pending again.
   claim every method {
     every name, _ in old @fired { @fired.has(name) }
@@ -99,7 +109,13 @@ ActionFailed is Shown {
   }
 }
 
-pub fn Alarms.new(terms: Terms) -> Alarms { Alarms { sheet: TimeSheet.new(terms) } }
+pub fn Alarms.new(terms: Terms) -> Alarms {
+  claim result.sheet.terms == terms and result.sheet.stoppages.is_empty()
+  claim result.sheet.notice is none and result.sheet.completion is none
+  claim result.alarms.is_empty() and result.fired.is_empty()
+
+  Alarms { sheet: TimeSheet.new(terms) }
+}
 
 // Carries on after a restart. Register the alarms again under the same names, and those that had
 // fired won't fire again.
@@ -118,6 +134,19 @@ pub fn Alarms.register(
   take action: Action,
   take correction: Correction,
 ) fails NameTaken {
+  claim fails
+    == ((old @alarms).has(name)
+      or ((old @fired).get(name) is some(heard) and heard.trigger != trigger))
+  claim if succeeds {
+    @alarms.keys() == (old @alarms).keys() + [name]
+      and @alarms.get(name) is some(alarm)
+      and identical(alarm, Alarm { trigger, action: old action, correction: old correction })
+  } else {
+    identical(@alarms, old @alarms)
+  }
+
+  claim identical(@sheet, old @sheet) and identical(@fired, old @fired)
+
   fired_for_another = @fired.get(name) is some(heard) and heard.trigger != trigger
   if @alarms.has(name) or fired_for_another { fail NameTaken { name } }
   @alarms[name] = Alarm { trigger, action, correction }
@@ -125,6 +154,16 @@ pub fn Alarms.register(
 
 // Returns none if no alarm has this name.
 pub fn Alarms.status(self, name: Str) -> Status? {
+  claim (result is none) == not @alarms.has(name)
+  claim if result is some(status) and @alarms.get(name) is some(alarm) {
+    match status {
+      :pending(due) => not @fired.has(name) and due == @sheet.due(alarm.trigger)
+      :fired => @fired.get(name) is some(heard) and heard.due == @sheet.due(alarm.trigger)
+      :correction_queued =>
+        @fired.get(name) is some(heard) and heard.due != @sheet.due(alarm.trigger)
+    }
+  }
+
   alarm = try @alarms.get(name)
   status_of(@fired.get(name), @sheet.due(alarm.trigger))
 }
