@@ -77,3 +77,43 @@ test "demurrage ends when the work is completed" {
   sheet.completion = hour(94)
   expect sheet.demurrage(hour(9999)) == 12_000 and sheet.cap_time() is none
 }
+
+// Any terms and any times, to the microsecond and to the ends of the calendar.
+test "a new stoppage never costs the charterer, and one that adds no time changes nothing" (
+  terms: Terms,
+  notice: Moment,
+  completion: Moment?,
+  periods: List<(Moment, Moment)>,
+  at: Moment,
+) {
+  var sheet = TimeSheet { terms, notice, completion }
+  for number, (one, other) in periods {
+    stoppage = Stoppage { from: min(one, other), until: max(one, other) }
+    before = sheet.answers(at)
+    sheet.log_stoppage("{number}", stoppage)
+    after = sheet.answers(at)
+    expect after.used <= before.used and after.owed <= before.owed
+    expect is_no_sooner(after.expiry, before.expiry) and is_no_sooner(after.cap, before.cap)
+
+    sheet.log_stoppage("{number} again", stoppage)
+    sheet.log_stoppage("{number} of no length", Stoppage { from: at, until: at })
+    sheet.log_stoppage("{number} before notice", Stoppage { from: min(one, notice), until: notice })
+    expect sheet.answers(at) == after
+  }
+}
+
+data Answers { used: Duration, owed: Money, expiry: Moment?, cap: Moment? }
+
+fn TimeSheet.answers(self, at: Moment) -> Answers {
+  Answers { used: @laytime_used(at), owed: @demurrage(at), expiry: @expiry(), cap: @cap_time() }
+}
+
+fn is_no_sooner(time: Moment?, other: Moment?) -> Bool {
+  known = time else return true
+  other is some(earlier) and earlier <= known
+}
+
+test "a refusal names the stoppage" {
+  expect "{LogError.ends_before_it_starts("rain")}" == "stoppage rain ends before it starts"
+  expect "{LogError.no_such_stoppage("rain")}" == "no stoppage is logged as rain"
+}
