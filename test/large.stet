@@ -1,0 +1,53 @@
+// Runs a port call that's far larger than a real one. If the times were worked out again for each
+// alarm, this would take many minutes.
+
+import laytime { Alarms, Stoppage, Terms, Trigger }
+import runs
+
+const size = 100_000
+
+port Tally {
+  add()
+  total() -> Int
+}
+
+shared type Counter { calls: Int = 0 }
+
+Counter is Tally {
+  fn add(edit self) { @calls += 1 }
+
+  fn total(self) -> Int { @calls }
+}
+
+// Each stoppage overlaps the next, so together they hold the clock for size + 1 seconds.
+fn log_showers(edit alarms: Alarms, notice: Moment) {
+  for number in reverse 0..size {
+    from = notice + number * 1s
+    alarms.sheet.log_stoppage("{number}", Stoppage { from, until: from + 2s })
+  }
+}
+
+fn main() {
+  with Tally = Counter {} {
+    runs.keeping(() => {
+      notice = Moment.epoch()
+      now = notice + 1000h
+      var alarms = Alarms.new(Terms { allowed: 72h, daily_rate: 24_000, cap: 60_000 })
+      alarms.sheet.notice = notice
+      for number in 0..size {
+        alarms.register("{number}", Trigger.all[number % 2], _ => Tally.add(), _ => Tally.add())
+      }
+
+      alarms.fire_due(now)
+      if Tally.total() != size { panic("each action should have fired once") }
+
+      log_showers(edit alarms, notice)
+      if alarms.sheet.expiry() != notice + 72h + (size + 1) * 1s { panic("expiry is wrong") }
+      if alarms.next_due(now) != now { panic("corrections should be queued") }
+
+      alarms.fire_due(now)
+      if Tally.total() != 2 * size { panic("each action should have been corrected once") }
+      if alarms.next_due(now) is not none { panic("nothing should be left") }
+    })
+  }
+}
