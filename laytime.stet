@@ -186,6 +186,8 @@ pub fn Alarms.next_due(self, now: Moment) -> Moment? {
     }
   }
 
+  claim if result is some(time) { time >= now }
+
   due_times = Trigger.all.map(trigger => @sheet.due(trigger))
   @alarms
     .filter_map((name, alarm) => match status_of(@fired.get(name), due_times[Int(alarm.trigger)]) {
@@ -239,6 +241,14 @@ pub fn Alarms.fire_due_saving<E>(edit self, now: Moment, save: fn(Snapshot) fail
     }
   }
 
+  // A crash can only lose what was due, and never an action whose time is still to come.
+  claim before store(snapshot, _) {
+    if snapshot.unconfirmed is some(name) {
+      (old @alarms).get(name) is some(alarm) and not (old self).is_settled(name, alarm.trigger, now)
+    }
+  }
+
+  // The last snapshot is up to date, and leaves nothing in doubt.
   claim if succeeds {
     last store(snapshot, _) returned _
       and identical(snapshot.fired, @fired)
@@ -368,6 +378,9 @@ internal fn correct(name: Str, shift: Shift, correction: fn(Shift) fails error.E
 // A claim can't name a parameter's calls, so every save goes through this.
 internal fn store<E>(snapshot: Snapshot, save: fn(Snapshot) fails E) fails E { save(snapshot) }
 
+// The rest is only for proofs.
+
+// `run_due` hasn't been called yet, and the alarms are still as the caller gave them.
 spec fn is_first_run(alarms: Alarms, given: Alarms) -> Bool {
   Alarms.run_due never called and identical(alarms, given)
 }
