@@ -13,6 +13,8 @@
 4. An action that has fired is never fired again.
 5. If the time of an action that has fired moves, its owner gets a correction. Nobody gets one otherwise.
 6. An action whose time has come isn't skipped.
+7. A correction isn't sent twice for the same move.
+8. With `fire_due_saving`, nothing is sent before it's saved, and each snapshot has the whole stoppage log. So a crash repeats nothing and fires nothing early, and what it may have lost is named.
 
 ## Other rules
 - A stoppage includes its start but not its end. So laytime that's used up just as a stoppage begins, or just as the work is completed, has run out.

@@ -63,15 +63,38 @@ if snapshot.unconfirmed is some(name) { Log.line("check whether {name} was sent"
 var alarms = Alarms.resume(snapshot)
 ```
 
-A firing is saved before it runs, so a crash can't repeat it, but can lose it. `unconfirmed` names the alarm that's in doubt. Only one process should run a port call's alarms at a time.
+A firing is saved before it runs, so a crash can't repeat it, but can lose it. `unconfirmed` names the alarm that's in doubt. Only one process should run a port call's alarms at a time. Your save has to be durable when it returns, and one that failed mustn't land after a later one, or a restart could resume from an old snapshot.
 
 ## What's proved
+The times and amounts:
 - The time that counts is exactly the microseconds between notice and completion that no stoppage covers. So overlaps count once, and time before notice never does.
 - Demurrage is the daily rate for the time since expiry that counts. It's nothing before expiry, and never exceeds the cap.
+
+The alarms:
 - No action fires before its time by the sheet as it stands, and the `now` that you pass.
-- An `Alarms` never fires an action twice, or one that had fired in the snapshot that it resumed.
-- A correction runs only for an action that has fired and whose time has moved. It's given the old time and the new one.
-- When `fire_due` succeeds, every action that's due has fired, and every correction has run. `next_due` is the first time at which there's more to do.
+- An `Alarms` never fires an action twice, even one that fails, and never fires one that had fired in the snapshot that it resumed.
+- A correction runs only for an action that has fired and whose time has moved since its owner last heard. It runs once for that move, even if it fails.
+- An action or a correction is told its own name and trigger, the right times, and the demurrage that has accrued by `now`. For an action that waits for the cap, that's the cap exactly.
+- `fire_due` fails only if an action or a correction does, and says which. When it succeeds, every action that's due has fired, and every correction has run. `next_due` is the first time at which there's more to do, and `status` agrees with the sheet.
+- `register` refuses a name only if it's taken, and no alarm is dropped or replaced.
+
+Saving, with `fire_due_saving`:
+- All of the above holds, except that it also fails if a save does.
+- No action or correction runs until a snapshot that records it has been saved.
+- Each snapshot has the whole sheet, and what each owner has heard. The alarm that it leaves in doubt was due. When the call succeeds, the last snapshot is up to date and leaves none in doubt.
+
+### Where the proofs stop
+- A proof can't count the calls of a later function. So the rules in laytime.stet are about the helpers `fire`, `correct` and `store`, and proved.stet shows that each calls the function that it's handed exactly once. That they're handed the alarm's own function, or your `save`, and that nothing else calls those, is only tested.
+- Each proof is about one call, on one `Alarms`, in a task that isn't canceled. None covers what your own functions do, or two `Alarms` that resume the same snapshot.
+- They end at the `Snapshot` that your `save` is given, and begin again at the one that `resume` is given.
 
 ## What's only tested
-The order of firing, `register`, `status`, and the rest of what an action or a correction is told. Generated port calls are compared with a model that counts hour by hour. Saving snapshots and reading them back are tested too, with simulated crashes and lost replies.
+- The order of firing, and the wording of failures.
+- That a snapshot reads back from JSON as it was, and that whole runs repeat nothing and lose no stoppage, with simulated crashes and lost replies.
+- That a new stoppage never brings a time forward or raises the demurrage.
+- That the compiler refuses to copy an `Alarms`, and that 100,000 alarms and stoppages are handled.
+
+Generated port calls, with failures and restarts, are also compared with a model that counts hour by hour.
+
+## What's checked at run time
+The allowed time, the rate and the cap can't be negative. That's checked when `Terms` are made, unless the compiler can prove it. Reading a snapshot checks it too, and refuses a stoppage that ends before it starts.
