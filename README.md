@@ -68,14 +68,14 @@ A firing is saved before it runs, so a crash can't repeat it, but can lose it. `
 ## What's proved
 The times and amounts:
 - The time that counts is exactly the microseconds between notice and completion that no stoppage covers. So overlaps count once, and time before notice never does.
-- Demurrage is the daily rate for the time since expiry that counts. It's nothing before expiry, and never exceeds the cap.
+- Demurrage is the daily rate for the time since expiry that counts, which includes stoppages under `is_always_on_demurrage`. It's nothing before expiry, and never exceeds the cap.
 
 The alarms:
 - No action fires before its time by the sheet as it stands, and the `now` that you pass.
 - An `Alarms` never fires an action twice, even one that fails, and never fires one that had fired in the snapshot that it resumed.
 - A correction runs only for an action that has fired and whose time has moved since its owner last heard. It runs once for that move, even if it fails.
 - An action or a correction is told its own name and trigger, the right times, and the demurrage that has accrued by `now`. For an action that waits for the cap, that's the cap exactly.
-- `fire_due` fails only if an action or a correction does, and says which. When it succeeds, every action that's due has fired, and every correction has run. `next_due` is the first time at which there's more to do, and `status` agrees with the sheet.
+- `fire_due` fails only if an action or a correction does. When it succeeds, every action that's due has fired, and every correction has run. `next_due` is the first time at which there's more to do, and `status` agrees with the sheet.
 - `register` refuses a name only if it's taken, and no alarm is dropped or replaced.
 
 Saving, with `fire_due_saving`:
@@ -89,7 +89,7 @@ Saving, with `fire_due_saving`:
 - They end at the `Snapshot` that your `save` is given, and begin again at the one that `resume` is given.
 
 ## What's only tested
-- The order of firing, and the wording of failures.
+- The order of firing, which alarm an `ActionFailed` names, and the wording of failures.
 - That a snapshot reads back from JSON as it was, and that whole runs repeat nothing and lose no stoppage, with simulated crashes and lost replies.
 - That a new stoppage never brings a time forward or raises the demurrage.
 - That the compiler refuses to copy an `Alarms`, and that 100,000 alarms and stoppages are handled.
