@@ -187,6 +187,27 @@ test "a time can go out of sight, and come back" {
   })
 }
 
+test "an invoice is corrected for each late stoppage, even once the cap is out of sight" {
+  runs.keeping(() => {
+    var alarms = berthed()
+    alarms.register(
+      "bill",
+      :cap,
+      firing => Outbox.send("pay {firing.demurrage}"),
+      shift => Outbox.send("pay {shift.demurrage}"),
+    )
+
+    alarms.fire_due(hour(142))
+    alarms.sheet.completion = hour(150)
+    alarms.sheet.log_stoppage("rain", stopped(20, 30))
+    alarms.fire_due(hour(200))
+    alarms.sheet.log_stoppage("swell", stopped(40, 60))
+    alarms.fire_due(hour(201))
+    expect Outbox.lines.filter(line => line.starts_with("pay"))
+      == ["pay 60000.00", "pay 58000.00", "pay 38000.00"]
+  })
+}
+
 test "a correction that fails is reported, and isn't run again" {
   runs.keeping(() => {
     var alarms = berthed()
