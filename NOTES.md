@@ -11,7 +11,7 @@
 2. Overlapping stoppages are counted only once, and time before notice of readiness never counts against laytime.
 3. Accrued demurrage never exceeds the cap.
 4. An action that has fired is never fired again.
-5. If the time of an action that has fired moves, its owner gets a correction. Nobody gets one otherwise.
+5. If the time of an action that has fired moves, its owner gets a correction. So does the owner of a cap action whenever the final demurrage changes. Nobody gets one otherwise.
 6. An action whose time has come isn't skipped.
 7. A correction isn't sent twice for the same move.
 8. With `fire_due_saving`, nothing is sent before it's saved, and each snapshot has the whole stoppage log. So a crash repeats nothing and fires nothing early, and what it may have lost is named.
@@ -22,5 +22,6 @@
 - Times are taken as they're given, even if they're in the future, so a holiday can be logged ahead. If completion is before notice, nothing counts and nothing fires.
 - With no laytime allowed, it runs out at notice. A cap of 0 is reached at expiry, and a rate of 0 never reaches any other.
 - Several shifts between two calls of `fire_due` make one correction, or none if they cancel out.
-- A correction follows the time and not the amount. If the expiry action quoted the demurrage so far, a later stoppage that changes only that amount doesn't correct it.
+- An expiry action's correction follows the time and not the amount. If it quoted the demurrage so far, a later stoppage that changes only that amount doesn't correct it.
+- A snapshot may say that the cap is out of sight without saying what demurrage its owner heard, as older ones do. That owner gets one correction, with the amount as it stands.
 - An alarm's name is taken for good. After a restart, one that had fired can only be registered for the same trigger, and its correction waits until it is.

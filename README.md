@@ -45,6 +45,7 @@ Keep one `Alarms` for each port call. It reads no clock and starts no task, so c
 | `sheet.expiry()`, `cap_time()`, `laytime_used(at)`, `demurrage(at)` | Work out the times and amounts. |
 
 - Demurrage is pro rata, rounded down to the cent. Stoppages pause it, unless the terms say `is_always_on_demurrage: true`.
+- An action is corrected when its time moves. If that leaves the cap out of sight, as when the ship turns out to have finished first, a cap action is corrected again each time that the final demurrage changes. Both `was_due` and `due` are then none.
 - If a correction moves a time into the future, nothing runs when that time comes. To act then, register an alarm with a new name.
 - If an action or a correction fails, `fire_due` stops with `ActionFailed`, and the next call runs the rest. The one that failed isn't run again, as it may have done its work, so put any retries inside it.
 
@@ -73,7 +74,7 @@ The times and amounts:
 The alarms:
 - No action fires before its time by the sheet as it stands, and the `now` that you pass.
 - An `Alarms` never fires an action twice, even one that fails, and never fires one that had fired in the snapshot that it resumed.
-- A correction runs only for an action that has fired and whose time has moved since its owner last heard. It runs once for that move, even if it fails.
+- A correction runs only for an action that has fired, and only if its time has moved since its owner last heard or, for a cap that's out of sight, the final demurrage has changed. It runs once for that change, even if it fails.
 - An action or a correction is told its own name and trigger, the right times, and the demurrage that has accrued by `now`. For an action that waits for the cap, that's the cap exactly.
 - `fire_due` fails only if an action or a correction does. When it succeeds, every action that's due has fired, and every correction has run. `next_due` is the first time at which there's more to do, and `status` agrees with the sheet.
 - `register` refuses a name only if it's taken, and no alarm is dropped or replaced.
@@ -91,6 +92,7 @@ Saving, with `fire_due_saving`:
 ## What's only tested
 - The order of firing, which alarm an `ActionFailed` names, and the wording of failures.
 - That a snapshot reads back from JSON as it was, and that whole runs repeat nothing and lose no stoppage, with simulated crashes and lost replies.
+- That however many reports come in late, the last amount that a cap action's owner was given is what's owed.
 - That a new stoppage never brings a time forward or raises the demurrage.
 - That the compiler refuses to copy an `Alarms`, and that 100,000 alarms and stoppages are handled.
 

@@ -27,7 +27,8 @@ pub type LogError = sheet.LogError
 pub data Firing { name: Text, trigger: Trigger, due: Moment, now: Moment, demurrage: Money }
 
 // What a correction is told. `was_due` is the time that its owner last heard, and `due` is the time
-// by the sheet as it stands. Either is none if no time is in sight.
+// by the sheet as it stands. Either is none if no time is in sight. Both are if the cap is still
+// out of sight, and it's the demurrage that has changed.
 pub data Shift {
   name: Text,
   trigger: Trigger,
@@ -45,9 +46,26 @@ pub type Status = pending(Moment?) | fired | correction_queued
 
 type Alarm { trigger: Trigger, action: Action, correction: Correction }
 
-// An action that has fired, with the time that its owner last heard. A correction is queued for as
-// long as that differs from the sheet's, so one that's run is never out of date.
-data Fired { trigger: Trigger, due: Moment? }
+// An action that has fired, with what its owner last heard. A correction is queued for as long as
+// that differs from what the sheet says, so one that's run is never out of date.
+data Fired {
+  trigger: Trigger,
+  due: Moment?,
+  // What the demurrage comes to, if the alarm is for the cap and that's out of sight. There's then
+  // no time to move, but a stoppage still changes what an invoice should have said.
+  total: Money? = none,
+}
+
+// Returns what the owners of a trigger's alarms would hear from the sheet as it stands.
+fn news(sheet: TimeSheet, trigger: Trigger) -> Fired {
+  claim result.trigger == trigger and result.due == sheet.due(trigger)
+  claim result.total
+    == if trigger == :cap and result.due is none { some(sheet.total_demurrage()) } else { none }
+
+  due = sheet.due(trigger)
+  if trigger == :expiry or due is not none { return Fired { trigger, due } }
+  Fired { trigger, due, total: sheet.total_demurrage() }
+}
 
 // All that has to outlive the process. It has no actions, since those can't be saved.
 pub type Snapshot {
@@ -125,8 +143,8 @@ pub fn Alarms.resume(snapshot: Snapshot) -> Alarms {
   Alarms { sheet: snapshot.sheet, fired: snapshot.fired }
 }
 
-// Registers an action, and the correction to run if its time moves after it has fired. If its time
-// has already come, the next `fire_due` runs it.
+// Registers an action, and the correction to run if the sheet shifts it after it has fired. If its
+// time has already come, the next `fire_due` runs it.
 pub fn Alarms.register(
   edit self,
   name: Str,
@@ -158,20 +176,19 @@ pub fn Alarms.status(self, name: Str) -> Status? {
   claim if result is some(status) and @alarms.get(name) is some(alarm) {
     match status {
       :pending(due) => not @fired.has(name) and due == @sheet.due(alarm.trigger)
-      :fired => @fired.get(name) is some(heard) and heard.due == @sheet.due(alarm.trigger)
-      :correction_queued =>
-        @fired.get(name) is some(heard) and heard.due != @sheet.due(alarm.trigger)
+      :fired => @fired.get(name) == news(@sheet, alarm.trigger)
+      :correction_queued => @fired.get(name) is some(heard) and heard != news(@sheet, alarm.trigger)
     }
   }
 
   alarm = try @alarms.get(name)
-  status_of(@fired.get(name), @sheet.due(alarm.trigger))
+  status_of(@fired.get(name), news(@sheet, alarm.trigger))
 }
 
-fn status_of(fired: read Fired?, due: Moment?) -> Status {
+fn status_of(fired: read Fired?, latest: Fired) -> Status {
   match fired {
-    none => :pending(due)
-    some(heard) => if heard.due == due { :fired } else { :correction_queued }
+    none => :pending(latest.due)
+    some(heard) => if heard == latest { :fired } else { :correction_queued }
   }
 }
 
@@ -188,9 +205,9 @@ pub fn Alarms.next_due(self, now: Moment) -> Moment? {
 
   claim if result is some(time) { time >= now }
 
-  due_times = Trigger.all.map(trigger => @sheet.due(trigger))
+  latest = Trigger.all.map(trigger => news(@sheet, trigger))
   @alarms
-    .filter_map((name, alarm) => match status_of(@fired.get(name), due_times[Int(alarm.trigger)]) {
+    .filter_map((name, alarm) => match status_of(@fired.get(name), latest[Int(alarm.trigger)]) {
       :pending(due) => due.map(time => max(time, now))
       :correction_queued => some(now)
       :fired => none
@@ -229,8 +246,8 @@ pub fn Alarms.fire_due_saving<E>(edit self, now: Moment, save: fn(Snapshot) fail
   }
 
   // Nothing is sent until the latest snapshot says that it has been.
-  claim before fire(name, firing, _) { is_saved_as_told(name, firing.trigger, firing.due) }
-  claim before correct(name, shift, _) { is_saved_as_told(name, shift.trigger, shift.due) }
+  claim before fire(name, firing, _) { is_saved_as_told(name, news(old @sheet, firing.trigger)) }
+  claim before correct(name, shift, _) { is_saved_as_told(name, news(old @sheet, shift.trigger)) }
 
   // Each snapshot has the whole sheet, and what each owner has heard or is about to.
   claim before store(snapshot, _) { identical(snapshot.sheet, old @sheet) }
@@ -301,12 +318,12 @@ fn Alarms.run_due<E>(edit self, now: Moment, prepare: fn(Alarms, Str, Fired) fai
 
   claim before correct(_, shift, _) { 0 <= shift.demurrage <= (old @sheet).terms.cap }
 
-  // Only an action that had fired is corrected, and only if its time has moved.
+  // Only an action that had fired is corrected, and only if there's news for its owner.
   claim before correct(each, shift, _) {
     (old @fired).get(each) is some(heard)
       and (old @alarms).get(each) is some(alarm)
       and shift.was_due == heard.due
-      and shift.due != heard.due
+      and heard != news(old @sheet, alarm.trigger)
       and shift.due == (old @sheet).due(alarm.trigger)
       and correct(name: each) never called
   }
@@ -333,8 +350,8 @@ fn Alarms.run_due<E>(edit self, now: Moment, prepare: fn(Alarms, Str, Fired) fai
       }
     }
 
-    due = @sheet.due(trigger)
-    told = Fired { trigger, due }
+    told = news(@sheet, trigger)
+    due = told.due
     for name, alarm in @alarms {
       invariant every each: Text { @fired.get(each) == (old self).heard_by(each, is_told(each)) }
       invariant every other, each in @alarms {
@@ -351,8 +368,8 @@ fn Alarms.run_due<E>(edit self, now: Moment, prepare: fn(Alarms, Str, Fired) fai
 
       if alarm.trigger != trigger { continue }
       if @fired.get(name) is some(heard) {
+        if heard == told { continue }
         was_due = heard.due
-        if was_due == due { continue }
         prepare(self, name, told)
         @fired[name] = told
         correct(name, Shift { name, trigger, was_due, due, now, demurrage }, alarm.correction)
@@ -387,25 +404,22 @@ spec fn is_first_run(alarms: Alarms, given: Alarms) -> Bool {
 
 spec fn is_told(owner: Str) -> Bool { fire(name: owner) called or correct(name: owner) called }
 
-// What an alarm's owner has last heard: the time by the sheet if they've just been told it.
+// What an alarm's owner has last heard: the latest news, if they've just been told it.
 spec fn Alarms.heard_by(self, name: Str, is_just_told: Bool) -> Fired? {
-  if is_just_told and @alarms.get(name) is some(alarm) {
-    return Fired { trigger: alarm.trigger, due: @sheet.due(alarm.trigger) }
-  }
-
+  if is_just_told and @alarms.get(name) is some(alarm) { return news(@sheet, alarm.trigger) }
   @fired.get(name)
 }
 
-spec fn is_saved_as_told(name: Str, trigger: Trigger, due: Moment?) -> Bool {
+spec fn is_saved_as_told(name: Str, told: Fired) -> Bool {
   last store(snapshot, _) returned _
     and snapshot.unconfirmed == name
-    and snapshot.fired.get(name) == Fired { trigger, due }
+    and snapshot.fired.get(name) == told
 }
 
-// Either the alarm's owner has heard its current time, or it's pending and its time hasn't come.
+// Either the alarm's owner has heard the latest news, or it's pending and its time hasn't come.
 spec fn Alarms.is_settled(self, name: Str, trigger: Trigger, now: Moment) -> Bool {
   match @fired.get(name) {
-    some(heard) => heard.due == @sheet.due(trigger)
+    some(heard) => heard == news(@sheet, trigger)
     none => not @sheet.has_reached(trigger, now)
   }
 }

@@ -91,6 +91,15 @@ pub fn TimeSheet.demurrage(self, at: Moment) -> Money {
   @terms.cost(clock.time_run(notice, until, @stoppages.values()) - @terms.allowed)
 }
 
+// Returns what the demurrage comes to in the end, by the sheet as it stands.
+internal fn TimeSheet.total_demurrage(self) -> Money {
+  claim every at: Moment {
+    if at >= (@completion else end_of_time) { result == @demurrage(at) }
+  }
+
+  @demurrage(@end())
+}
+
 // Returns when demurrage reaches the cap. As with `expiry`, it's none if that isn't in sight.
 pub fn TimeSheet.cap_time(self) -> Moment? {
   claim every at: Moment { (result is some(time) and time <= at) == @is_capped(at) }

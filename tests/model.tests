@@ -39,7 +39,14 @@ type Event = fired(Int, Firing) | corrected(Int, Shift) | saved(Text?)
 // How a call to fire the alarms ended.
 type Outcome = done | failed(Text, Flaw) | full
 
-data ModelAlarm { trigger: Trigger, flaw: Flaw?, has_fired: Bool = false, heard: Moment? = none }
+// `total` is what the demurrage came to in the end, when its owner last heard.
+data ModelAlarm {
+  trigger: Trigger,
+  flaw: Flaw?,
+  has_fired: Bool = false,
+  heard: Moment? = none,
+  total: Int = 0,
+}
 
 // Demurrage is 1 an hour.
 data Model {
@@ -81,7 +88,7 @@ fn Model.status(self, alarm: ModelAlarm) -> Status {
   due = @due(alarm.trigger)
   if not alarm.has_fired {
     :pending(due)
-  } else if alarm.heard == due {
+  } else if alarm.heard == due and (alarm.trigger == :expiry or alarm.total == @totals(horizon).1) {
     :fired
   } else {
     :correction_queued
@@ -138,6 +145,7 @@ fn Model.fire(edit self, at: Int, edit store: ModelStore) -> Outcome {
       if store.is_full() { return :full }
       @alarms[number].has_fired = true
       @alarms[number].heard = @due(trigger)
+      @alarms[number].total = @totals(horizon).1
       @save(edit store, "{number}")
       @events.push(event)
       ran: Flaw = if event is :fired(_, _) { :action } else { :correction }

@@ -131,6 +131,19 @@ test "a correction waits until its alarm is registered again, however often it's
   })
 }
 
+test "an invoice that was saved with no time and no total is corrected once" {
+  runs.keeping(() => {
+    _ = World.save(on_disk.replace(`"fired":{`, `"fired":{"invoice":{"trigger":"cap"},`))
+    for now in [200, 201] {
+      var alarms = start()
+      alarms.sheet.completion = hour(150)
+      alarms.fire_due_saving(hour(now), save)
+    }
+
+    expect World.sent == ["invoice corrected"]
+  })
+}
+
 test "a snapshot that breaks a rule, or doesn't say what has fired, is refused" {
   (good, bad) = each(
     (`"until":"1970-01-02`, `"until":"1970-01-01`),
