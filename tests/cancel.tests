@@ -1,0 +1,105 @@
+// Cancels a call to fire the alarms at each point of its work, which no proof covers.
+
+import error
+import json
+import laytime { Alarms, Snapshot, Terms }
+import runs
+import sim
+import tasks
+import ../hours { hour, stopped }
+
+// An action or a correction that began, and whether it was already too late for it to send.
+data Attempt { name: Text, is_hopeless: Bool }
+
+port World {
+  note(attempt: Attempt)
+  save(text: Text)
+  load() -> Text
+}
+
+shared type FakeWorld { attempts: List<Attempt> = [], saved: Text = "" }
+
+FakeWorld is World {
+  fn note(edit self, attempt: Attempt) { @attempts.push(attempt) }
+
+  fn save(edit self, text: Text) { @saved = text }
+
+  fn load(self) -> Text { @saved }
+}
+
+with World = FakeWorld {}
+
+fn wait(time: Duration) {
+  if tasks.sleep(time) is not :woke { fail error.other("no answer") }
+}
+
+// Takes 4 ms, and lands halfway.
+fn save(snapshot: Snapshot) {
+  wait(2ms)
+  World.save(json.encode(snapshot))
+  wait(2ms)
+}
+
+// Takes 4 ms too. A quiet one keeps its failure to itself.
+fn send(name: Text, is_quiet: Bool) {
+  World.note(Attempt { name, is_hopeless: tasks.is_canceled() })
+  wait(4ms) catch cause {
+    if not is_quiet { fail cause }
+  }
+}
+
+fn register(edit alarms: Alarms, is_quiet: Bool) {
+  alarms.register("alert", :expiry, _ => {}, _ => send("alert corrected", is_quiet))
+  for name in ["invoice", "broker"] {
+    alarms.register(name, :cap, firing => send(firing.name, is_quiet), _ => {})
+  }
+}
+
+// By hour 200, this has a correction to send and then two actions.
+fn behindhand(is_quiet: Bool) -> Alarms {
+  var alarms = Alarms.new(Terms { allowed: 72h, daily_rate: 24_000, cap: 60_000 })
+  register(edit alarms, is_quiet)
+  alarms.sheet.notice = hour(10)
+  alarms.fire_due_saving(hour(85), save)
+  alarms.sheet.log_stoppage("rain", stopped(20, 30))
+  alarms
+}
+
+type Stop = deadline | cancel
+
+// Keeps calling, as a caller does to run the rest after a failure.
+fn stop_after(time: Duration, stop: Stop, work: fn()) {
+  match stop {
+    :deadline => tasks.limit_waits(time, () => for _ in 0..3 { work() })
+    :cancel => tasks.cancel_when(() => for _ in 0..3 { work() }, () => _ = tasks.sleep(time))
+  }
+}
+
+const once_each =
+  ["alert corrected", "invoice", "broker"].map(name => Attempt { name, is_hopeless: false })
+
+test "wherever fire_due is stopped, everything gets one real chance to be sent" {
+  sim.set_max_delay(0ms)
+  (ms, stop, is_quiet) = (each(0..14), each(Stop.all), each(false, true))
+  runs.keeping(() => {
+    var alarms = behindhand(is_quiet)
+    stop_after(ms * 1ms, stop, () => alarms.fire_due(hour(200)) catch _ {})
+    alarms.fire_due(hour(200))
+    expect World.attempts == once_each
+  })
+}
+
+test "wherever a shutdown stops fire_due_saving, the restart sends the rest" {
+  sim.set_max_delay(0ms)
+  (ms, stop, is_quiet) = (each(0..30), each(Stop.all), each(false, true))
+  runs.keeping(() => {
+    var before = behindhand(is_quiet)
+    stop_after(ms * 1ms, stop, () => before.fire_due_saving(hour(200), save) catch _ {})
+
+    var after = Alarms.resume(json.decode<Snapshot>(World.load()))
+    expect after.sheet == before.sheet
+    register(edit after, is_quiet)
+    after.fire_due_saving(hour(200), save)
+    expect World.attempts == once_each
+  })
+}
