@@ -15,6 +15,7 @@
 6. An action whose time has come isn't skipped.
 7. A correction isn't sent twice for the same move.
 8. With `fire_due_saving`, nothing is sent before it's saved, and each snapshot has the whole stoppage log. So a crash repeats nothing and fires nothing early, and what it may have lost is named.
+9. No action or correction begins in a task that's canceled or past its deadline. It stays due.
 
 ## Other rules
 - A stoppage includes its start but not its end. So laytime that's used up just as a stoppage begins, or just as the work is completed, has run out.

@@ -10,6 +10,7 @@ must only panic explicitly
 
 import error
 import json { Json }
+import tasks
 import ./clock
 import ./sheet
 import ./terms
@@ -127,6 +128,15 @@ ActionFailed is Shown {
   }
 }
 
+// The task was canceled or passed its deadline. Whatever hadn't begun is still due.
+pub data Canceled {}
+
+Canceled is Shown {
+  fn text(self) -> Text {
+    "the task was canceled, and the alarms that hadn't run are still due"
+  }
+}
+
 pub fn Alarms.new(terms: Terms) -> Alarms {
   claim result.sheet.terms == terms and result.sheet.stoppages.is_empty()
   claim result.sheet.notice is none and result.sheet.completion is none
@@ -219,8 +229,8 @@ pub fn Alarms.next_due(self, now: Moment) -> Moment? {
 // before those for the cap, and otherwise they're in the order that they were registered.
 //
 // It stops at the first that fails. That one may have done part of its work, so it isn't run again.
-// Call this again to run the rest.
-pub fn Alarms.fire_due(edit self, now: Moment) fails ActionFailed uses tasks {
+// Call this again to run the rest. It also stops if the task is canceled.
+pub fn Alarms.fire_due(edit self, now: Moment) fails ActionFailed | Canceled uses tasks {
   claim before Alarms.run_due(alarms, at, _) { at == now and is_first_run(alarms, old self) }
   claim every name: Text { @fired.get(name) == (old self).heard_by(name, is_told(name)) }
   claim identical(@sheet, old @sheet) and identical(@alarms, old @alarms)
@@ -228,16 +238,17 @@ pub fn Alarms.fire_due(edit self, now: Moment) fails ActionFailed uses tasks {
     every name, alarm in @alarms { @is_settled(name, alarm.trigger, now) }
   }
 
-  claim fails == (fire failed or correct failed)
+  claim fails == (fire failed or correct failed or fail_if_canceled failed)
 
   @run_due(now, (_, _, _) => {})
 }
 
 // Like `fire_due`, for alarms that have to survive a restart. It saves before each action or
 // correction, so that a crash can't repeat one, and again at the end. If a save fails, so does
-// this, and what hasn't run stays due.
+// this, and what hasn't run stays due. It saves even if the task is canceled, so that a shutdown
+// loses nothing that hadn't begun.
 pub fn Alarms.fire_due_saving<E>(edit self, now: Moment, save: fn(Snapshot) fails E)
-    fails ActionFailed | E uses tasks {
+    fails ActionFailed | Canceled | E uses tasks {
   claim before Alarms.run_due(alarms, at, _) { at == now and is_first_run(alarms, old self) }
   claim every name: Text { @fired.get(name) == (old self).heard_by(name, is_told(name)) }
   claim identical(@sheet, old @sheet) and identical(@alarms, old @alarms)
@@ -266,26 +277,30 @@ pub fn Alarms.fire_due_saving<E>(edit self, now: Moment, save: fn(Snapshot) fail
   }
 
   // The last snapshot is up to date, and leaves nothing in doubt.
-  claim if succeeds {
+  claim if succeeds or (fails Canceled) {
     last store(snapshot, _) returned _
       and identical(snapshot.fired, @fired)
       and snapshot.unconfirmed is none
   }
 
-  claim fails == (fire failed or correct failed or store failed)
+  claim fails == (fire failed or correct failed or store failed or fail_if_canceled failed)
 
   @run_due(now, (alarms, name, heard) => {
     var snapshot = Snapshot { sheet: alarms.sheet, fired: alarms.fired, unconfirmed: name }
     snapshot.fired[name] = heard
     store(snapshot, save)
-  })
+  }) catch Canceled(canceled) {
+    // The last snapshot may record something that now won't run.
+    store(Snapshot { sheet: @sheet, fired: @fired }, save)
+    fail canceled
+  }
 
   store(Snapshot { sheet: @sheet, fired: @fired }, save)
 }
 
 // `prepare` is shown each entry before it goes into `fired`, and stops the run if it fails.
 fn Alarms.run_due<E>(edit self, now: Moment, prepare: fn(Alarms, Str, Fired) fails E)
-    fails ActionFailed | E {
+    fails ActionFailed | Canceled | E {
   // No action fires early or twice.
   claim before fire(each, _, _) {
     (old @alarms).get(each) is some(alarm) and (old @sheet).has_reached(alarm.trigger, now)
@@ -370,16 +385,29 @@ fn Alarms.run_due<E>(edit self, now: Moment, prepare: fn(Alarms, Str, Fired) fai
       if @fired.get(name) is some(heard) {
         if heard == told { continue }
         was_due = heard.due
-        prepare(self, name, told)
+        unless_canceled(() => prepare(self, name, told))
         @fired[name] = told
         correct(name, Shift { name, trigger, was_due, due, now, demurrage }, alarm.correction)
       } else if due is some(time) and time <= now {
-        prepare(self, name, told)
+        unless_canceled(() => prepare(self, name, told))
         @fired[name] = told
         fire(name, Firing { name, trigger, due: time, now, demurrage }, alarm.action)
       }
     }
   }
+}
+
+// A canceled task can't send anything, so an action that began in one would be used up for nothing.
+// `prepare` may wait, so this looks again after it.
+fn unless_canceled<E>(prepare: fn() fails E) fails Canceled | E {
+  fail_if_canceled()
+  prepare()
+  fail_if_canceled()
+}
+
+// A claim can't name the calls of `tasks.is_canceled`, so when this fails is only tested.
+fn fail_if_canceled() {
+  if tasks.is_canceled() { fail Canceled {} }
 }
 
 // A proof can't count the calls of a later function, but it can count a closure's. So this and
@@ -392,8 +420,11 @@ internal fn correct(name: Str, shift: Shift, correction: fn(Shift) fails error.E
   correction(shift) catch cause { fail ActionFailed { name, is_correction: true, cause } }
 }
 
-// A claim can't name a parameter's calls, so every save goes through this.
-internal fn store<E>(snapshot: Snapshot, save: fn(Snapshot) fails E) fails E { save(snapshot) }
+// A claim can't name a parameter's calls, so every save goes through this. It's a cleanup because
+// a save that a cancel cut short might still land, and record an action that never began.
+internal fn store<E>(snapshot: Snapshot, save: fn(Snapshot) fails E) fails E {
+  as_cleanup(() => save(snapshot))
+}
 
 // The rest is only for proofs.
 

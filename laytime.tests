@@ -221,12 +221,13 @@ test "a correction that fails is reported, and isn't run again" {
   })
 }
 
-test "a failure says which alarm it's about" {
+test "a failure says what it's about" {
   cause = error.new(409, "already paid")
   expect "{ActionFailed { name: "fax", is_correction: false, cause }}"
     == "the action of alarm fax failed: {cause}"
   expect "{ActionFailed { name: "fax", is_correction: true, cause }}"
     == "the correction of alarm fax failed: {cause}"
+  expect "{Canceled {}}" == "the task was canceled, and the alarms that hadn't run are still due"
   expect "{NameTaken { name: "fax" }}" == "there's already an alarm named fax"
 }
 

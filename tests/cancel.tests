@@ -2,7 +2,7 @@
 
 import error
 import json
-import laytime { Alarms, Snapshot, Terms }
+import laytime { Alarms, Canceled, Snapshot, Terms }
 import runs
 import sim
 import tasks
@@ -101,5 +101,35 @@ test "wherever a shutdown stops fire_due_saving, the restart sends the rest" {
     register(edit after, is_quiet)
     after.fire_due_saving(hour(200), save)
     expect World.attempts == once_each
+  })
+}
+
+test "a call in a canceled task says so, and leaves nothing in doubt" {
+  runs.keeping(() => {
+    var alarms = behindhand(is_quiet: false), doubts = List<Text?>()
+    tasks.limit_waits(1ms, () => {
+      _ = tasks.sleep(1s)
+      expect alarms.fire_due(hour(200)) fails Canceled {}
+      expect alarms.fire_due_saving(
+        hour(200),
+        saved => doubts.push(saved.unconfirmed),
+      ) fails Canceled {}
+    })
+
+    expect doubts == [none] and World.attempts == []
+    expect alarms.status("alert") == :correction_queued
+  })
+}
+
+test "a save that hangs holds up a canceled task for only 5 s, and nothing is sent" {
+  sim.set_max_delay(0ms)
+  runs.keeping(() => {
+    var alarms = behindhand(is_quiet: false)
+    start = Clock.now()
+    expect tasks.limit_waits(
+      1s,
+      () => alarms.fire_due_saving(hour(200), _ => wait(1h)),
+    ) fails error.Error { .. }
+    expect Clock.now() - start == 6s and World.attempts == []
   })
 }

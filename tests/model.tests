@@ -3,7 +3,7 @@
 import error
 import json
 import laytime {
-  ActionFailed, Alarms, Firing, Money, Shift, Snapshot, Status, Stoppage, Terms, Trigger,
+  ActionFailed, Alarms, Canceled, Firing, Money, Shift, Snapshot, Status, Stoppage, Terms, Trigger,
 }
 import runs
 import ../hours { hour }
@@ -186,11 +186,12 @@ fn register(edit alarms: Alarms, number: Int, trigger: Trigger, flaw: Flaw?) {
 
 data Full {}
 
-fn outcome_of(firing: fn() fails ActionFailed | Full) -> Outcome {
+fn outcome_of(firing: fn() fails ActionFailed | Canceled | Full) -> Outcome {
   firing() catch problem {
     return match problem {
       ActionFailed(failure) =>
         :failed(failure.name, if failure.is_correction { :correction } else { :action })
+      Canceled(_) => panic("nothing cancels this test")
       Full(_) => :full
     }
   }
