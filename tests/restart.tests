@@ -157,6 +157,12 @@ test "a snapshot that breaks a rule, or doesn't say what has fired, is refused" 
   expect json.try_decode<Snapshot>(on_disk.replace(good, bad)) is none
 }
 
+test "a snapshot with a damaged name isn't read as if that part were missing" {
+  name = each("stoppages", "notice", "until", "is_always_on_demurrage", "due")
+  _ = World.save(on_disk.replace(name, "{name}x"))
+  expect load() fails json.Error { .. }
+}
+
 port Doubts {
   note(name: Text)
 }
