@@ -60,12 +60,12 @@ alarms.fire_due_saving(now, snapshot => io.save("call.json", json.encode(snapsho
 After the restart, resume, and then register the same alarms under the same names:
 
 ```stet
-snapshot = json.decode<laytime.Snapshot>(io.read("call.json"))
+snapshot = json.decode_saved<laytime.Snapshot>(io.read("call.json"))
 if snapshot.unconfirmed is some(name) { Log.line("check whether {name} was sent") }
 var alarms = Alarms.resume(snapshot)
 ```
 
-A firing is saved before it runs, so a crash can't repeat it, but can lose it. `unconfirmed` names the alarm that's in doubt. Only one process should run a port call's alarms at a time. Your save has to be durable when it returns, and one that failed mustn't land after a later one, or a restart could resume from an old snapshot. A save gets up to 5 s past a cancel or a deadline, so that a shutdown loses nothing that hadn't begun.
+A firing is saved before it runs, so a crash can't repeat it, but can lose it. `unconfirmed` names the alarm that's in doubt. `decode_saved` refuses a name that it doesn't know, where `decode` would skip it and could lose the stoppage log. Only one process should run a port call's alarms at a time. Your save has to be durable when it returns, and one that failed mustn't land after a later one, or a restart could resume from an old snapshot. A save gets up to 5 s past a cancel or a deadline, so that a shutdown loses nothing that hadn't begun.
 
 ## What's proved
 The times and amounts:

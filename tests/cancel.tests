@@ -96,7 +96,7 @@ test "wherever a shutdown stops fire_due_saving, the restart sends the rest" {
     var before = behindhand(is_quiet)
     stop_after(ms * 1ms, stop, () => before.fire_due_saving(hour(200), save) catch _ {})
 
-    var after = Alarms.resume(json.decode<Snapshot>(World.load()))
+    var after = Alarms.resume(json.decode_saved<Snapshot>(World.load()))
     expect after.sheet == before.sheet
     register(edit after, is_quiet)
     after.fire_due_saving(hour(200), save)

@@ -54,7 +54,7 @@ test "whatever is reported late, the last bill is for what's owed, and none repe
           alarms.sheet.log_stoppage("{reference}", Stoppage { from: hour(from), until })
         }
         :restart => {
-          alarms = Alarms.resume(json.decode<Snapshot>(saved))
+          alarms = Alarms.resume(json.decode_saved<Snapshot>(saved))
           register_invoice(edit alarms)
         }
       }

@@ -200,7 +200,7 @@ fn outcome_of(firing: fn() fails ActionFailed | Canceled | Full) -> Outcome {
 }
 
 fn resume(saved: Str, model: Model) -> Alarms {
-  var alarms = Alarms.resume(json.decode<Snapshot>(saved))
+  var alarms = Alarms.resume(json.decode_saved<Snapshot>(saved))
   for number, alarm in model.alarms { register(edit alarms, number, alarm.trigger, alarm.flaw) }
   alarms
 }

@@ -38,7 +38,7 @@ fn save(snapshot: Snapshot) {
   if World.save(json.encode(snapshot)) is not :saved { fail NotSaved {} }
 }
 
-fn load() -> Snapshot? { json.decode<Snapshot>(try World.load()) }
+fn load() -> Snapshot? { json.decode_saved<Snapshot>(try World.load()) }
 
 fn send(line: Text) {
   if World.send(line) is not :sent { fail error.other("no answer") }
@@ -106,7 +106,7 @@ test "any snapshot reads back" (
 
     alarms.register("alert", :expiry, _ => {}, _ => {})
     alarms.fire_due_saving(now, snapshot => {
-      expect json.decode<Snapshot>(json.encode(snapshot)) == snapshot
+      expect json.decode_saved<Snapshot>(json.encode(snapshot)) == snapshot
     })
   })
 }
@@ -120,7 +120,7 @@ const on_disk = `{"sheet":{`
 
 test "a correction waits until its alarm is registered again, however often it's saved" {
   runs.keeping(() => {
-    var bare = Alarms.resume(json.decode<Snapshot>(on_disk))
+    var bare = Alarms.resume(json.decode_saved<Snapshot>(on_disk))
     bare.sheet.withdraw_stoppage("rain")
     bare.fire_due_saving(hour(96), save)
     expect bare.status("alert") is none and bare.next_due(hour(96)) is none
