@@ -1,7 +1,7 @@
 # laytime
 A Stet package that runs your actions when a ship's laytime runs out, or its demurrage reaches the cap. A stoppage that's logged late reschedules every pending action. One that has already fired doesn't fire again, and its correction is queued instead.
 
-Add it with `stet add DIR desk/laytime`.
+Add it with `stet add DIR desk/laytime`, and put `may use tasks` below its entry in package.stet. It needs that only to see whether your task has been canceled.
 
 ```stet
 import desk/laytime { Alarms, Stoppage, Terms }
