@@ -1,9 +1,14 @@
 # Notes
 
 ## Open questions
+- **Should an expiry action be corrected when only the amount changes?** It isn't, since the spec speaks of a shift. So an alert that said "8,000 is owed" stands, though rain after expiry makes that 3,000. Correcting it would also send corrections to alerts that quoted no amount.
+- **Should a corrected invoice be followed up?** Say that the invoice for 60,000 is corrected to the 53,000 that has accrued so far. Demurrage then runs on, to the cap's new time or to a completion that was logged ahead. Nothing more is sent, since an action never fires again, so the rest isn't billed. A second correction at that time would close the gap.
 - **Does a stoppage pause demurrage too?** The spec says that the clock stops for excluded periods, while many charters say "once on demurrage, always on demurrage". A stoppage pauses demurrage by default, which never fires early or overcharges. The terms can choose the other clause.
 - **Who is "its owner" in "its owner's correction action"?** We read it as the system that registered the action, and not the shipowner. So each action is registered together with its own correction.
-- **What if an action fails?** It may have sent its invoice before it failed, so it counts as fired and isn't run again. The failure goes to the caller. The same holds for a correction.
+- **What if an action fails?** It may have sent its invoice before it failed, so it counts as fired and isn't run again. The failure goes to the caller. The same holds for a correction, and for one that a cancel cuts short. So a mail outage loses an invoice, and its correction can still go out later. The alternative is to keep it due when its error says that nothing was done.
+- **Should `unconfirmed` last until someone acknowledges it?** The first save after a restart clears it, and it doesn't say whether the action or a correction is in doubt. So a caller who doesn't look never learns that an invoice may be lost.
+- **Should reusing a stoppage's reference be refused?** It replaces the earlier stoppage, which is how to amend one. So two showers that are both logged as "rain" count as the second alone, and actions fire early. The alternative is a separate call to amend.
+- **Should the package stop two processes from resuming one snapshot?** Both would send the invoice. That's left to the caller, as is the order in which saves land. Stopping it would take a version in each snapshot, and a store that checks it.
 - **When does the clock stop for good?** The spec doesn't say, but a ship that finished in time mustn't be invoiced. So the completion of cargo work can be logged, and nothing counts after it.
 
 ## Rules that must always hold
@@ -13,7 +18,7 @@
 4. An action that has fired is never fired again.
 5. If the time of an action that has fired moves, its owner gets a correction. So does the owner of a cap action whenever the final demurrage changes. Nobody gets one otherwise.
 6. An action whose time has come isn't skipped.
-7. A correction isn't sent twice for the same move.
+7. A correction isn't sent twice for the same change.
 8. With `fire_due_saving`, nothing is sent before it's saved, and each snapshot has the whole stoppage log. So a crash repeats nothing and fires nothing early, and what it may have lost is named.
 9. No action or correction begins in a task that's canceled or past its deadline. It stays due.
 
@@ -23,6 +28,5 @@
 - Times are taken as they're given, even if they're in the future, so a holiday can be logged ahead. If completion is before notice, nothing counts and nothing fires.
 - With no laytime allowed, it runs out at notice. A cap of 0 is reached at expiry, and a rate of 0 never reaches any other.
 - Several shifts between two calls of `fire_due` make one correction, or none if they cancel out.
-- An expiry action's correction follows the time and not the amount. If it quoted the demurrage so far, a later stoppage that changes only that amount doesn't correct it.
 - A snapshot may say that the cap is out of sight without saying what demurrage its owner heard, as older ones do. That owner gets one correction, with the amount as it stands.
 - An alarm's name is taken for good. After a restart, one that had fired can only be registered for the same trigger, and its correction waits until it is.

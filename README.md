@@ -40,13 +40,14 @@ Keep one `Alarms` for each port call. It reads no clock and starts no task, so c
 | `next_due(now)` | Says when there's next something to run, or none if that waits on the sheet. |
 | `status(name)` | Returns `:pending(time)`, `:fired` or `:correction_queued`. |
 | `sheet.notice`, `sheet.completion` | Set these to when notice of readiness was given, and when the cargo work ended. |
-| `sheet.log_stoppage(reference, stoppage)` | Logs a stoppage, or amends the one with that reference. Leave out `until` while it's going on. |
+| `sheet.log_stoppage(reference, stoppage)` | Logs a stoppage, or replaces the one with that reference, so give each its own. Leave out `until` while it's going on. |
 | `sheet.withdraw_stoppage(reference)` | Takes one back. |
 | `sheet.expiry()`, `cap_time()`, `laytime_used(at)`, `demurrage(at)` | Work out the times and amounts. |
 
 - Demurrage is pro rata, rounded down to the cent. Stoppages pause it, unless the terms say `is_always_on_demurrage: true`.
 - An action is corrected when its time moves. If that leaves the cap out of sight, as when the ship turns out to have finished first, a cap action is corrected again each time that the final demurrage changes. Both `was_due` and `due` are then none.
-- If a correction moves a time into the future, nothing runs when that time comes. To act then, register an alarm with a new name.
+- An expiry action isn't corrected if only the amount changes. In the example above, rain after expiry would lower the 8000.00 with no correction. So take amounts to bill from a cap action, or from `sheet.demurrage`.
+- A correction gives the demurrage so far. If more accrues afterward, or the time has moved into the future, nothing runs again for that. To act at the new time, register an alarm with a new name.
 - If an action or a correction fails, `fire_due` stops with `ActionFailed`, and the next call runs the rest. The one that failed isn't run again, as it may have done its work, so put any retries inside it.
 - If the task is canceled or past its deadline, `fire_due` fails with `Canceled` before it begins another action or correction, and the rest stay due. One that's already running is cut short and isn't run again, so put a send that has to finish inside `as_cleanup`.
 
@@ -65,7 +66,11 @@ if snapshot.unconfirmed is some(name) { Log.line("check whether {name} was sent"
 var alarms = Alarms.resume(snapshot)
 ```
 
-A firing is saved before it runs, so a crash can't repeat it, but can lose it. `unconfirmed` names the alarm that's in doubt. `decode_saved` refuses a name that it doesn't know, where `decode` would skip it and could lose the stoppage log. Only one process should run a port call's alarms at a time. Your save has to be durable when it returns, and one that failed mustn't land after a later one, or a restart could resume from an old snapshot. A save gets up to 5 s past a cancel or a deadline, so that a shutdown loses nothing that hadn't begun.
+A firing is saved before it runs, so a crash can't repeat it, but can lose it. `unconfirmed` names the alarm whose action or correction is in doubt. Look at it before you fire again, since the next save clears it.
+- Read with `decode_saved`. It refuses a field that it doesn't know, where `decode` would skip it and could lose the stoppage log.
+- Only one process should run a port call's alarms at a time.
+- Your save has to be durable when it returns, and one that failed mustn't land after a later one, or a restart could resume from an old snapshot.
+- A save gets up to 5 s past a cancel or a deadline, so that a shutdown loses nothing that hadn't begun.
 
 ## What's proved
 The times and amounts:
@@ -77,7 +82,8 @@ The alarms:
 - An `Alarms` never fires an action twice, even one that fails, and never fires one that had fired in the snapshot that it resumed.
 - A correction runs only for an action that has fired, and only if its time has moved since its owner last heard or, for a cap that's out of sight, the final demurrage has changed. It runs once for that change, even if it fails.
 - An action or a correction is told its own name and trigger, the right times, and the demurrage that has accrued by `now`. For an action that waits for the cap, that's the cap exactly.
-- `fire_due` fails only if an action or a correction does, or with `Canceled`. When it succeeds, every action that's due has fired, and every correction has run. `next_due` is the first time at which there's more to do, and `status` agrees with the sheet.
+- When `fire_due` succeeds, every action that's due has fired, and every correction has run. It fails only if one of those does, or with `Canceled`.
+- `next_due` is the first time at which there's more to do, and `status` agrees with the sheet.
 - `register` refuses a name only if it's taken, and no alarm is dropped or replaced.
 
 Saving, with `fire_due_saving`:
@@ -93,10 +99,10 @@ Saving, with `fire_due_saving`:
 ## What's only tested
 - The order of firing, which alarm an `ActionFailed` names, and the wording of failures.
 - That a snapshot reads back from JSON as it was, and that whole runs repeat nothing and lose no stoppage, with simulated crashes and lost replies.
-- That however many reports come in late, the last amount that a cap action's owner was given is what's owed.
+- That however many reports come in late, the last amount that a cap action's owner was given is what's owed, provided that demurrage had stopped accruing by then.
 - That a new stoppage never brings a time forward or raises the demurrage.
 - That `Canceled` comes only in a canceled task, that nothing begins in one, and that whatever hadn't begun is sent later, even after a restart.
-- That the compiler refuses to copy an `Alarms`, and that 100,000 alarms and stoppages are handled.
+- That the compiler refuses to copy an `Alarms`, and that `fire_due` handles 100,000 alarms and stoppages. `fire_due_saving` saves the whole port call for each alarm that it runs, so thousands take seconds.
 
 Generated port calls, with failures and restarts, are also compared with a model that counts hour by hour.
 
