@@ -9,7 +9,6 @@ import ../hours { hour }
 type Hour = Int where 0 <= it <= 12
 type Few = Int where 0 <= it <= 3
 
-// All of these come in long after the cap was reached, at hour 8.
 type Report = notice(Hour?) | complete(Hour?) | stop(Few, Hour, Few?) | restart
 
 data Bill { amount: Money, cap_time: Moment? }
@@ -35,6 +34,23 @@ fn register_invoice(edit alarms: Alarms) {
   )
 }
 
+// A restart resumes from the snapshot in `saved`.
+fn take_in(edit alarms: Alarms, report: Report, saved: Str) {
+  match report {
+    :notice(at) => alarms.sheet.notice = at.map(n => hour(n))
+    :complete(at) => alarms.sheet.completion = at.map(n => hour(n))
+    :stop(reference, from, length) => {
+      until = length.map(n => hour(from + n))
+      alarms.sheet.log_stoppage("{reference}", Stoppage { from: hour(from), until })
+    }
+    :restart => {
+      alarms = Alarms.resume(json.decode_saved<Snapshot>(saved))
+      register_invoice(edit alarms)
+    }
+  }
+}
+
+// All of these reports come in long after the cap was reached, at hour 8.
 test "whatever is reported late, the last bill is for what's owed, and none repeats the one before" (
   is_always_on_demurrage: Bool,
   reports: List<Report>,
@@ -46,24 +62,54 @@ test "whatever is reported late, the last bill is for what's owed, and none repe
 
     opening: List<Report> = [:notice(0)]
     for report in opening + reports {
-      match report {
-        :notice(at) => alarms.sheet.notice = at.map(n => hour(n))
-        :complete(at) => alarms.sheet.completion = at.map(n => hour(n))
-        :stop(reference, from, length) => {
-          until = length.map(n => hour(from + n))
-          alarms.sheet.log_stoppage("{reference}", Stoppage { from: hour(from), until })
-        }
-        :restart => {
-          alarms = Alarms.resume(json.decode_saved<Snapshot>(saved))
-          register_invoice(edit alarms)
-        }
-      }
-
+      take_in(edit alarms, report, saved)
       now += 1h
       alarms.fire_due_saving(now, snapshot => saved = json.encode(snapshot))
       expect Charterer.bills.last()?.amount == alarms.sheet.demurrage(now)
     }
 
     for at in 1..Charterer.bills.size { expect Charterer.bills[at] != Charterer.bills[at - 1] }
+  })
+}
+
+// The desk only fires after a report, and when `next_due` says to. The cap is reached by hour 8. At
+// the odd rate, the last cent accrues a little before the clock stops.
+test "whenever reports come in, what's owed in the end is billed once, as soon as it has accrued" (
+  is_always_on_demurrage: Bool,
+  is_odd_rate: Bool,
+  reports: List<(Report, Few)>,
+) {
+  runs.keeping(() => {
+    var now = hour(8), saved = ""
+    daily_rate: Money = if is_odd_rate { 25 } else { 24 }
+    var alarms = Alarms.new(Terms { allowed: 3h, daily_rate, cap: 5, is_always_on_demurrage })
+    register_invoice(edit alarms)
+
+    // Each report is followed by a wait, and the last is long enough for everything.
+    var waits: List<(Report, Duration)> = [(:notice(0), 0h)]
+    for (report, hours) in reports { waits.push((report, hours * 1h)) }
+    waits.push((:restart, 100h))
+    for (report, wait) in waits {
+      take_in(edit alarms, report, saved)
+      alarms.fire_due_saving(now, snapshot => saved = json.encode(snapshot))
+      owed = alarms.sheet.demurrage(hour(1000))
+      now += wait
+
+      if alarms.next_due(now - wait) is some(due) and due <= now {
+        bills = Charterer.bills.size
+        expect Charterer.bills.last()?.amount != owed
+        expect alarms.sheet.demurrage(due - 1us) < owed and alarms.sheet.demurrage(due) == owed
+        alarms.fire_due(due - 1us)
+        expect Charterer.bills.size == bills
+
+        alarms.fire_due_saving(due, snapshot => saved = json.encode(snapshot))
+        expect Charterer.bills[bills..]
+          == [Bill { amount: owed, cap_time: alarms.sheet.cap_time() }]
+      }
+
+      if alarms.sheet.demurrage(now) == owed {
+        expect Charterer.bills.last()?.amount == owed and alarms.next_due(now) is none
+      }
+    }
   })
 }
