@@ -2,7 +2,6 @@
 
 ## Open questions
 - **Should an expiry action be corrected when only the amount changes?** It isn't, since the spec speaks of a shift. So an alert that said "8,000 is owed" stands, though rain after expiry makes that 3,000. Correcting it would also send corrections to alerts that quoted no amount.
-- **Should a corrected invoice be followed up?** Say that the invoice for 60,000 is corrected to the 53,000 that has accrued so far. Demurrage then runs on, to the cap's new time or to a completion that was logged ahead. Nothing more is sent, since an action never fires again, so the rest isn't billed. A second correction at that time would close the gap.
 - **Does a stoppage pause demurrage too?** The spec says that the clock stops for excluded periods, while many charters say "once on demurrage, always on demurrage". A stoppage pauses demurrage by default, which never fires early or overcharges. The terms can choose the other clause.
 - **Who is "its owner" in "its owner's correction action"?** We read it as the system that registered the action, and not the shipowner. So each action is registered together with its own correction.
 - **What if an action fails?** It may have sent its invoice before it failed, so it counts as fired and isn't run again. The failure goes to the caller. The same holds for a correction, and for one that a cancel cuts short. So a mail outage loses an invoice, and its correction can still go out later. The alternative is to keep it due when its error says that nothing was done.
@@ -16,11 +15,13 @@
 2. Overlapping stoppages are counted only once, and time before notice of readiness never counts against laytime.
 3. Accrued demurrage never exceeds the cap.
 4. An action that has fired is never fired again.
-5. If the time of an action that has fired moves, its owner gets a correction. So does the owner of a cap action whenever the final demurrage changes. Nobody gets one otherwise.
+5. If the time of an action that has fired moves, its owner gets a correction. So does the owner of a cap action whenever the final demurrage changes. Apart from a follow-up (rule 10), nobody gets one otherwise.
 6. An action whose time has come isn't skipped.
 7. A correction isn't sent twice for the same change.
 8. With `fire_due_saving`, nothing is sent before it's saved, and each snapshot has the whole stoppage log. So a crash repeats nothing and fires nothing early, and what it may have lost is named.
 9. No action or correction begins in a task that's canceled or past its deadline. It stays due.
+10. Once demurrage has reached its final amount and a call to fire succeeds, the last amount given to each fired cap action's owner is what's owed. An older snapshot doesn't say what was given, so this starts with that alarm's next correction.
+11. No follow-up is sent early, or twice.
 
 ## Other rules
 - A stoppage includes its start but not its end. So laytime that's used up just as a stoppage begins, or just as the work is completed, has run out.
@@ -29,4 +30,7 @@
 - With no laytime allowed, it runs out at notice. A cap of 0 is reached at expiry, and a rate of 0 never reaches any other.
 - Several shifts between two calls of `fire_due` make one correction, or none if they cancel out.
 - A snapshot may say that the cap is out of sight without saying what demurrage its owner heard, as older ones do. That owner gets one correction, with the amount as it stands.
+- An amount counts as given even if the action or the correction that gave it failed. So a failed correction is still followed up, and a failed follow-up isn't.
+- Demurrage is rounded down to the cent, so a follow-up can be due a little before the completion or the open-ended stoppage that stops it accruing.
+- If the sheet is replaced by one whose terms reach another cap at the same time, a lower cap is corrected at once, and a higher one is followed up.
 - An alarm's name is taken for good. After a restart, one that had fired can only be registered for the same trigger, and its correction waits until it is.

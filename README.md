@@ -36,9 +36,9 @@ Keep one `Alarms` for each port call. It reads no clock and starts no task, so c
 | Call | What it does |
 |-|-|
 | `register(name, trigger, action, correction)` | Adds an alarm for `:expiry` or `:cap`. Both functions may use ports, wait, and fail with an `error.Error`. |
-| `fire_due(now)` | Runs the actions that are due and the corrections that are queued. |
+| `fire_due(now)` | Runs the actions and follow-ups that are due, and the corrections that are queued. |
 | `next_due(now)` | Says when there's next something to run, or none if that waits on the sheet. |
-| `status(name)` | Returns `:pending(time)`, `:fired` or `:correction_queued`. |
+| `status(name)` | Returns `:pending(time)`, `:fired`, `:correction_queued` or `:follow_up(time)`. |
 | `sheet.notice`, `sheet.completion` | Set these to when notice of readiness was given, and when the cargo work ended. |
 | `sheet.log_stoppage(reference, stoppage)` | Logs a stoppage, or replaces the one with that reference, so give each its own. Leave out `until` while it's going on. |
 | `sheet.withdraw_stoppage(reference)` | Takes one back. |
@@ -47,7 +47,8 @@ Keep one `Alarms` for each port call. It reads no clock and starts no task, so c
 - Demurrage is pro rata, rounded down to the cent. Stoppages pause it, unless the terms say `is_always_on_demurrage: true`.
 - An action is corrected when its time moves. If that leaves the cap out of sight, as when the ship turns out to have finished first, a cap action is corrected again each time that the final demurrage changes. Both `was_due` and `due` are then none.
 - An expiry action isn't corrected if only the amount changes. In the example above, rain after expiry would lower the 8000.00 with no correction. So take amounts to bill from a cap action, or from `sheet.demurrage`.
-- A correction gives the demurrage so far. If more accrues afterward, or the time has moved into the future, nothing runs again for that. To act at the new time, register an alarm with a new name.
+- A correction gives the demurrage so far. If a cap action's gave less than the final demurrage, which is what it comes to in the end by the sheet as it stands, one more correction follows as soon as that has accrued. This *follow-up* gives the final amount, and its `was_due` and `due` are the same: the cap's time, or none. It moves with the sheet, and is saved, canceled and allowed to fail like any correction.
+- The action itself never runs again, and an expiry action has no follow-up. To act at a new time of expiry, register an alarm with a new name.
 - If an action or a correction fails, `fire_due` stops with `ActionFailed`, and the next call runs the rest. The one that failed isn't run again, as it may have done its work, so put any retries inside it.
 - If the task is canceled or past its deadline, `fire_due` fails with `Canceled` before it begins another action or correction, and the rest stay due. One that's already running is cut short and isn't run again, so put a send that has to finish inside `as_cleanup`.
 
@@ -71,18 +72,21 @@ A firing is saved before it runs, so a crash can't repeat it, but can lose it. `
 - Only one process should run a port call's alarms at a time.
 - Your save has to be durable when it returns, and one that failed mustn't land after a later one, or a restart could resume from an old snapshot.
 - A save gets up to 5 s past a cancel or a deadline, so that a shutdown loses nothing that hadn't begun.
+- Snapshots from before follow-ups still open, but don't say what amount was last given. So a correction that was sent back then has no follow-up, and you should check those invoices against `sheet.demurrage`.
 
 ## What's proved
 The times and amounts:
 - The time that counts is exactly the microseconds between notice and completion that no stoppage covers. So overlaps count once, and time before notice never does.
-- Demurrage is the daily rate for the time since expiry that counts, which includes stoppages under `is_always_on_demurrage`. It's nothing before expiry, and never exceeds the cap.
+- Demurrage is the daily rate for the time since expiry that counts, which includes stoppages under `is_always_on_demurrage`. It's nothing before expiry, and never exceeds the cap or the final demurrage.
 
 The alarms:
 - No action fires before its time by the sheet as it stands, and the `now` that you pass.
 - An `Alarms` never fires an action twice, even one that fails, and never fires one that had fired in the snapshot that it resumed.
-- A correction runs only for an action that has fired, and only if its time has moved since its owner last heard or, for a cap that's out of sight, the final demurrage has changed. It runs once for that change, even if it fails.
+- A correction runs only for an action that has fired, and only if its time has moved since its owner last heard, a cap action's final demurrage has changed, or it's a follow-up. It runs once for that change, even if it fails.
+- A follow-up runs only for a cap action whose owner was last given less than the final demurrage, and only once that has accrued. It gives that amount, with both times the same.
+- Once demurrage has reached its final amount and `fire_due` succeeds, that's the last amount given to the owner of each cap action that has fired and is registered, unless an older snapshot left the amount unknown.
 - An action or a correction is told its own name and trigger, the right times, and the demurrage that has accrued by `now`. For an action that waits for the cap, that's the cap exactly.
-- When `fire_due` succeeds, every action that's due has fired, and every correction has run. It fails only if one of those does, or with `Canceled`.
+- When `fire_due` succeeds, every action that's due has fired, and every correction and follow-up that's due has run. It fails only if one of those does, or with `Canceled`.
 - `next_due` is the first time at which there's more to do, and `status` agrees with the sheet.
 - `register` refuses a name only if it's taken, and no alarm is dropped or replaced.
 
@@ -99,7 +103,7 @@ Saving, with `fire_due_saving`:
 ## What's only tested
 - The order of firing, which alarm an `ActionFailed` names, and the wording of failures.
 - That a snapshot reads back from JSON as it was, and that whole runs repeat nothing and lose no stoppage, with simulated crashes and lost replies.
-- That however many reports come in late, the last amount that a cap action's owner was given is what's owed, provided that demurrage had stopped accruing by then.
+- That over a whole run of late reports and restarts, the final amount is billed once, as soon as it has accrued.
 - That a new stoppage never brings a time forward or raises the demurrage.
 - That `Canceled` comes only in a canceled task, that nothing begins in one, and that whatever hadn't begun is sent later, even after a restart.
 - That the compiler refuses to copy an `Alarms`, and that `fire_due` handles 100,000 alarms and stoppages. `fire_due_saving` saves the whole port call for each alarm that it runs, so thousands take seconds.

@@ -99,7 +99,7 @@ proof fn every_step_is_forward(start: Moment, stoppages: [Stoppage]) {
   }
 }
 
-proof fn never_runs_back(start: Moment, from: Moment, until: Moment, stoppages: [Stoppage]) {
+pub proof fn never_runs_back(start: Moment, from: Moment, until: Moment, stoppages: [Stoppage]) {
   require from <= until
   decreases (until - from).micros()
   claim ticks(start, from, stoppages) <= ticks(start, until, stoppages)

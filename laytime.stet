@@ -28,8 +28,8 @@ pub type LogError = sheet.LogError
 pub data Firing { name: Text, trigger: Trigger, due: Moment, now: Moment, demurrage: Money }
 
 // What a correction is told. `was_due` is the time that its owner last heard, and `due` is the time
-// by the sheet as it stands. Either is none if no time is in sight. Both are if the cap is still
-// out of sight, and it's the demurrage that has changed.
+// by the sheet as it stands. Either is none if no time is in sight. They're the same if it's only
+// the demurrage that has changed, as in a follow-up.
 pub data Shift {
   name: Text,
   trigger: Trigger,
@@ -42,30 +42,52 @@ pub data Shift {
 pub type Action = later fn(Firing) fails error.Error
 pub type Correction = later fn(Shift) fails error.Error
 
-// A pending action's time is none if it isn't in sight.
-pub type Status = pending(Moment?) | fired | correction_queued
+// A pending action's time is none if it isn't in sight. A follow-up is one more correction, for a
+// cap action whose owner was last given less than the final demurrage. It's due once that accrues.
+pub type Status = pending(Moment?) | fired | correction_queued | follow_up(Moment)
 
 type Alarm { trigger: Trigger, action: Action, correction: Correction }
 
-// An action that has fired, with what its owner last heard. A correction is queued for as long as
-// that differs from what the sheet says, so one that's run is never out of date.
+// An action that has fired, with what its owner last heard. A correction or a follow-up is worked
+// out from how that differs from what the sheet says, so one that's run is never out of date.
 data Fired {
   trigger: Trigger,
   due: Moment?,
   // What the demurrage comes to, if the alarm is for the cap and that's out of sight. There's then
   // no time to move, but a stoppage still changes what an invoice should have said.
   total: Money? = none,
+  // The demurrage that was last given, if the alarm is for the cap. Older snapshots don't say.
+  amount: Amount? = none,
 }
 
-// Returns what the owners of a trigger's alarms would hear from the sheet as it stands.
-fn news(sheet: TimeSheet, trigger: Trigger) -> Fired {
+// What the sheet says of a trigger. For the cap, that includes what the demurrage comes to in the
+// end, and when it gets there.
+data News { trigger: Trigger, due: Moment?, total: Money? = none, total_time: Moment? = none }
+
+fn news(sheet: TimeSheet, trigger: Trigger) -> News {
   claim result.trigger == trigger and result.due == sheet.due(trigger)
-  claim result.total
-    == if trigger == :cap and result.due is none { some(sheet.total_demurrage()) } else { none }
+  claim result.total == if trigger == :cap { some(sheet.total_demurrage()) } else { none }
+  claim if result.total is some(total) and total > 0 {
+    every at: Moment {
+      (result.total_time is some(time) and time <= at) == (sheet.demurrage(at) == total)
+    }
+  }
 
   due = sheet.due(trigger)
-  if trigger == :expiry or due is not none { return Fired { trigger, due } }
-  Fired { trigger, due, total: sheet.total_demurrage() }
+  if trigger == :expiry { return News { trigger, due } }
+  if due is not none {
+    return News { trigger, due, total: sheet.terms.cap, total_time: due }
+  }
+
+  total = sheet.total_demurrage()
+  News { trigger, due, total, total_time: sheet.time_owing(total) }
+}
+
+// Returns what an owner has heard, once they're told this news and the demurrage so far.
+fn News.told(self, demurrage: Amount) -> Fired {
+  if @trigger == :expiry { return Fired { trigger: @trigger, due: @due } }
+  total = if @due is none { @total } else { none }
+  Fired { trigger: @trigger, due: @due, total, amount: demurrage }
 }
 
 // All that has to outlive the process. It has no actions, since those can't be saved.
@@ -186,8 +208,14 @@ pub fn Alarms.status(self, name: Str) -> Status? {
   claim if result is some(status) and @alarms.get(name) is some(alarm) {
     match status {
       :pending(due) => not @fired.has(name) and due == @sheet.due(alarm.trigger)
-      :fired => @fired.get(name) == news(@sheet, alarm.trigger)
-      :correction_queued => @fired.get(name) is some(heard) and heard != news(@sheet, alarm.trigger)
+      :fired => @fired.get(name) is some(heard)
+        and not heard.is_stale(@sheet)
+        and not heard.is_short(@sheet)
+      :correction_queued => @fired.get(name) is some(heard) and heard.is_stale(@sheet)
+      :follow_up(due) => @fired.get(name) is some(heard)
+        and not heard.is_stale(@sheet)
+        and heard.is_short(@sheet)
+        and every at: Moment { (due <= at) == @sheet.is_final(at) }
     }
   }
 
@@ -195,10 +223,25 @@ pub fn Alarms.status(self, name: Str) -> Status? {
   status_of(@fired.get(name), news(@sheet, alarm.trigger))
 }
 
-fn status_of(fired: read Fired?, latest: Fired) -> Status {
-  match fired {
-    none => :pending(latest.due)
-    some(heard) => if heard == latest { :fired } else { :correction_queued }
+fn status_of(fired: read Fired?, latest: News) -> Status {
+  heard = fired else return :pending(latest.due)
+  if heard.due != latest.due { return :correction_queued }
+  total = latest.total else return :fired
+  if heard.due is none and heard.total != total { return :correction_queued }
+  given = heard.amount else return :fired
+
+  // A sheet with other terms can lower the cap without moving its time.
+  if given > total { return :correction_queued }
+  if given < total and latest.total_time is some(time) { :follow_up(time) } else { :fired }
+}
+
+// Returns when an alarm with this status next runs, which is `now` if that's overdue.
+fn Status.next_run(self, now: Moment) -> Moment? {
+  match self {
+    :pending(due) => due.map(time => max(time, now))
+    :follow_up(due) => max(due, now)
+    :correction_queued => now
+    :fired => none
   }
 }
 
@@ -217,22 +260,23 @@ pub fn Alarms.next_due(self, now: Moment) -> Moment? {
 
   latest = Trigger.all.map(trigger => news(@sheet, trigger))
   @alarms
-    .filter_map((name, alarm) => match status_of(@fired.get(name), latest[Int(alarm.trigger)]) {
-      :pending(due) => due.map(time => max(time, now))
-      :correction_queued => some(now)
-      :fired => none
-    })
+    .filter_map(
+      (name, alarm) => status_of(@fired.get(name), latest[Int(alarm.trigger)]).next_run(now)
+    )
     .min()
 }
 
-// Runs each action whose time has come, and each correction that's queued. Alarms for expiry go
-// before those for the cap, and otherwise they're in the order that they were registered.
+// Runs each action or follow-up whose time has come, and each correction that's queued. Alarms for
+// expiry go before those for the cap, and otherwise they're in the order that they were registered.
 //
 // It stops at the first that fails. That one may have done part of its work, so it isn't run again.
 // Call this again to run the rest. It also stops if the task is canceled.
 pub fn Alarms.fire_due(edit self, now: Moment) fails ActionFailed | Canceled uses tasks {
   claim before Alarms.run_due(alarms, at, _) { at == now and is_first_run(alarms, old self) }
-  claim every name: Text { @fired.get(name) == (old self).heard_by(name, is_told(name)) }
+  claim every name: Text {
+    @fired.get(name) == (old self).heard_by(name, is_told(name), now)
+  }
+
   claim identical(@sheet, old @sheet) and identical(@alarms, old @alarms)
   claim if succeeds {
     every name, alarm in @alarms { @is_settled(name, alarm.trigger, now) }
@@ -250,22 +294,30 @@ pub fn Alarms.fire_due(edit self, now: Moment) fails ActionFailed | Canceled use
 pub fn Alarms.fire_due_saving<E>(edit self, now: Moment, save: fn(Snapshot) fails E)
     fails ActionFailed | Canceled | E uses tasks {
   claim before Alarms.run_due(alarms, at, _) { at == now and is_first_run(alarms, old self) }
-  claim every name: Text { @fired.get(name) == (old self).heard_by(name, is_told(name)) }
+  claim every name: Text {
+    @fired.get(name) == (old self).heard_by(name, is_told(name), now)
+  }
+
   claim identical(@sheet, old @sheet) and identical(@alarms, old @alarms)
   claim if succeeds {
     every name, alarm in @alarms { @is_settled(name, alarm.trigger, now) }
   }
 
   // Nothing is sent until the latest snapshot says that it has been.
-  claim before fire(name, firing, _) { is_saved_as_told(name, news(old @sheet, firing.trigger)) }
-  claim before correct(name, shift, _) { is_saved_as_told(name, news(old @sheet, shift.trigger)) }
+  claim before fire(name, firing, _) {
+    is_saved_as_told(name, told_at(old @sheet, firing.trigger, now))
+  }
+
+  claim before correct(name, shift, _) {
+    is_saved_as_told(name, told_at(old @sheet, shift.trigger, now))
+  }
 
   // Each snapshot has the whole sheet, and what each owner has heard or is about to.
   claim before store(snapshot, _) { identical(snapshot.sheet, old @sheet) }
   claim before store(snapshot, _) {
     every name: Text {
       snapshot.fired.get(name)
-        == (old self).heard_by(name, is_told(name) or snapshot.unconfirmed == name)
+        == (old self).heard_by(name, is_told(name) or snapshot.unconfirmed == name, now)
     }
   }
 
@@ -333,14 +385,35 @@ fn Alarms.run_due<E>(edit self, now: Moment, prepare: fn(Alarms, Str, Fired) fai
 
   claim before correct(_, shift, _) { 0 <= shift.demurrage <= (old @sheet).terms.cap }
 
-  // Only an action that had fired is corrected, and only if there's news for its owner.
+  // Only an action that had fired is corrected, and only if there's news for its owner or the rest
+  // of their bill has accrued.
   claim before correct(each, shift, _) {
     (old @fired).get(each) is some(heard)
       and (old @alarms).get(each) is some(alarm)
       and shift.was_due == heard.due
-      and heard != news(old @sheet, alarm.trigger)
+      and heard.needs_correction(old @sheet, now)
       and shift.due == (old @sheet).due(alarm.trigger)
       and correct(name: each) never called
+  }
+
+  // A follow-up gives the final demurrage, so it's never early, and never repeats an amount.
+  claim before correct(each, shift, _) {
+    if (old @fired).get(each) is some(heard) and not heard.is_stale(old @sheet) {
+      shift.trigger == :cap
+        and shift.was_due == shift.due
+        and shift.demurrage == (old @sheet).total_demurrage()
+        and heard.amount is some(given)
+        and given < shift.demurrage
+    }
+  }
+
+  // Once demurrage has stopped accruing, no invoice is left at any other amount.
+  claim if succeeds and @sheet.is_final(now) {
+    every name, alarm in @alarms {
+      if alarm.trigger == :cap and @fired.get(name) is some(heard) and heard.amount is some(given) {
+        given == @sheet.demurrage(now)
+      }
+    }
   }
 
   // What an owner last heard changes only when they're told, and nobody is skipped.
@@ -354,7 +427,10 @@ fn Alarms.run_due<E>(edit self, now: Moment, prepare: fn(Alarms, Str, Fired) fai
 
   demurrage = @sheet.demurrage(now)
   for at, trigger in Trigger.all {
-    invariant every each: Text { @fired.get(each) == (old self).heard_by(each, is_told(each)) }
+    invariant every each: Text {
+      @fired.get(each) == (old self).heard_by(each, is_told(each), now)
+    }
+
     invariant every name, alarm in @alarms {
       if Int(alarm.trigger) < at { @is_settled(name, alarm.trigger, now) }
     }
@@ -365,10 +441,14 @@ fn Alarms.run_due<E>(edit self, now: Moment, prepare: fn(Alarms, Str, Fired) fai
       }
     }
 
-    told = news(@sheet, trigger)
-    due = told.due
+    latest = news(@sheet, trigger)
+    told = latest.told(demurrage)
+    due = latest.due
     for name, alarm in @alarms {
-      invariant every each: Text { @fired.get(each) == (old self).heard_by(each, is_told(each)) }
+      invariant every each: Text {
+        @fired.get(each) == (old self).heard_by(each, is_told(each), now)
+      }
+
       invariant every other, each in @alarms {
         if Int(each.trigger) > at or (each.trigger == trigger and _rest.has(other)) {
           @fired.get(other) == (old @fired).get(other) and correct(name: other) never called
@@ -383,7 +463,7 @@ fn Alarms.run_due<E>(edit self, now: Moment, prepare: fn(Alarms, Str, Fired) fai
 
       if alarm.trigger != trigger { continue }
       if @fired.get(name) is some(heard) {
-        if heard == told { continue }
+        if status_of(heard, latest).next_run(now) != now { continue }
         was_due = heard.due
         unless_canceled(() => prepare(self, name, told))
         @fired[name] = told
@@ -436,9 +516,22 @@ spec fn is_first_run(alarms: Alarms, given: Alarms) -> Bool {
 spec fn is_told(owner: Str) -> Bool { fire(name: owner) called or correct(name: owner) called }
 
 // What an alarm's owner has last heard: the latest news, if they've just been told it.
-spec fn Alarms.heard_by(self, name: Str, is_just_told: Bool) -> Fired? {
-  if is_just_told and @alarms.get(name) is some(alarm) { return news(@sheet, alarm.trigger) }
+spec fn Alarms.heard_by(self, name: Str, is_just_told: Bool, now: Moment) -> Fired? {
+  if is_just_told and @alarms.get(name) is some(alarm) {
+    return told_at(@sheet, alarm.trigger, now)
+  }
+
   @fired.get(name)
+}
+
+spec fn told_at(sheet: TimeSheet, trigger: Trigger, now: Moment) -> Fired {
+  due = sheet.due(trigger)
+  Fired {
+    trigger,
+    due,
+    total: if trigger == :cap and due is none { some(sheet.total_demurrage()) } else { none },
+    amount: if trigger == :cap { some(sheet.demurrage(now)) } else { none },
+  }
 }
 
 spec fn is_saved_as_told(name: Str, told: Fired) -> Bool {
@@ -447,10 +540,26 @@ spec fn is_saved_as_told(name: Str, told: Fired) -> Bool {
     and snapshot.fired.get(name) == told
 }
 
-// Either the alarm's owner has heard the latest news, or it's pending and its time hasn't come.
+// The time has moved since the owner heard it or, for the cap, the final demurrage has.
+spec fn Fired.is_stale(self, sheet: TimeSheet) -> Bool {
+  total = sheet.total_demurrage()
+  is_total_stale = (@due is none and @total != total) or (@amount is some(given) and given > total)
+  @due != sheet.due(@trigger) or (@trigger == :cap and is_total_stale)
+}
+
+// The owner of a cap action was last given less than the final demurrage.
+spec fn Fired.is_short(self, sheet: TimeSheet) -> Bool {
+  @trigger == :cap and @amount is some(given) and given < sheet.total_demurrage()
+}
+
+spec fn Fired.needs_correction(self, sheet: TimeSheet, now: Moment) -> Bool {
+  @is_stale(sheet) or (@is_short(sheet) and sheet.is_final(now))
+}
+
+// Either the alarm's owner has nothing more to hear yet, or it's pending and its time hasn't come.
 spec fn Alarms.is_settled(self, name: Str, trigger: Trigger, now: Moment) -> Bool {
   match @fired.get(name) {
-    some(heard) => heard == news(@sheet, trigger)
+    some(heard) => not heard.needs_correction(@sheet, now)
     none => not @sheet.has_reached(trigger, now)
   }
 }

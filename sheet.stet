@@ -5,7 +5,7 @@
 
 import json { Json }
 import ./clock { Stoppage }
-import ./terms { Money, Terms }
+import ./terms { Amount, Money, Terms }
 
 pub type TimeSheet {
   pub readonly terms: Terms,
@@ -92,7 +92,8 @@ pub fn TimeSheet.demurrage(self, at: Moment) -> Money {
 }
 
 // Returns what the demurrage comes to in the end, by the sheet as it stands.
-internal fn TimeSheet.total_demurrage(self) -> Money {
+internal fn TimeSheet.total_demurrage(self) -> Amount {
+  claim every at: Moment { @demurrage(at) <= result } by { overrun_is_longest_at_end(self, at) }
   claim every at: Moment {
     if at >= (@completion else end_of_time) { result == @demurrage(at) }
   }
@@ -104,7 +105,17 @@ internal fn TimeSheet.total_demurrage(self) -> Money {
 pub fn TimeSheet.cap_time(self) -> Moment? {
   claim every at: Moment { (result is some(time) and time <= at) == @is_capped(at) }
 
-  needed = try @terms.time_to_cap()
+  @time_owing(@terms.cap)
+}
+
+// Returns when demurrage first comes to an amount, which is when it would reach a cap of that much.
+internal fn TimeSheet.time_owing(self, amount: Amount) -> Moment? {
+  claim every at: Moment {
+    (result is some(time) and time <= at)
+      == (@is_expired(at) and @terms.uncapped_cents(@overrun(at)) >= amount.units)
+  }
+
+  needed = try Terms { ..@terms, cap: amount }.time_to_cap()
   if @terms.is_always_on_demurrage {
     expiry = try @expiry()
     return if needed <= @end() - expiry { expiry + needed } else { none }
@@ -155,6 +166,11 @@ pub spec fn TimeSheet.is_capped(self, at: Moment) -> Bool {
   @is_expired(at) and @terms.uncapped_cents(@overrun(at)) >= @terms.cap.units
 }
 
+// Demurrage has reached what it comes to in the end.
+internal spec fn TimeSheet.is_final(self, at: Moment) -> Bool {
+  @demurrage(at) == @total_demurrage()
+}
+
 pub spec fn TimeSheet.has_reached(self, trigger: Trigger, at: Moment) -> Bool {
   match trigger {
     :expiry => @is_expired(at)
@@ -169,4 +185,14 @@ spec fn TimeSheet.differs_only_at(self, reference: Str, before: TimeSheet) -> Bo
     and every other: Text {
       other == reference or @stoppages.get(other) == before.stoppages.get(other)
     }
+}
+
+proof fn overrun_is_longest_at_end(sheet: TimeSheet, at: Moment) {
+  claim 0s <= sheet.overrun(at) <= sheet.overrun(sheet.end())
+  claim sheet.terms.uncapped_cents(sheet.overrun(at))
+    <= sheet.terms.uncapped_cents(sheet.overrun(sheet.end()))
+
+  if sheet.notice is some(notice) {
+    clock.never_runs_back(notice, min(at, sheet.end()), sheet.end(), sheet.stoppages.values())
+  }
 }

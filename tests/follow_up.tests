@@ -1,7 +1,10 @@
 // An invoice that's corrected while demurrage is still accruing is followed up with the rest.
 
-import laytime { Alarms, Money, Shift, Terms }
+import error
+import json
+import laytime { ActionFailed, Alarms, Canceled, Money, Shift, Snapshot, Terms, TimeSheet }
 import runs
+import tasks
 import ../hours { hour, stopped }
 
 // What an alarm's owner was told. A correction has the old time and then the new one.
@@ -38,9 +41,11 @@ fn register(edit alarms: Alarms) {
   )
 }
 
+const usual = Terms { allowed: 72h, daily_rate: 24_000, cap: 60_000 }
+
 // Both alarms fire at hour 132, when the cap is reached. Ten hours of rain are then logged.
 fn rained_on() -> Alarms {
-  var alarms = Alarms.new(Terms { allowed: 72h, daily_rate: 24_000, cap: 60_000 })
+  var alarms = Alarms.new(usual)
   register(edit alarms)
   alarms.sheet.notice = hour(0)
   alarms.fire_due(hour(132))
@@ -54,13 +59,140 @@ test "the rest of a corrected invoice is billed when the cap is reached again" {
   runs.keeping(() => {
     var alarms = rained_on()
     alarms.fire_due(hour(135))
+    expect alarms.status("invoice") == :follow_up(hour(142)) and alarms.status("alert") == :fired
+    expect alarms.next_due(hour(135)) == hour(142) and alarms.next_due(hour(143)) == hour(143)
     alarms.fire_due(hour(142) - 1us)
     expect Desk.letters["invoice"] == first_two
 
     alarms.fire_due(hour(142))
-    expect alarms.next_due(hour(142)) is none
+    expect alarms.status("invoice") == :fired and alarms.next_due(hour(142)) is none
     alarms.fire_due(hour(500))
     expect Desk.letters["invoice"] == first_two + [:correction(hour(142), hour(142), 60_000)]
     expect Desk.letters["alert"] == [:action(60_000), :correction(hour(72), hour(82), 53_000)]
+  })
+}
+
+test "if the ship completes before the cap, the follow-up comes then" {
+  runs.keeping(() => {
+    var alarms = rained_on()
+    alarms.sheet.completion = hour(140)
+    alarms.fire_due(hour(135))
+    expect alarms.next_due(hour(135)) == hour(140)
+    alarms.fire_due(hour(140))
+    expect Desk.letters["invoice"][1..]
+      == [:correction(hour(132), none, 53_000), :correction(none, none, 58_000)]
+  })
+}
+
+test "a follow-up moves with the sheet" {
+  runs.keeping(() => {
+    var alarms = rained_on()
+    alarms.fire_due(hour(135))
+    alarms.sheet.log_stoppage("swell", stopped(136, 139))
+    expect alarms.status("invoice") == :correction_queued
+    alarms.fire_due(hour(140))
+    alarms.fire_due(hour(142))
+    expect Desk.letters["invoice"][2..] == [:correction(hour(142), hour(145), 55_000)]
+    alarms.fire_due(hour(145))
+    expect Desk.letters["invoice"][3..] == [:correction(hour(145), hour(145), 60_000)]
+  })
+}
+
+test "a correction that gives the final amount has no follow-up" {
+  runs.keeping(() => {
+    var alarms = rained_on()
+    alarms.fire_due(hour(135))
+    alarms.sheet.log_stoppage("swell", stopped(136, 139))
+    alarms.fire_due(hour(150))
+    expect alarms.next_due(hour(150)) is none
+    alarms.fire_due(hour(500))
+    expect Desk.letters["invoice"][2..] == [:correction(hour(142), hour(145), 60_000)]
+  })
+}
+
+fn restart(saved: Str) -> Alarms {
+  var alarms = Alarms.resume(json.decode_saved<Snapshot>(saved))
+  register(edit alarms)
+  alarms
+}
+
+test "a follow-up is sent once, whatever restarts come before and after it" {
+  runs.keeping(() => {
+    var alarms = rained_on(), saved = ""
+    for now in [135, 138, 142, 143, 500] {
+      if now is 138 | 143 { alarms = restart(saved) }
+      alarms.fire_due_saving(hour(now), snapshot => saved = json.encode(snapshot))
+      expect Desk.letters["invoice"].size == if now < 142 { 2 } else { 3 }
+      expect json.decode_saved<Snapshot>(saved).unconfirmed is none
+    }
+
+    expect Desk.letters["invoice"] == first_two + [:correction(hour(142), hour(142), 60_000)]
+  })
+}
+
+test "a follow-up stays due in a canceled task, and one that fails isn't run again" {
+  runs.keeping(() => {
+    var alarms = rained_on(), saved = ""
+    alarms.fire_due_saving(hour(135), snapshot => saved = json.encode(snapshot))
+    alarms = Alarms.resume(json.decode_saved<Snapshot>(saved))
+    alarms.register(
+      "invoice",
+      :cap,
+      _ => {},
+      shift => {
+        correct(shift)
+        fail error.other("the line dropped")
+      },
+    )
+
+    tasks.limit_waits(1ms, () => {
+      _ = tasks.sleep(1s)
+      expect alarms.fire_due(hour(142)) fails Canceled {}
+    })
+
+    expect alarms.status("invoice") == :follow_up(hour(142))
+    expect alarms.fire_due(hour(142)) fails ActionFailed {
+      name: "invoice",
+      is_correction: true,
+      ..,
+    }
+
+    alarms.fire_due(hour(500))
+    expect Desk.letters["invoice"] == first_two + [:correction(hour(142), hour(142), 60_000)]
+  })
+}
+
+test "other terms that reach their cap at the same time still correct the amount" {
+  (daily_rate, cap) = each((Money(12_000), Money(30_000)), (Money(48_000), Money(120_000)))
+  runs.keeping(() => {
+    var alarms = rained_on()
+    alarms.sheet = TimeSheet.new(Terms { ..usual, daily_rate, cap })
+    alarms.sheet.notice = hour(0)
+    alarms.fire_due(hour(135))
+    alarms.fire_due(hour(500))
+    expect Desk.letters["invoice"][1..] == [:correction(hour(132), hour(132), cap)]
+  })
+}
+
+// As an earlier release saved it, after the correction at hour 135.
+const older = `{"sheet":{`
+  + `"terms":{"allowed":259200,"daily_rate":24000.00,"cap":60000.00,"is_always_on_demurrage":false},`
+  + `"notice":"1970-01-01T00:00:00.000Z",`
+  + `"stoppages":{"rain":{"from":"1970-01-01T20:00:00.000Z","until":"1970-01-02T06:00:00.000Z"}}},`
+  + `"fired":{"alert":{"trigger":"expiry","due":"1970-01-04T10:00:00.000Z"},`
+  + `"invoice":{"trigger":"cap","due":"1970-01-06T22:00:00.000Z"}}}`
+
+test "a correction in an older snapshot has no follow-up, but the next one does" {
+  runs.keeping(() => {
+    var alarms = restart(older)
+    expect alarms.status("invoice") == :fired and alarms.next_due(hour(135)) is none
+    alarms.fire_due(hour(142))
+    expect Desk.letters.is_empty()
+
+    alarms.sheet.log_stoppage("swell", stopped(136, 139))
+    alarms.fire_due(hour(143))
+    alarms.fire_due(hour(145))
+    expect Desk.letters["invoice"]
+      == [:correction(hour(142), hour(145), 58_000), :correction(hour(145), hour(145), 60_000)]
   })
 }

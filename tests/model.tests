@@ -39,13 +39,15 @@ type Event = fired(Int, Firing) | corrected(Int, Shift) | saved(Text?)
 // How a call to fire the alarms ended.
 type Outcome = done | failed(Text, Flaw) | full
 
-// `total` is what the demurrage came to in the end, when its owner last heard.
+// When its owner last heard, they were given `amount`, and the demurrage came to `total` in the
+// end.
 data ModelAlarm {
   trigger: Trigger,
   flaw: Flaw?,
   has_fired: Bool = false,
   heard: Moment? = none,
   total: Int = 0,
+  amount: Int = 0,
 }
 
 // Demurrage is 1 an hour.
@@ -85,14 +87,17 @@ fn Model.due(self, trigger: Trigger) -> Moment? {
 }
 
 fn Model.status(self, alarm: ModelAlarm) -> Status {
-  due = @due(alarm.trigger)
-  if not alarm.has_fired {
-    :pending(due)
-  } else if alarm.heard == due and (alarm.trigger == :expiry or alarm.total == @totals(horizon).1) {
-    :fired
-  } else {
-    :correction_queued
+  (due, total) = (@due(alarm.trigger), @totals(horizon).1)
+  if not alarm.has_fired { return :pending(due) }
+  if alarm.heard != due or (alarm.trigger == :cap and alarm.total != total) {
+    return :correction_queued
   }
+
+  if alarm.trigger == :expiry or alarm.amount == total { return :fired }
+
+  var accrued_by = 0
+  while @totals(accrued_by).1 < total { accrued_by += 1 }
+  :follow_up(hour(accrued_by))
 }
 
 // Returns what an alarm's owner is owed at an hour, if anything.
@@ -111,6 +116,10 @@ fn Model.news(self, number: Int, at: Int) -> Event? {
         now,
         demurrage,
       })
+    }
+    :follow_up(time) if time <= now => {
+      due = @due(:cap)
+      :corrected(number, Shift { name, trigger, was_due: due, due, now, demurrage })
     }
     else => none
   }
@@ -146,6 +155,7 @@ fn Model.fire(edit self, at: Int, edit store: ModelStore) -> Outcome {
       @alarms[number].has_fired = true
       @alarms[number].heard = @due(trigger)
       @alarms[number].total = @totals(horizon).1
+      @alarms[number].amount = @totals(at).1
       @save(edit store, "{number}")
       @events.push(event)
       ran: Flaw = if event is :fired(_, _) { :action } else { :correction }
