@@ -163,31 +163,18 @@ test "a snapshot with a damaged name isn't read as if that part were missing" {
   expect load() fails json.Error { .. }
 }
 
-port Doubts {
-  note(name: Text)
-}
+// Says whether a desk that restarts now would be warned of an alarm.
+fn is_in_doubt(name: Str) -> Bool { load() is some(snapshot) and snapshot.unconfirmed == name }
 
-fn note_doubt() {
-  if load() is some(snapshot) and snapshot.unconfirmed is some(name) { Doubts.note(name) }
-}
-
-// Carries on from the last snapshot, and notes any alarm that it leaves in doubt.
+// Carries on from the last snapshot.
 fn work() {
-  note_doubt()
   runs.keeping(() => {
     var alarms = start()
     alarms.fire_due_saving(hour(200), save)
   })
 }
 
-shared type FakeDoubts { names: Set<Text> = Set() }
-
-FakeDoubts is Doubts {
-  fn note(edit self, name: Text) { @names.add(name) }
-}
-
-test "whatever crashes, nothing is sent twice, and what may be lost is named"
-    with Doubts = FakeDoubts {} {
+test "whatever crashes, nothing is sent twice, and what may be lost is named" {
   simulate(() => sim.with_crashes(() => {
     work() catch _ {}
   }))
@@ -195,13 +182,12 @@ test "whatever crashes, nothing is sent twice, and what may be lost is named"
   work()
   for name in ["alert", "invoice"] {
     times = World.sent.count(line => line == name)
-    expect times == 1 or (times == 0 and Doubts.names.has(name))
+    expect times == 1 or (times == 0 and is_in_doubt(name))
   }
 }
 
 // Takes in a late report of wind, which moves "alert". "broker" is new, and is overdue.
 fn report_wind() {
-  note_doubt()
   runs.keeping(() => {
     var alarms = start()
     alarms.register("broker", :expiry, _ => send("broker"), _ => send("broker corrected"))
@@ -210,8 +196,7 @@ fn report_wind() {
   })
 }
 
-test "whatever crashes, no correction is sent twice, and no stoppage is forgotten"
-    with Doubts = FakeDoubts {} {
+test "whatever crashes, no correction is sent twice, and no stoppage is forgotten" {
   // Only the snapshots know of the rain. Without it, "invoice" would be due by hour 150.
   runs.keeping(() => {
     var alarms = start()
@@ -228,6 +213,6 @@ test "whatever crashes, no correction is sent twice, and no stoppage is forgotte
   expect World.sent[1..].all(line => line == "alert corrected" or line == "broker")
   for (name, news) in [("alert", "alert corrected"), ("broker", "broker")] {
     times = World.sent.count(line => line == news)
-    expect times == 1 or (times == 0 and Doubts.names.has(name))
+    expect times == 1 or (times == 0 and is_in_doubt(name))
   }
 }
