@@ -5,7 +5,7 @@
 - **Does a stoppage pause demurrage too?** The spec says that the clock stops for excluded periods, while many charters say "once on demurrage, always on demurrage". A stoppage pauses demurrage by default, which never fires early or overcharges. The terms can choose the other clause.
 - **Who is "its owner" in "its owner's correction action"?** We read it as the system that registered the action, and not the shipowner. So each action is registered together with its own correction.
 - **What if an action fails?** It may have sent its invoice before it failed, so it counts as fired and isn't run again. The failure goes to the caller. The same holds for a correction, and for one that a cancel cuts short. So a mail outage loses an invoice, and its correction can still go out later. The alternative is to keep it due when its error says that nothing was done.
-- **Should `unconfirmed` last until someone acknowledges it?** The first save after a restart clears it, and it doesn't say whether the action or a correction is in doubt. So a caller who doesn't look never learns that an invoice may be lost.
+- **Is a send in doubt if a cancel comes while it runs, but it returns without failing?** It isn't, since it has said that it's done, as one inside `as_cleanup` would. So an action that hides its own failure is never listed. Listing every send that a cancel overlaps would also list those that went out.
 - **Should reusing a stoppage's reference be refused?** It replaces the earlier stoppage, which is how to amend one. So two showers that are both logged as "rain" count as the second alone, and actions fire early. The alternative is a separate call to amend.
 - **Should the package stop two processes from resuming one snapshot?** Both would send the invoice. That's left to the caller, as is the order in which saves land. Stopping it would take a version in each snapshot, and a store that checks it.
 - **When does the clock stop for good?** The spec doesn't say, but a ship that finished in time mustn't be invoiced. So the completion of cargo work can be logged, and nothing counts after it.
@@ -22,6 +22,7 @@
 9. No action or correction begins in a task that's canceled or past its deadline. It stays due.
 10. Once demurrage has reached its final amount and a call to fire succeeds, the last amount given to each fired cap action's owner is what's owed. An older snapshot doesn't say what was given, so this starts with that alarm's next correction.
 11. No follow-up is sent early, or twice.
+12. A send that may have been lost stays listed until someone acknowledges it. Nothing on the list is run again, and the list holds nothing up.
 
 ## Other rules
 - A stoppage includes its start but not its end. So laytime that's used up just as a stoppage begins, or just as the work is completed, has run out.
@@ -33,4 +34,6 @@
 - An amount counts as given even if the action or the correction that gave it failed. So a failed correction is still followed up, and a failed follow-up isn't.
 - Demurrage is rounded down to the cent, so a follow-up can be due a little before the completion or the open-ended stoppage that stops it accruing.
 - If the sheet is replaced by one whose terms reach another cap at the same time, a lower cap is corrected at once, and a higher one is followed up.
+- A snapshot is saved before a send and not straight after it. So after a crash, the list may name a send that did go out, or one whose acknowledgment hadn't been saved yet.
+- An alarm can be acknowledged after a restart without being registered again.
 - An alarm's name is taken for good. After a restart, one that had fired can only be registered for the same trigger, and its correction waits until it is.

@@ -39,6 +39,8 @@ Keep one `Alarms` for each port call. It reads no clock and starts no task, so c
 | `fire_due(now)` | Runs the actions and follow-ups that are due, and the corrections that are queued. |
 | `next_due(now)` | Says when there's next something to run, or none if that waits on the sheet. |
 | `status(name)` | Returns `:pending(time)`, `:fired`, `:correction_queued` or `:follow_up(time)`. |
+| `doubts` | Lists the sends that may have been lost, oldest first. Each has the alarm's `name`, and a `send` of `:action` or `:correction`. |
+| `acknowledge(name)` | Clears that alarm's doubts, and runs nothing. It fails with `NotInDoubt` if there are none. |
 | `sheet.notice`, `sheet.completion` | Set these to when notice of readiness was given, and when the cargo work ended. |
 | `sheet.log_stoppage(reference, stoppage)` | Logs a stoppage, or replaces the one with that reference, so give each its own. Leave out `until` while it's going on. |
 | `sheet.withdraw_stoppage(reference)` | Takes one back. |
@@ -50,7 +52,8 @@ Keep one `Alarms` for each port call. It reads no clock and starts no task, so c
 - A correction gives the demurrage so far. If a cap action's gave less than the final demurrage, which is what it comes to in the end by the sheet as it stands, one more correction follows as soon as that has accrued. This *follow-up* gives the final amount, and its `was_due` and `due` are the same: the cap's time, or none. It moves with the sheet, and is saved, canceled and allowed to fail like any correction.
 - The action itself never runs again, and an expiry action has no follow-up. To act at a new time of expiry, register an alarm with a new name.
 - If an action or a correction fails, `fire_due` stops with `ActionFailed`, and the next call runs the rest. The one that failed isn't run again, as it may have done its work, so put any retries inside it.
-- If the task is canceled or past its deadline, `fire_due` fails with `Canceled` before it begins another action or correction, and the rest stay due. One that's already running is cut short and isn't run again, so put a send that has to finish inside `as_cleanup`.
+- What failed joins `doubts`, unless it's already there, and stays until you acknowledge it. That holds nothing up, so the correction of a lost invoice still goes out.
+- If the task is canceled or past its deadline, `fire_due` fails with `Canceled` before it begins another action or correction, and the rest stay due. One that's already running is cut short and isn't run again, and joins `doubts` if it fails. So put a send that has to finish inside `as_cleanup`.
 
 ### Restarts
 `fire_due` only remembers in memory. If your program may restart during a port call, save as you fire:
@@ -62,17 +65,16 @@ alarms.fire_due_saving(now, snapshot => io.save("call.json", json.encode(snapsho
 After the restart, resume, and then register the same alarms under the same names:
 
 ```stet
-snapshot = json.decode_saved<laytime.Snapshot>(io.read("call.json"))
-if snapshot.unconfirmed is some(name) { Log.line("check whether {name} was sent") }
-var alarms = Alarms.resume(snapshot)
+var alarms = Alarms.resume(json.decode_saved<laytime.Snapshot>(io.read("call.json")))
+for doubt in alarms.doubts { Log.line("check whether {doubt.name} was sent ({doubt.send})") }
 ```
 
-A firing is saved before it runs, so a crash can't repeat it, but can lose it. `unconfirmed` names the alarm whose action or correction is in doubt. Look at it before you fire again, since the next save clears it.
+A firing is saved before it runs, so a crash can't repeat it, but can lose it. The snapshot's `unconfirmed` names that alarm, and resuming adds it to `doubts`. Every snapshot has the doubts as they stand, so call `fire_due_saving` after `acknowledge` to save that.
 - Read with `decode_saved`. It refuses a field that it doesn't know, where `decode` would skip it and could lose the stoppage log.
 - Only one process should run a port call's alarms at a time.
 - Your save has to be durable when it returns, and one that failed mustn't land after a later one, or a restart could resume from an old snapshot.
 - A save gets up to 5 s past a cancel or a deadline, so that a shutdown loses nothing that hadn't begun.
-- Snapshots from before follow-ups still open, but don't say what amount was last given. So a correction that was sent back then has no follow-up, and you should check those invoices against `sheet.demurrage`.
+- Snapshots from before follow-ups and doubts still open. Their unconfirmed name joins `doubts` with a `send` of `:unknown`. They don't say what amount was last given. So a correction that was sent back then has no follow-up, and you should check those invoices against `sheet.demurrage`.
 
 ## What's proved
 The times and amounts:
@@ -89,11 +91,14 @@ The alarms:
 - When `fire_due` succeeds, every action that's due has fired, and every correction and follow-up that's due has run. It fails only if one of those does, or with `Canceled`.
 - `next_due` is the first time at which there's more to do, and `status` agrees with the sheet.
 - `register` refuses a name only if it's taken, and no alarm is dropped or replaced.
+- An action or a correction that fails goes on the end of `doubts`, with its name and which it was, unless it's there already. Firing changes the list in no other way.
+- Only `acknowledge` takes a doubt off the list. It takes exactly that alarm's, changes nothing else, runs nothing, and fails only if there are none.
 
 Saving, with `fire_due_saving`:
 - All of the above holds, except that it also fails if a save does.
 - No action or correction runs until a snapshot that records it has been saved.
-- Each snapshot has the whole sheet, and what each owner has heard. The alarm that it leaves in doubt was due. When the call succeeds, the last snapshot is up to date and leaves none in doubt.
+- Each snapshot has the whole sheet, the doubts, and what each owner has heard. The alarm that it leaves unconfirmed was due. When the call succeeds, the last snapshot is up to date and leaves none unconfirmed.
+- While an action or a correction runs, the last snapshot leaves it unconfirmed, and that call saves no other if it fails. `resume` keeps a snapshot's doubts, and adds what it left unconfirmed.
 
 ### Where the proofs stop
 - A proof can't count the calls of a later function. So the rules in laytime.stet are about the helpers `fire`, `correct` and `store`, and proved.stet shows that each calls the function that it's handed exactly once. That they're handed the alarm's own function, or your `save`, and that nothing else calls those, is only tested.
@@ -102,11 +107,11 @@ Saving, with `fire_due_saving`:
 
 ## What's only tested
 - The order of firing, which alarm an `ActionFailed` names, and the wording of failures.
-- That a snapshot reads back from JSON as it was, and that whole runs repeat nothing and lose no stoppage, with simulated crashes and lost replies.
+- That a snapshot reads back from JSON as it was, and that whole runs repeat nothing, lose no stoppage and end with every lost send in doubt, with simulated crashes and lost replies.
 - That over a whole run of late reports and restarts, the final amount is billed once, as soon as it has accrued.
 - That a new stoppage never brings a time forward or raises the demurrage.
-- That `Canceled` comes only in a canceled task, that nothing begins in one, and that whatever hadn't begun is sent later, even after a restart.
-- That the compiler refuses to copy an `Alarms`, and that `fire_due` handles 100,000 alarms and stoppages. `fire_due_saving` saves the whole port call for each alarm that it runs, so thousands take seconds.
+- That `Canceled` comes only in a canceled task, that nothing begins in one, and that whatever hadn't begun isn't in doubt and is sent later, even after a restart.
+- That the compiler refuses to copy an `Alarms` or to edit its doubts, and that `fire_due` handles 100,000 alarms and stoppages. `fire_due_saving` saves the whole port call for each alarm that it runs, so thousands take seconds.
 
 Generated port calls, with failures and restarts, are also compared with a model that counts hour by hour.
 

@@ -90,13 +90,21 @@ fn News.told(self, demurrage: Amount) -> Fired {
   Fired { trigger: @trigger, due: @due, total, amount: demurrage }
 }
 
+// Which of an alarm's functions is meant. Older snapshots don't say.
+pub type Send = action | correction | unknown
+
+// An action or a correction that may or may not have done its work, and won't be run again.
+pub data Doubt { name: Text, send: Send }
+
 // All that has to outlive the process. It has no actions, since those can't be saved.
 pub type Snapshot {
   sheet: TimeSheet,
   fired: Map<Text, Fired>,
-  // The alarm whose action or correction was about to run when this was saved. If that's so of the
-  // last one saved, it may or may not have done its work, and it won't be run again.
+  doubts: List<Doubt> = [],
+  // The alarm whose action or correction was about to run when this was saved, and which of the two
+  // it was. If this snapshot is resumed, that joins the doubts.
   pub readonly unconfirmed: Text? = none,
+  unconfirmed_send: Send = :unknown,
 }
 
 pub Snapshot is Json { is_saved = true }
@@ -108,6 +116,8 @@ pub unique type Alarms {
   pub sheet: TimeSheet,
   alarms: Map<Text, Alarm> = Map(),
   fired: Map<Text, Fired> = Map(),
+  // What may never have been sent, oldest first. Each stays until its alarm is acknowledged.
+  pub readonly doubts: List<Doubt> = [],
 }
   // A correction compares two times for the same trigger, even after a restart.
   claim every name, alarm in @alarms {
@@ -131,6 +141,11 @@ pub unique type Alarms {
     }
   }
 
+  // Nothing else forgets a doubt.
+  claim every method except [acknowledge] {
+    every doubt in old @doubts { @doubts.has(doubt) }
+  }
+
 // The rules on `run_due` cover every action and correction.
 claim never uses fire except [Alarms.run_due]
 claim never uses correct except [Alarms.run_due]
@@ -139,6 +154,12 @@ pub data NameTaken { name: Text }
 
 NameTaken is Shown {
   fn text(self) -> Text { "there's already an alarm named {@name}" }
+}
+
+pub data NotInDoubt { name: Text }
+
+NotInDoubt is Shown {
+  fn text(self) -> Text { "nothing is in doubt for an alarm named {@name}" }
 }
 
 pub data ActionFailed { name: Text, is_correction: Bool, cause: error.Error }
@@ -162,7 +183,7 @@ Canceled is Shown {
 pub fn Alarms.new(terms: Terms) -> Alarms {
   claim result.sheet.terms == terms and result.sheet.stoppages.is_empty()
   claim result.sheet.notice is none and result.sheet.completion is none
-  claim result.alarms.is_empty() and result.fired.is_empty()
+  claim result.alarms.is_empty() and result.fired.is_empty() and result.doubts.is_empty()
 
   Alarms { sheet: TimeSheet.new(terms) }
 }
@@ -171,8 +192,17 @@ pub fn Alarms.new(terms: Terms) -> Alarms {
 // fired won't fire again.
 pub fn Alarms.resume(snapshot: Snapshot) -> Alarms {
   claim identical(result.sheet, snapshot.sheet) and identical(result.fired, snapshot.fired)
+  claim result.doubts == match snapshot.unconfirmed {
+    some(name) => with_doubt(snapshot.doubts, name, snapshot.unconfirmed_send)
+    none => snapshot.doubts
+  }
 
-  Alarms { sheet: snapshot.sheet, fired: snapshot.fired }
+  var doubts = snapshot.doubts
+  if snapshot.unconfirmed is some(name) {
+    doubts.push_unique(Doubt { name, send: snapshot.unconfirmed_send })
+  }
+
+  Alarms { sheet: snapshot.sheet, fired: snapshot.fired, doubts }
 }
 
 // Registers an action, and the correction to run if the sheet shifts it after it has fired. If its
@@ -195,11 +225,23 @@ pub fn Alarms.register(
     identical(@alarms, old @alarms)
   }
 
-  claim identical(@sheet, old @sheet) and identical(@fired, old @fired)
+  claim identical(@sheet, old @sheet) and identical(@fired, old @fired) and @doubts == old @doubts
 
   fired_for_another = @fired.get(name) is some(heard) and heard.trigger != trigger
   if @alarms.has(name) or fired_for_another { fail NameTaken { name } }
   @alarms[name] = Alarm { trigger, action, correction }
+}
+
+// Takes an alarm's entries off the list of doubts, once someone has looked into them. The next
+// snapshot records that.
+pub fn Alarms.acknowledge(edit self, name: Str) fails NotInDoubt {
+  claim succeeds == any doubt in old @doubts { doubt.name == name }
+  claim @doubts == (old @doubts).filter(doubt => doubt.name != name)
+  claim identical(@sheet, old @sheet) and identical(@alarms, old @alarms)
+  claim identical(@fired, old @fired) and fire never called and correct never called
+
+  if not @doubts.any(doubt => doubt.name == name) { fail NotInDoubt { name } }
+  @doubts.retain(doubt => doubt.name != name)
 }
 
 // Returns none if no alarm has this name.
@@ -269,8 +311,8 @@ pub fn Alarms.next_due(self, now: Moment) -> Moment? {
 // Runs each action or follow-up whose time has come, and each correction that's queued. Alarms for
 // expiry go before those for the cap, and otherwise they're in the order that they were registered.
 //
-// It stops at the first that fails. That one may have done part of its work, so it isn't run again.
-// Call this again to run the rest. It also stops if the task is canceled.
+// It stops at the first that fails. That one may have done part of its work, so it isn't run again,
+// and joins the doubts. Call this again to run the rest. It also stops if the task is canceled.
 pub fn Alarms.fire_due(edit self, now: Moment) fails ActionFailed | Canceled uses tasks {
   claim before Alarms.run_due(alarms, at, _) { at == now and is_first_run(alarms, old self) }
   claim every name: Text {
@@ -282,6 +324,7 @@ pub fn Alarms.fire_due(edit self, now: Moment) fails ActionFailed | Canceled use
     every name, alarm in @alarms { @is_settled(name, alarm.trigger, now) }
   }
 
+  claim adds_only_what_failed(old @doubts, @doubts)
   claim fails == (fire failed or correct failed or fail_if_canceled failed)
 
   @run_due(now, (_, _, _) => {})
@@ -305,15 +348,16 @@ pub fn Alarms.fire_due_saving<E>(edit self, now: Moment, save: fn(Snapshot) fail
 
   // Nothing is sent until the latest snapshot says that it has been.
   claim before fire(name, firing, _) {
-    is_saved_as_told(name, told_at(old @sheet, firing.trigger, now))
+    is_saved_as_told(name, :action, told_at(old @sheet, firing.trigger, now))
   }
 
   claim before correct(name, shift, _) {
-    is_saved_as_told(name, told_at(old @sheet, shift.trigger, now))
+    is_saved_as_told(name, :correction, told_at(old @sheet, shift.trigger, now))
   }
 
-  // Each snapshot has the whole sheet, and what each owner has heard or is about to.
+  // Each snapshot has the whole sheet, every doubt, and what each owner has heard or is about to.
   claim before store(snapshot, _) { identical(snapshot.sheet, old @sheet) }
+  claim before store(snapshot, _) { snapshot.doubts == old @doubts }
   claim before store(snapshot, _) {
     every name: Text {
       snapshot.fired.get(name)
@@ -328,7 +372,11 @@ pub fn Alarms.fire_due_saving<E>(edit self, now: Moment, save: fn(Snapshot) fail
     }
   }
 
-  // The last snapshot is up to date, and leaves nothing in doubt.
+  // Nothing is saved after a send that fails, so the snapshot that names it stays the last.
+  claim before store(_, _) { not (fire failed or correct failed) }
+  claim adds_only_what_failed(old @doubts, @doubts)
+
+  // The last snapshot is up to date, and leaves nothing unconfirmed.
   claim if succeeds or (fails Canceled) {
     last store(snapshot, _) returned _
       and identical(snapshot.fired, @fired)
@@ -338,17 +386,21 @@ pub fn Alarms.fire_due_saving<E>(edit self, now: Moment, save: fn(Snapshot) fail
   claim fails == (fire failed or correct failed or store failed or fail_if_canceled failed)
 
   @run_due(now, (alarms, name, heard) => {
-    var snapshot = Snapshot { sheet: alarms.sheet, fired: alarms.fired, unconfirmed: name }
+    var snapshot = alarms.snapshot()
+    snapshot.unconfirmed = name
+    snapshot.unconfirmed_send = if alarms.fired.has(name) { :correction } else { :action }
     snapshot.fired[name] = heard
     store(snapshot, save)
   }) catch Canceled(canceled) {
     // The last snapshot may record something that now won't run.
-    store(Snapshot { sheet: @sheet, fired: @fired }, save)
+    store(@snapshot(), save)
     fail canceled
   }
 
-  store(Snapshot { sheet: @sheet, fired: @fired }, save)
+  store(@snapshot(), save)
 }
+
+fn Alarms.snapshot(self) -> Snapshot { Snapshot { sheet: @sheet, fired: @fired, doubts: @doubts } }
 
 // `prepare` is shown each entry before it goes into `fired`, and stops the run if it fails.
 fn Alarms.run_due<E>(edit self, now: Moment, prepare: fn(Alarms, Str, Fired) fails E)
@@ -422,11 +474,13 @@ fn Alarms.run_due<E>(edit self, now: Moment, prepare: fn(Alarms, Str, Fired) fai
     every name, alarm in @alarms { @is_settled(name, alarm.trigger, now) }
   }
 
+  claim adds_only_what_failed(old @doubts, @doubts)
   claim (fails ActionFailed) == (fire failed or correct failed)
   claim identical(@sheet, old @sheet) and identical(@alarms, old @alarms)
 
   demurrage = @sheet.demurrage(now)
   for at, trigger in Trigger.all {
+    invariant identical(@doubts, old @doubts) and not (fire failed or correct failed)
     invariant every each: Text {
       @fired.get(each) == (old self).heard_by(each, is_told(each), now)
     }
@@ -445,6 +499,7 @@ fn Alarms.run_due<E>(edit self, now: Moment, prepare: fn(Alarms, Str, Fired) fai
     told = latest.told(demurrage)
     due = latest.due
     for name, alarm in @alarms {
+      invariant identical(@doubts, old @doubts) and not (fire failed or correct failed)
       invariant every each: Text {
         @fired.get(each) == (old self).heard_by(each, is_told(each), now)
       }
@@ -467,11 +522,19 @@ fn Alarms.run_due<E>(edit self, now: Moment, prepare: fn(Alarms, Str, Fired) fai
         was_due = heard.due
         unless_canceled(() => prepare(self, name, told))
         @fired[name] = told
-        correct(name, Shift { name, trigger, was_due, due, now, demurrage }, alarm.correction)
+        shift = Shift { name, trigger, was_due, due, now, demurrage }
+        correct(name, shift, alarm.correction) catch failure {
+          @doubts.push_unique(Doubt { name, send: :correction })
+          fail failure
+        }
       } else if due is some(time) and time <= now {
         unless_canceled(() => prepare(self, name, told))
         @fired[name] = told
-        fire(name, Firing { name, trigger, due: time, now, demurrage }, alarm.action)
+        firing = Firing { name, trigger, due: time, now, demurrage }
+        fire(name, firing, alarm.action) catch failure {
+          @doubts.push_unique(Doubt { name, send: :action })
+          fail failure
+        }
       }
     }
   }
@@ -534,10 +597,22 @@ spec fn told_at(sheet: TimeSheet, trigger: Trigger, now: Moment) -> Fired {
   }
 }
 
-spec fn is_saved_as_told(name: Str, told: Fired) -> Bool {
+spec fn is_saved_as_told(name: Str, send: Send, told: Fired) -> Bool {
   last store(snapshot, _) returned _
     and snapshot.unconfirmed == name
+    and snapshot.unconfirmed_send == send
     and snapshot.fired.get(name) == told
+}
+
+spec fn with_doubt(doubts: [Doubt], name: Str, send: Send) -> [Doubt] {
+  doubt = Doubt { name, send }
+  if doubts.has(doubt) { doubts } else { doubts + [doubt] }
+}
+
+spec fn adds_only_what_failed(earlier: [Doubt], doubts: [Doubt]) -> Bool {
+  (fire failed or correct failed or doubts == earlier)
+    and (every fire(name, _, _) failed _ { doubts == with_doubt(earlier, name, :action) })
+    and (every correct(name, _, _) failed _ { doubts == with_doubt(earlier, name, :correction) })
 }
 
 // The time has moved since the owner heard it or, for the cap, the final demurrage has.

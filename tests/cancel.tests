@@ -2,7 +2,7 @@
 
 import error
 import json
-import laytime { Alarms, Canceled, Snapshot, Terms }
+import laytime { Alarms, Canceled, Doubt, Snapshot, Terms }
 import runs
 import sim
 import tasks
@@ -13,14 +13,17 @@ data Attempt { name: Text, is_hopeless: Bool }
 
 port World {
   note(attempt: Attempt)
+  lose(name: Text)
   save(text: Text)
   load() -> Text
 }
 
-shared type FakeWorld { attempts: List<Attempt> = [], saved: Text = "" }
+shared type FakeWorld { attempts: List<Attempt> = [], lost: List<Text> = [], saved: Text = "" }
 
 FakeWorld is World {
   fn note(edit self, attempt: Attempt) { @attempts.push(attempt) }
+
+  fn lose(edit self, name: Text) { @lost.push(name) }
 
   fn save(edit self, text: Text) { @saved = text }
 
@@ -44,8 +47,16 @@ fn save(snapshot: Snapshot) {
 fn send(name: Text, is_quiet: Bool) {
   World.note(Attempt { name, is_hopeless: tasks.is_canceled() })
   wait(4ms) catch cause {
-    if not is_quiet { fail cause }
+    if not is_quiet {
+      World.lose(name)
+      fail cause
+    }
   }
+}
+
+fn doubt_about(line: Str) -> Doubt {
+  if line == "alert corrected" { return Doubt { name: "alert", send: :correction } }
+  Doubt { name: line, send: :action }
 }
 
 fn register(edit alarms: Alarms, is_quiet: Bool) {
@@ -85,7 +96,7 @@ test "wherever fire_due is stopped, everything gets one real chance to be sent" 
     var alarms = behindhand(is_quiet)
     stop_after(ms * 1ms, stop, () => alarms.fire_due(hour(200)) catch _ {})
     alarms.fire_due(hour(200))
-    expect World.attempts == once_each
+    expect World.attempts == once_each and alarms.doubts == World.lost.map(doubt_about)
   })
 }
 
@@ -100,7 +111,7 @@ test "wherever a shutdown stops fire_due_saving, the restart sends the rest" {
     expect after.sheet == before.sheet
     register(edit after, is_quiet)
     after.fire_due_saving(hour(200), save)
-    expect World.attempts == once_each
+    expect World.attempts == once_each and after.doubts == World.lost.map(doubt_about)
   })
 }
 
@@ -116,7 +127,7 @@ test "a call in a canceled task says so, and leaves nothing in doubt" {
       ) fails Canceled {}
     })
 
-    expect doubts == [none] and World.attempts == []
+    expect doubts == [none] and alarms.doubts == [] and World.attempts == []
     expect alarms.status("alert") == :correction_queued
   })
 }

@@ -2,9 +2,10 @@
 
 import error
 import json
-import laytime { ActionFailed, Alarms, Snapshot, Terms }
+import laytime { ActionFailed, Alarms, Canceled, Doubt, NotInDoubt, Snapshot, Terms }
 import runs
-import ../hours { hour }
+import tasks
+import ../hours { hour, stopped }
 
 port World {
   note(line: Text)
@@ -54,12 +55,117 @@ fn berthed(failing: Str = "") -> Alarms {
   alarms
 }
 
-test "an invoice that failed is still in doubt after the next call and a restart" {
+fn restart() -> Alarms {
+  var alarms = Alarms.resume(load())
+  register(edit alarms)
+  alarms
+}
+
+test "an invoice that failed stays in doubt until it's acknowledged" {
   runs.keeping(() => {
+    lost = [Doubt { name: "invoice", send: :action }]
     var alarms = berthed(failing: "invoice")
     expect alarms.fire_due_saving(hour(132), save) fails ActionFailed { name: "invoice", .. }
+    expect alarms.doubts == lost and restart().doubts == lost
     alarms.fire_due_saving(hour(132), save)
-    expect World.lines == ["invoice", "broker"]
-    expect load().unconfirmed == "invoice"
+    expect World.lines == ["invoice", "broker"] and alarms.doubts == lost
+
+    alarms = restart()
+    expect alarms.doubts == lost
+    alarms.sheet.log_stoppage("rain", stopped(20, 30))
+    alarms.fire_due_saving(hour(150), save)
+    expect alarms.acknowledge("broker") fails NotInDoubt { name: "broker" }
+    expect alarms.doubts == lost
+
+    alarms.acknowledge("invoice")
+    alarms.fire_due_saving(hour(150), save)
+    alarms = restart()
+    expect alarms.doubts == []
+    expect alarms.acknowledge("invoice") fails NotInDoubt { name: "invoice" }
+    expect World.lines
+      == ["invoice", "broker", "invoice corrected to 60000.00", "broker corrected to 60000.00"]
+  })
+}
+
+test "without saving, doubts are listed oldest first and once each, and are cleared by alarm" {
+  runs.keeping(() => {
+    var alarms = berthed(failing: "invoice")
+    alarms.register("fax", :expiry, _ => send("fax", true), _ => send("fax corrected", true))
+    for until in [20, 20, 25, 30] {
+      alarms.sheet.log_stoppage("rain", stopped(20, until))
+      expect alarms.fire_due(hour(200)) fails ActionFailed { .. }
+    }
+
+    expect World.lines == ["fax", "invoice", "fax corrected", "fax corrected"]
+    expect alarms.doubts == [
+      Doubt { name: "fax", send: :action },
+      Doubt { name: "invoice", send: :action },
+      Doubt { name: "fax", send: :correction },
+    ]
+
+    alarms.acknowledge("fax")
+    expect alarms.doubts == [Doubt { name: "invoice", send: :action }]
+  })
+}
+
+data Crashed {}
+
+test "a correction that a crash may have lost stays in doubt, and is still followed up" {
+  runs.keeping(() => {
+    lost = [Doubt { name: "invoice", send: :correction }]
+    var alarms = berthed()
+    alarms.fire_due_saving(hour(132), save)
+    alarms.sheet.log_stoppage("rain", stopped(20, 30))
+    expect alarms.fire_due_saving(hour(135), snapshot => {
+      save(snapshot)
+      fail Crashed {}
+    }) fails Crashed {}
+
+    alarms = restart()
+    expect alarms.doubts == lost
+    for now in [136, 137] { alarms.fire_due_saving(hour(now), save) }
+    alarms = restart()
+    expect alarms.doubts == lost and alarms.next_due(hour(137)) == hour(142)
+    alarms.fire_due_saving(hour(142), save)
+    expect World.lines.filter(line => line.starts_with("invoice"))
+      == ["invoice", "invoice corrected to 60000.00"]
+    expect alarms.doubts == lost
+  })
+}
+
+test "an invoice that a cancel stops during its save isn't in doubt, and is still due" {
+  runs.keeping(() => {
+    var alarms = berthed()
+    expect tasks.cancel_when(
+      () => alarms.fire_due_saving(hour(132), snapshot => {
+        save(snapshot)
+        _ = tasks.sleep(2s)
+      }),
+      () => _ = tasks.sleep(1s),
+    ) fails Canceled {}
+
+    expect World.lines == [] and alarms.doubts == []
+    expect alarms.status("invoice") == :pending(hour(132))
+    alarms = restart()
+    expect alarms.doubts == [] and alarms.status("invoice") == :pending(hour(132))
+  })
+}
+
+// As an earlier release saved it, just before the invoice's action.
+const older = `{"sheet":{`
+  + `"terms":{"allowed":259200,"daily_rate":24000.00,"cap":60000.00,"is_always_on_demurrage":false},`
+  + `"notice":"1970-01-01T00:00:00.000Z","stoppages":{}},`
+  + `"fired":{"invoice":{"trigger":"cap","due":"1970-01-06T12:00:00.000Z"}},"unconfirmed":"invoice"}`
+
+test "an older snapshot's unconfirmed name is in doubt, even before it's registered again" {
+  runs.keeping(() => {
+    World.save(older)
+    var bare = Alarms.resume(load())
+    bare.fire_due_saving(hour(133), save)
+    expect restart().doubts == [Doubt { name: "invoice", send: :unknown }]
+
+    bare.acknowledge("invoice")
+    bare.fire_due_saving(hour(133), save)
+    expect restart().doubts == [] and World.lines == []
   })
 }

@@ -2,7 +2,7 @@
 
 import error
 import json
-import laytime { ActionFailed, Alarms, Canceled, Money, Shift, Snapshot, Terms, TimeSheet }
+import laytime { ActionFailed, Alarms, Canceled, Doubt, Money, Shift, Snapshot, Terms, TimeSheet }
 import runs
 import tasks
 import ../hours { hour, stopped }
@@ -123,7 +123,7 @@ test "a follow-up is sent once, whatever restarts come before and after it" {
       if now is 138 | 143 { alarms = restart(saved) }
       alarms.fire_due_saving(hour(now), snapshot => saved = json.encode(snapshot))
       expect Desk.letters["invoice"].size == if now < 142 { 2 } else { 3 }
-      expect json.decode_saved<Snapshot>(saved).unconfirmed is none
+      expect json.decode_saved<Snapshot>(saved).unconfirmed is none and alarms.doubts == []
     }
 
     expect Desk.letters["invoice"] == first_two + [:correction(hour(142), hour(142), 60_000)]
@@ -159,6 +159,7 @@ test "a follow-up stays due in a canceled task, and one that fails isn't run aga
 
     alarms.fire_due(hour(500))
     expect Desk.letters["invoice"] == first_two + [:correction(hour(142), hour(142), 60_000)]
+    expect alarms.doubts == [Doubt { name: "invoice", send: :correction }]
   })
 }
 

@@ -3,7 +3,8 @@
 import error
 import json
 import laytime {
-  ActionFailed, Alarms, Canceled, Firing, Money, Shift, Snapshot, Status, Stoppage, Terms, Trigger,
+  ActionFailed, Alarms, Canceled, Doubt, Firing, Money, NotInDoubt, Send, Shift, Snapshot, Status,
+  Stoppage, Terms, Trigger,
 }
 import runs
 import ../hours { hour }
@@ -29,6 +30,7 @@ type Step =
   | stop(Few, Hour, Few?)
   | withdraw(Few)
   | register(Trigger, Flaw?)
+  | acknowledge(Few)
   | fire(Hour)
   | fire_saving(Hour, Saving)
 
@@ -59,6 +61,7 @@ data Model {
   completion: Hour? = none,
   stoppages: Map<Int, (Int, Int)> = Map(),
   alarms: List<ModelAlarm> = [],
+  doubts: List<Doubt> = [],
   events: List<Event> = [],
 }
 
@@ -135,15 +138,21 @@ fn Model.next_due(self, from: Int) -> Moment? {
   none
 }
 
-// Keeps the model as it was at each save. With no room given, nothing is saved.
+// Keeps the model as a restart from each save would find it. With no room given, nothing is saved.
 data ModelStore { room: Int? = none, kept: List<Model> = [] }
 
 fn ModelStore.is_full(self) -> Bool { @room == @kept.size }
 
-fn Model.save(edit self, edit store: ModelStore, unconfirmed: Text?) {
+fn Model.doubt(edit self, doubt: Doubt) {
+  if not @doubts.has(doubt) { @doubts.push(doubt) }
+}
+
+fn Model.save(edit self, edit store: ModelStore, unconfirmed: Doubt?) {
   if store.room is none { return }
-  @events.push(:saved(unconfirmed))
-  store.kept.push(self)
+  @events.push(:saved(unconfirmed?.name))
+  var restarted = self
+  if unconfirmed is some(doubt) { restarted.doubt(doubt) }
+  store.kept.push(restarted)
 }
 
 fn Model.fire(edit self, at: Int, edit store: ModelStore) -> Outcome {
@@ -156,10 +165,15 @@ fn Model.fire(edit self, at: Int, edit store: ModelStore) -> Outcome {
       @alarms[number].heard = @due(trigger)
       @alarms[number].total = @totals(horizon).1
       @alarms[number].amount = @totals(at).1
-      @save(edit store, "{number}")
+      send: Send = if event is :fired(_, _) { :action } else { :correction }
+      doubt = Doubt { name: "{number}", send }
+      @save(edit store, doubt)
       @events.push(event)
       ran: Flaw = if event is :fired(_, _) { :action } else { :correction }
-      if @alarms[number].flaw == ran { return :failed("{number}", ran) }
+      if @alarms[number].flaw == ran {
+        @doubt(doubt)
+        return :failed("{number}", ran)
+      }
     }
   }
 
@@ -233,12 +247,15 @@ fn fire_saving(edit alarms: Alarms, edit model: Model, now: Int, saving: Saving)
     expect_same_alarms(resumed, store.kept[at])
   }
 
-  if saving.restarts and kept.last() is some(saved) { alarms = resume(saved, model) }
+  if saving.restarts and kept.last() is some(saved) {
+    alarms = resume(saved, model)
+    model.doubts = store.kept[kept.size - 1].doubts
+  }
 }
 
 fn expect_same_alarms(alarms: Alarms, model: Model) {
   for number, alarm in model.alarms { expect alarms.status("{number}") == model.status(alarm) }
-  expect alarms.status("{model.alarms.size}") is none
+  expect alarms.status("{model.alarms.size}") is none and alarms.doubts == model.doubts
   expect [0, 6].all(from => alarms.next_due(hour(from)) == model.next_due(from))
 }
 
@@ -263,6 +280,17 @@ fn take_step(edit alarms: Alarms, edit model: Model, step: Step) {
     :register(trigger, flaw) => {
       register(edit alarms, model.alarms.size, trigger, flaw)
       model.alarms.push(ModelAlarm { trigger, flaw })
+    }
+    :acknowledge(number) => {
+      name = "{number}"
+      rest = model.doubts.filter(doubt => doubt.name != name)
+      if rest == model.doubts {
+        expect alarms.acknowledge(name) fails NotInDoubt { .. }
+      } else {
+        alarms.acknowledge(name)
+      }
+
+      model.doubts = rest
     }
     :fire(now) => {
       var no_store = ModelStore {}

@@ -1,6 +1,6 @@
 import error
 import json
-import laytime { Alarms, NameTaken, Snapshot, Stoppage, Terms }
+import laytime { Alarms, Doubt, NameTaken, Send, Snapshot, Stoppage, Terms }
 import runs
 import sim
 import ../hours { hour, stopped }
@@ -163,8 +163,10 @@ test "a snapshot with a damaged name isn't read as if that part were missing" {
   expect load() fails json.Error { .. }
 }
 
-// Says whether a desk that restarts now would be warned of an alarm.
-fn is_in_doubt(name: Str) -> Bool { load() is some(snapshot) and snapshot.unconfirmed == name }
+// Says whether a desk that restarts now would be warned of a send.
+fn is_in_doubt(name: Str, send: Send) -> Bool {
+  load() is some(snapshot) and Alarms.resume(snapshot).doubts.has(Doubt { name, send })
+}
 
 // Carries on from the last snapshot.
 fn work() {
@@ -182,7 +184,7 @@ test "whatever crashes, nothing is sent twice, and what may be lost is named" {
   work()
   for name in ["alert", "invoice"] {
     times = World.sent.count(line => line == name)
-    expect times == 1 or (times == 0 and is_in_doubt(name))
+    expect times == 1 or (times == 0 and is_in_doubt(name, :action))
   }
 }
 
@@ -211,8 +213,11 @@ test "whatever crashes, no correction is sent twice, and no stoppage is forgotte
   report_wind()
   expect World.sent[0] == "alert"
   expect World.sent[1..].all(line => line == "alert corrected" or line == "broker")
-  for (name, news) in [("alert", "alert corrected"), ("broker", "broker")] {
+  for (name, send, news) in [
+    ("alert", Send.correction, "alert corrected"),
+    ("broker", Send.action, "broker"),
+  ] {
     times = World.sent.count(line => line == news)
-    expect times == 1 or (times == 0 and is_in_doubt(name))
+    expect times == 1 or (times == 0 and is_in_doubt(name, send))
   }
 }
