@@ -1,14 +1,7 @@
 # Notes
 
 ## Open questions
-- **Should an expiry action be corrected when only the amount changes?** It isn't, since the spec speaks of a shift. So an alert that said "8,000 is owed" stands, though rain after expiry makes that 3,000. Correcting it would also send corrections to alerts that quoted no amount.
-- **Does a stoppage pause demurrage too?** The spec says that the clock stops for excluded periods, while many charters say "once on demurrage, always on demurrage". A stoppage pauses demurrage by default, which never fires early or overcharges. The terms can choose the other clause.
-- **Who is "its owner" in "its owner's correction action"?** We read it as the system that registered the action, and not the shipowner. So each action is registered together with its own correction.
-- **What if an action fails?** It may have sent its invoice before it failed, so it counts as fired and isn't run again. The failure goes to the caller. The same holds for a correction, and for one that a cancel cuts short. So a mail outage loses an invoice, and its correction can still go out later. The alternative is to keep it due when its error says that nothing was done.
 - **Is a send in doubt if a cancel comes while it runs, but it returns without failing?** It isn't, since it has said that it's done, as one inside `as_cleanup` would. So an action that hides its own failure is never listed. Listing every send that a cancel overlaps would also list those that went out.
-- **Should reusing a stoppage's reference be refused?** It replaces the earlier stoppage, which is how to amend one. So two showers that are both logged as "rain" count as the second alone, and actions fire early. The alternative is a separate call to amend.
-- **Should the package stop two processes from resuming one snapshot?** Both would send the invoice. That's left to the caller, as is the order in which saves land. Stopping it would take a version in each snapshot, and a store that checks it.
-- **When does the clock stop for good?** The spec doesn't say, but a ship that finished in time mustn't be invoiced. So the completion of cargo work can be logged, and nothing counts after it.
 
 ## Rules that must always hold
 1. No action fires before its time, as worked out from the stoppage log as it stands now.
@@ -25,6 +18,8 @@
 12. A send that may have been lost stays listed until someone acknowledges it. Nothing on the list is run again, and the list holds nothing up.
 
 ## Other rules
+- An action's owner is the system that registered it, and not the shipowner.
+- Completion stops the clock for good, so a ship that finished in time isn't invoiced.
 - A stoppage includes its start but not its end. So laytime that's used up just as a stoppage begins, or just as the work is completed, has run out.
 - A stoppage that ends before it starts is refused. One of no length is accepted, and changes nothing.
 - Times are taken as they're given, even if they're in the future, so a holiday can be logged ahead. If completion is before notice, nothing counts and nothing fires.
