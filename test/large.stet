@@ -48,6 +48,18 @@ fn main() {
       alarms.fire_due(now)
       if Tally.total() != 2 * size { panic("each action should have been corrected once") }
       if alarms.next_due(now) is not none { panic("nothing should be left") }
+
+      // The work ends before the cap, and the correction comes an hour before that.
+      completion = notice + 120h
+      alarms.sheet.completion = completion
+      alarms.fire_due(completion - 1h)
+      follow_up = alarms.next_due(completion - 1h) else panic("follow-ups should be due")
+      alarms.fire_due(follow_up)
+      if Tally.total() != 3 * size {
+        panic("each cap action should have had two more corrections")
+      }
+
+      if alarms.next_due(now) is not none { panic("no follow-up should be left") }
     })
   }
 }
