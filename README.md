@@ -44,9 +44,10 @@ Keep one `Alarms` for each port call. It reads no clock and starts no task, so c
 | `sheet.notice`, `sheet.completion` | Set these to when notice of readiness was given, and when the cargo work ended. |
 | `sheet.log_stoppage(reference, stoppage)` | Logs a stoppage, or replaces the one with that reference, so give each its own. Leave out `until` while it's going on. |
 | `sheet.withdraw_stoppage(reference)` | Takes one back. |
-| `sheet.expiry()`, `cap_time()`, `laytime_used(at)`, `demurrage(at)` | Work out the times and amounts. |
+| `sheet.expiry()`, `cap_time()`, `settlement_time()`, `laytime_used(at)`, `demurrage(at)`, `despatch(at)` | Work out the times and amounts. |
 
 - Demurrage is pro rata, rounded down to the cent. Stoppages pause it, unless the terms say `is_always_on_demurrage: true`.
+- Despatch is owed to the charterer for the allowed laytime that's unused at completion, at the terms' daily `despatch_rate`, which is 0 if left out. It's pro rata, rounded down to the cent, and the cap doesn't limit it. If it's too large to hold, it's the largest amount. It's 0 until the *settlement time*, which is the completion. There's no such time while notice or completion is missing, or if completion is before notice.
 - An action is corrected when its time moves. If that leaves the cap out of sight, as when the ship turns out to have finished first, a cap action is corrected again each time that the final demurrage changes. Both `was_due` and `due` are then none.
 - An expiry action isn't corrected if only the amount changes. In the example above, rain after expiry would lower the 8000.00 with no correction. So take amounts to bill from a cap action, or from `sheet.demurrage`.
 - A correction gives the demurrage so far. If a cap action's gave less than the final demurrage, which is what it comes to in the end by the sheet as it stands, one more correction follows as soon as that has accrued. This *follow-up* gives the final amount, and its `was_due` and `due` are the same: the cap's time, or none. It moves with the sheet, and is saved, canceled and allowed to fail like any correction.
@@ -116,4 +117,4 @@ Saving, with `fire_due_saving`:
 Generated port calls, with failures and restarts, are also compared with a model that counts hour by hour.
 
 ## What's checked at run time
-The allowed time, the rate and the cap can't be negative. That's checked when `Terms` are made, unless the compiler can prove it. Reading a snapshot checks it too, and refuses a stoppage that ends before it starts.
+The allowed time, both rates and the cap can't be negative. That's checked when `Terms` are made, unless the compiler can prove it. Reading a snapshot checks it too, and refuses a stoppage that ends before it starts.

@@ -125,6 +125,27 @@ internal fn TimeSheet.time_owing(self, amount: Amount) -> Moment? {
   clock.time_up(try @notice, @end(), total, @stoppages.values())
 }
 
+// Returns when the account is settled, which is at completion. It's none while notice or completion
+// is missing, or if completion is before notice.
+pub fn TimeSheet.settlement_time(self) -> Moment? {
+  claim every at: Moment { (result is some(time) and time <= at) == @is_complete(at) }
+
+  (notice, completion) = (try @notice, try @completion)
+  if notice <= completion { completion } else { none }
+}
+
+// Returns the despatch that's owed by a given time, which is nothing until the settlement time.
+pub fn TimeSheet.despatch(self, at: Moment) -> Amount {
+  claim result.units == min(@terms.despatch_cents(@time_saved(at)), Int.max_value())
+
+  // Nobody is both rewarded and charged, whenever each is asked for.
+  claim every other: Moment { result == 0 or @demurrage(other) == 0 }
+
+  completion = @settlement_time() else return 0
+  if at < completion { return 0 }
+  @terms.reward(@terms.allowed - @laytime_used(completion))
+}
+
 pub fn TimeSheet.due(self, trigger: Trigger) -> Moment? {
   claim every at: Moment {
     (result is some(time) and time <= at) == @has_reached(trigger, at)
@@ -164,6 +185,15 @@ pub spec fn TimeSheet.overrun(self, at: Moment) -> Duration {
 
 pub spec fn TimeSheet.is_capped(self, at: Moment) -> Bool {
   @is_expired(at) and @terms.uncapped_cents(@overrun(at)) >= @terms.cap.units
+}
+
+pub spec fn TimeSheet.is_complete(self, at: Moment) -> Bool {
+  @notice is some(notice) and @completion is some(completion) and notice <= completion <= at
+}
+
+// The allowed laytime that was left at completion, once that has come.
+pub spec fn TimeSheet.time_saved(self, at: Moment) -> Duration {
+  if @is_complete(at) { max(@terms.allowed - @counted(at), 0s) } else { 0s }
 }
 
 // Demurrage has reached what it comes to in the end.

@@ -78,6 +78,25 @@ test "demurrage ends when the work is completed" {
   expect sheet.demurrage(hour(9999)) == 12_000 and sheet.cap_time() is none
 }
 
+test "despatch is owed from completion, for the laytime that's left" {
+  var sheet = berthed()
+  sheet.terms.despatch_rate = 12_000
+  expect sheet.settlement_time() is none and sheet.despatch(hour(20)) == 0
+  sheet.completion = hour(70)
+  expect sheet.settlement_time() == hour(70) and sheet.despatch(hour(70) - 1us) == 0
+  expect sheet.despatch(hour(70)) == 6000 and sheet.despatch(hour(9999)) == 6000
+  sheet.log_stoppage("rain", stopped(68, 99))
+  expect sheet.despatch(hour(70)) == 7000
+}
+
+test "there's no settlement or despatch without notice, or if completion is before it" {
+  var sheet = berthed()
+  sheet.terms.despatch_rate = 12_000
+  sheet.notice = each(none, some(hour(10) + 1us))
+  sheet.completion = hour(10)
+  expect sheet.settlement_time() is none and sheet.despatch(hour(9999)) == 0
+}
+
 // Any terms and any times, to the microsecond and to the ends of the calendar.
 test "a new stoppage never costs the charterer, and one that adds no time changes nothing" (
   terms: Terms,
@@ -93,6 +112,7 @@ test "a new stoppage never costs the charterer, and one that adds no time change
     sheet.log_stoppage("{number}", stoppage)
     after = sheet.answers(at)
     expect after.used <= before.used and after.owed <= before.owed
+    expect after.earned >= before.earned
     expect is_no_sooner(after.expiry, before.expiry) and is_no_sooner(after.cap, before.cap)
 
     sheet.log_stoppage("{number} again", stoppage)
@@ -102,10 +122,16 @@ test "a new stoppage never costs the charterer, and one that adds no time change
   }
 }
 
-data Answers { used: Duration, owed: Money, expiry: Moment?, cap: Moment? }
+data Answers { used: Duration, owed: Money, earned: Money, expiry: Moment?, cap: Moment? }
 
 fn TimeSheet.answers(self, at: Moment) -> Answers {
-  Answers { used: @laytime_used(at), owed: @demurrage(at), expiry: @expiry(), cap: @cap_time() }
+  Answers {
+    used: @laytime_used(at),
+    owed: @demurrage(at),
+    earned: @despatch(at),
+    expiry: @expiry(),
+    cap: @cap_time(),
+  }
 }
 
 fn is_no_sooner(time: Moment?, other: Moment?) -> Bool {

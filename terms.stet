@@ -1,4 +1,4 @@
-// What the charter party agrees, and what time on demurrage costs under it.
+// What the charter party agrees, and what time lost or saved is worth under it.
 
 import time { Seconds }
 
@@ -14,6 +14,8 @@ pub data Terms {
   // The clause "once on demurrage, always on demurrage", under which stoppages only hold the clock
   // until laytime has run out.
   is_always_on_demurrage: Bool = false,
+  // What the charterer earns for each day of laytime that's unused at completion.
+  despatch_rate: Amount = 0,
 }
 
 const micros_per_day = 86_400_000_000
@@ -25,6 +27,16 @@ pub fn Terms.cost(self, time: Duration) -> Money {
 
   cents = i128(@daily_rate.units) * time.micros() / micros_per_day
   if cents < @cap.units { Money.units(Int(cents)) } else { @cap }
+}
+
+// Returns the despatch for some unused laytime: pro rata, and rounded down to the cent. No cap
+// limits it, so it's the largest amount if it's too large to hold.
+pub fn Terms.reward(self, time: Duration) -> Amount {
+  require time >= 0s
+  claim result.units == min(@despatch_cents(time), Int.max_value())
+
+  cents = i128(@despatch_rate.units) * time.micros() / micros_per_day
+  Money.units(Int(min(cents, Int.max_value())))
 }
 
 // Returns the shortest time that costs as much as the cap, or none if no Duration does.
@@ -44,4 +56,8 @@ pub fn Terms.time_to_cap(self) -> Duration? {
 
 pub spec fn Terms.uncapped_cents(self, time: Duration) -> Int {
   @daily_rate.units * time.micros() / (24 * 60 * 60 * 1_000_000)
+}
+
+pub spec fn Terms.despatch_cents(self, time: Duration) -> Int {
+  @despatch_rate.units * time.micros() / (24 * 60 * 60 * 1_000_000)
 }

@@ -22,3 +22,16 @@ test "the largest amounts don't overflow" {
   expect Terms { ..usual, daily_rate: most, cap: most }.time_to_cap() == 24h
   expect Terms { ..usual, daily_rate: 0.01, cap: most }.time_to_cap() is none
 }
+
+test "despatch is pro rata, rounded down and not capped, and is nothing unless it's agreed" {
+  terms = Terms { ..usual, despatch_rate: 12_000 }
+  expect terms.reward(0s) == 0 and terms.reward(2m) == 16.66 and terms.reward(240h) == 120_000
+  expect usual.reward(72h) == 0
+}
+
+test "despatch that's too large to hold is the largest amount" {
+  most = Money.units(Int.max_value())
+  terms = Terms { ..usual, despatch_rate: most }
+  expect terms.reward(24h - 1us) < most and terms.reward(24h) == most
+  expect terms.reward(24h + 1us) == most and terms.reward(forever) == most
+}

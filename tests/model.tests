@@ -52,7 +52,7 @@ data ModelAlarm {
   amount: Int = 0,
 }
 
-// Demurrage is 1 an hour.
+// Demurrage is 1 an hour, and despatch is 2.
 data Model {
   allowed: Few,
   cap: Few,
@@ -78,6 +78,15 @@ fn Model.totals(self, by: Int) -> (Int, Int) {
   }
 
   (used, owed)
+}
+
+fn Model.settlement(self) -> Int? {
+  completion = try @completion
+  if completion < try @notice { none } else { completion }
+}
+
+fn Model.despatch(self, by: Int) -> Int {
+  if @settlement() is some(time) and time <= by { 2 * (@allowed - @totals(time).0) } else { 0 }
 }
 
 fn Model.due(self, trigger: Trigger) -> Moment? {
@@ -316,6 +325,7 @@ test "it agrees with the model" (
       daily_rate: 24,
       cap: Money(cap),
       is_always_on_demurrage,
+      despatch_rate: 48,
     })
 
     opening: List<Step> = [:notice(notice), :register(:cap, none), :register(:expiry, none)]
@@ -328,6 +338,7 @@ test "it agrees with the model" (
         (used, owed) = model.totals(each)
         expect alarms.sheet.laytime_used(hour(each)) == used * 1h
         expect alarms.sheet.demurrage(hour(each)) == Money(owed)
+        expect alarms.sheet.despatch(hour(each)) == Money(model.despatch(each))
       }
     }
   })

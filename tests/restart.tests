@@ -1,6 +1,6 @@
 import error
 import json
-import laytime { Alarms, Doubt, NameTaken, Send, Snapshot, Stoppage, Terms }
+import laytime { Alarms, Doubt, Money, NameTaken, Send, Snapshot, Stoppage, Terms }
 import runs
 import sim
 import ../hours { hour, stopped }
@@ -144,12 +144,21 @@ test "an invoice that was saved with no time and no total is corrected once" {
   })
 }
 
+test "a snapshot's despatch rate is 0 if it gives none" {
+  (given, rate) = each(("", Money(0)), (`"despatch_rate":1.00,`, Money(1)))
+  snapshot = json.decode_saved<Snapshot>(on_disk.replace(`"cap":`, given + `"cap":`))
+  runs.keeping(() => {
+    expect Alarms.resume(snapshot).sheet.terms.despatch_rate == rate
+  })
+}
+
 test "a snapshot that breaks a rule, or doesn't say what has fired, is refused" {
   (good, bad) = each(
     (`"until":"1970-01-02`, `"until":"1970-01-01`),
     (`"allowed":`, `"allowed":-`),
     (`"daily_rate":`, `"daily_rate":-`),
     (`"cap":`, `"cap":-`),
+    (`"cap":`, `"despatch_rate":-1.00,"cap":`),
     (`,"fired":{"alert":{"trigger":"expiry","due":"1970-01-04T20:00:00.000Z"}}`, ""),
   )
 
