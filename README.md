@@ -1,5 +1,5 @@
 # laytime
-A Stet package that runs your actions when a ship's laytime runs out, or its demurrage reaches the cap. A stoppage that's logged late reschedules every pending action. One that has already fired doesn't fire again, and its correction is queued instead.
+A Stet package that runs your actions when a ship's laytime runs out, its demurrage reaches the cap, or its account is settled at completion. A stoppage that's logged late reschedules every pending action. One that has already fired doesn't fire again, and its correction is queued instead.
 
 Add it with `stet add DIR desk/laytime`, and put `may use tasks` below its entry in package.stet. It needs that only to see whether your task has been canceled.
 
@@ -35,7 +35,7 @@ Keep one `Alarms` for each port call. It reads no clock and starts no task, so c
 
 | Call | What it does |
 |-|-|
-| `register(name, trigger, action, correction)` | Adds an alarm for `:expiry` or `:cap`. Both functions may use ports, wait, and fail with an `error.Error`. |
+| `register(name, trigger, action, correction)` | Adds an alarm for `:expiry`, `:cap` or `:settlement`. Both functions may use ports, wait, and fail with an `error.Error`. |
 | `fire_due(now)` | Runs the actions and follow-ups that are due, and the corrections that are queued. |
 | `next_due(now)` | Says when there's next something to run, or none if that waits on the sheet. |
 | `status(name)` | Returns `:pending(time)`, `:fired`, `:correction_queued` or `:follow_up(time)`. |
@@ -49,12 +49,21 @@ Keep one `Alarms` for each port call. It reads no clock and starts no task, so c
 - Demurrage is pro rata, rounded down to the cent. Stoppages pause it, unless the terms say `is_always_on_demurrage: true`.
 - Despatch is owed to the charterer for the allowed laytime that's unused at completion, at the terms' daily `despatch_rate`, which is 0 if left out. It's pro rata, rounded down to the cent, and the cap doesn't limit it. If it's too large to hold, it's the largest amount. It's 0 until the *settlement time*, which is the completion. There's no such time while notice or completion is missing, or if completion is before notice.
 - An action is corrected when its time moves. If that leaves the cap out of sight, as when the ship turns out to have finished first, a cap action is corrected again each time that the final demurrage changes. Both `was_due` and `due` are then none.
-- An expiry action isn't corrected if only the amount changes. In the example above, rain after expiry would lower the 8000.00 with no correction. So take amounts to bill from a cap action, or from `sheet.demurrage`.
-- A correction gives the demurrage so far. If a cap action's gave less than the final demurrage, which is what it comes to in the end by the sheet as it stands, one more correction follows as soon as that has accrued. This *follow-up* gives the final amount, and its `was_due` and `due` are the same: the cap's time, or none. It moves with the sheet, and is saved, canceled and allowed to fail like any correction.
+- An expiry action isn't corrected if only the amount changes. In the example above, rain after expiry would lower the 8000.00 with no correction. So take amounts to bill from a settlement or a cap action, or from the sheet.
+- A correction gives the amounts so far. If a cap action's gave less than the final demurrage, which is what it comes to in the end by the sheet as it stands, one more correction follows as soon as that has accrued. This *follow-up* gives the final amount, and its `was_due` and `due` are the same: the cap's time, or none. It moves with the sheet, and is saved, canceled and allowed to fail like any correction.
 - The action itself never runs again, and an expiry action has no follow-up. To act at a new time of expiry, register an alarm with a new name.
 - If an action or a correction fails, `fire_due` stops with `ActionFailed`, and the next call runs the rest. The one that failed isn't run again, as it may have done its work, so put any retries inside it.
 - What failed joins `doubts`, unless it's already there, and stays until you acknowledge it. That holds nothing up, so the correction of a lost invoice still goes out.
 - If the task is canceled or past its deadline, `fire_due` fails with `Canceled` before it begins another action or correction, and the rest stay due. One that's already running is cut short and isn't run again, and joins `doubts` if it fails. So put a send that has to finish inside `as_cleanup`.
+
+### Settlement
+A `:settlement` alarm fires at the settlement time, and is told the `demurrage` and the `despatch`, even if both are 0. Within one call, it runs after the alarms for expiry and the cap. It's saved, canceled and put in doubt like any other.
+
+**Amounts are totals. A cap invoice is part of the settlement, and mustn't be billed on top of it.** In the same way, a correction's amounts replace the ones before.
+
+- If its time moves after it has fired, it's corrected at once, with the amounts so far.
+- If its time hasn't moved, but either amount at completion differs from what its owner was last given, a follow-up gives both. That's due at the completion, so at once if that has passed, and its `was_due` and `due` are the same.
+- Nothing else corrects it. So while it has no time, a change in the amounts sends nothing.
 
 ### Restarts
 `fire_due` only remembers in memory. If your program may restart during a port call, save as you fire:

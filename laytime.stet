@@ -1,4 +1,5 @@
-// Runs actions when a ship's laytime runs out or its demurrage reaches the cap.
+// Runs actions when a ship's laytime runs out, its demurrage reaches the cap, or its account is
+// settled at completion.
 //
 // The package reads no clock and starts no task. Keep the sheet up to date, and call `fire_due`
 // after each change and whenever `next_due` comes. Actions are later functions, so do all of that
@@ -24,12 +25,19 @@ pub type TimeSheet = sheet.TimeSheet
 pub type Trigger = sheet.Trigger
 pub type LogError = sheet.LogError
 
-// What an action is told. The demurrage is what has accrued by `now`.
-pub data Firing { name: Text, trigger: Trigger, due: Moment, now: Moment, demurrage: Money }
+// What an action is told. The amounts are the totals that are owed by `now`.
+pub data Firing {
+  name: Text,
+  trigger: Trigger,
+  due: Moment,
+  now: Moment,
+  demurrage: Money,
+  despatch: Money,
+}
 
 // What a correction is told. `was_due` is the time that its owner last heard, and `due` is the time
 // by the sheet as it stands. Either is none if no time is in sight. They're the same if it's only
-// the demurrage that has changed, as in a follow-up.
+// an amount that has changed, as in a follow-up.
 pub data Shift {
   name: Text,
   trigger: Trigger,
@@ -37,6 +45,7 @@ pub data Shift {
   due: Moment?,
   now: Moment,
   demurrage: Money,
+  despatch: Money,
 }
 
 pub type Action = later fn(Firing) fails error.Error
@@ -44,6 +53,7 @@ pub type Correction = later fn(Shift) fails error.Error
 
 // A pending action's time is none if it isn't in sight. A follow-up is one more correction, for a
 // cap action whose owner was last given less than the final demurrage. It's due once that accrues.
+// For a settlement, it's due at completion if either amount then differs from what was last given.
 pub type Status = pending(Moment?) | fired | correction_queued | follow_up(Moment)
 
 type Alarm { trigger: Trigger, action: Action, correction: Correction }
@@ -56,18 +66,35 @@ data Fired {
   // What the demurrage comes to, if the alarm is for the cap and that's out of sight. There's then
   // no time to move, but a stoppage still changes what an invoice should have said.
   total: Money? = none,
-  // The demurrage that was last given, if the alarm is for the cap. Older snapshots don't say.
+  // The demurrage that was last given, unless the alarm is for expiry. Older snapshots don't say.
   amount: Amount? = none,
+  // The despatch that was last given, if the alarm is for settlement.
+  despatch: Amount? = none,
 }
 
 // What the sheet says of a trigger. For the cap, that includes what the demurrage comes to in the
-// end, and when it gets there.
-data News { trigger: Trigger, due: Moment?, total: Money? = none, total_time: Moment? = none }
+// end, and when it gets there. For a settlement that has a time, it includes both amounts then.
+data News {
+  trigger: Trigger,
+  due: Moment?,
+  total: Money? = none,
+  total_time: Moment? = none,
+  despatch: Money? = none,
+}
 
 fn news(sheet: TimeSheet, trigger: Trigger) -> News {
   claim result.trigger == trigger and result.due == sheet.due(trigger)
-  claim result.total == if trigger == :cap { some(sheet.total_demurrage()) } else { none }
-  claim if result.total is some(total) and total > 0 {
+  claim result.total == match trigger {
+    :expiry => none
+    :cap => some(sheet.total_demurrage())
+    :settlement => result.due.map(time => sheet.demurrage(time))
+  }
+
+  claim if trigger == :settlement and result.due is some(time) {
+    result.despatch == sheet.despatch(time)
+  }
+
+  claim if trigger == :cap and result.total is some(total) and total > 0 {
     every at: Moment {
       (result.total_time is some(time) and time <= at) == (sheet.demurrage(at) == total)
     }
@@ -75,6 +102,11 @@ fn news(sheet: TimeSheet, trigger: Trigger) -> News {
 
   due = sheet.due(trigger)
   if trigger == :expiry { return News { trigger, due } }
+  if trigger == :settlement {
+    time = due else return News { trigger, due }
+    return News { trigger, due, total: sheet.demurrage(time), despatch: sheet.despatch(time) }
+  }
+
   if due is not none {
     return News { trigger, due, total: sheet.terms.cap, total_time: due }
   }
@@ -83,11 +115,14 @@ fn news(sheet: TimeSheet, trigger: Trigger) -> News {
   News { trigger, due, total, total_time: sheet.time_owing(total) }
 }
 
-// Returns what an owner has heard, once they're told this news and the demurrage so far.
-fn News.told(self, demurrage: Amount) -> Fired {
-  if @trigger == :expiry { return Fired { trigger: @trigger, due: @due } }
-  total = if @due is none { @total } else { none }
-  Fired { trigger: @trigger, due: @due, total, amount: demurrage }
+// Returns what an owner has heard, once they're told this news and the amounts so far.
+fn News.told(self, demurrage: Amount, despatch: Amount) -> Fired {
+  heard = Fired { trigger: @trigger, due: @due }
+  match @trigger {
+    :expiry => heard
+    :cap => Fired { ..heard, total: if @due is none { @total } else { none }, amount: demurrage }
+    :settlement => Fired { ..heard, amount: demurrage, despatch }
+  }
 }
 
 // Which of an alarm's functions is meant. Older snapshots don't say.
@@ -252,12 +287,12 @@ pub fn Alarms.status(self, name: Str) -> Status? {
       :pending(due) => not @fired.has(name) and due == @sheet.due(alarm.trigger)
       :fired => @fired.get(name) is some(heard)
         and not heard.is_stale(@sheet)
-        and not heard.is_short(@sheet)
+        and not heard.needs_follow_up(@sheet)
       :correction_queued => @fired.get(name) is some(heard) and heard.is_stale(@sheet)
       :follow_up(due) => @fired.get(name) is some(heard)
         and not heard.is_stale(@sheet)
-        and heard.is_short(@sheet)
-        and every at: Moment { (due <= at) == @sheet.is_final(at) }
+        and heard.needs_follow_up(@sheet)
+        and every at: Moment { (due <= at) == heard.can_follow_up(@sheet, at) }
     }
   }
 
@@ -268,6 +303,12 @@ pub fn Alarms.status(self, name: Str) -> Status? {
 fn status_of(fired: read Fired?, latest: News) -> Status {
   heard = fired else return :pending(latest.due)
   if heard.due != latest.due { return :correction_queued }
+  if latest.trigger == :settlement {
+    time = latest.due else return :fired
+    is_right = heard.amount == latest.total and heard.despatch == latest.despatch
+    return if is_right { :fired } else { :follow_up(time) }
+  }
+
   total = latest.total else return :fired
   if heard.due is none and heard.total != total { return :correction_queued }
   given = heard.amount else return :fired
@@ -309,7 +350,7 @@ pub fn Alarms.next_due(self, now: Moment) -> Moment? {
 }
 
 // Runs each action or follow-up whose time has come, and each correction that's queued. Alarms for
-// expiry go before those for the cap, and otherwise they're in the order that they were registered.
+// expiry go first, then those for the cap and then settlements, each in the order of registration.
 //
 // It stops at the first that fails. That one may have done part of its work, so it isn't run again,
 // and joins the doubts. Call this again to run the rest. It also stops if the task is canceled.
@@ -415,24 +456,26 @@ fn Alarms.run_due<E>(edit self, now: Moment, prepare: fn(Alarms, Str, Fired) fai
     @fired.has(each) == ((old @fired).has(each) or fire(name: each) called)
   }
 
-  // Each is told its own name and trigger, and the times and the amount by the sheet as it stands.
+  // Each is told its own name and trigger, and the times and the amounts by the sheet as it stands.
   claim before fire(each, firing, _) {
     (old @alarms).get(each) is some(alarm)
       and (firing.name, firing.trigger, firing.now) == (each, alarm.trigger, now)
       and firing.due == (old @sheet).due(alarm.trigger)
       and firing.demurrage == (old @sheet).demurrage(now)
+      and firing.despatch == (old @sheet).despatch(now)
   }
 
   claim before correct(each, shift, _) {
     (old @alarms).get(each) is some(alarm)
       and (shift.name, shift.trigger, shift.now) == (each, alarm.trigger, now)
       and shift.demurrage == (old @sheet).demurrage(now)
+      and shift.despatch == (old @sheet).despatch(now)
   }
 
   // An invoice that waits for the cap is for the cap exactly, and nobody is quoted more.
   claim before fire(_, firing, _) {
     cap = (old @sheet).terms.cap
-    0 <= firing.demurrage <= cap and (firing.trigger == :expiry or firing.demurrage == cap)
+    0 <= firing.demurrage <= cap and (firing.trigger != :cap or firing.demurrage == cap)
   }
 
   claim before correct(_, shift, _) { 0 <= shift.demurrage <= (old @sheet).terms.cap }
@@ -448,14 +491,17 @@ fn Alarms.run_due<E>(edit self, now: Moment, prepare: fn(Alarms, Str, Fired) fai
       and correct(name: each) never called
   }
 
-  // A follow-up gives the final demurrage, so it's never early, and never repeats an amount.
+  // A follow-up gives the final amounts, so it's never early, and never repeats what was given.
   claim before correct(each, shift, _) {
     if (old @fired).get(each) is some(heard) and not heard.is_stale(old @sheet) {
-      shift.trigger == :cap
-        and shift.was_due == shift.due
+      shift.was_due == shift.due
         and shift.demurrage == (old @sheet).total_demurrage()
-        and heard.amount is some(given)
-        and given < shift.demurrage
+        and match shift.trigger {
+          :expiry => false
+          :cap => heard.amount is some(given) and given < shift.demurrage
+          :settlement => (old @sheet).is_complete(now)
+            and (heard.amount != shift.demurrage or heard.despatch != shift.despatch)
+        }
     }
   }
 
@@ -464,6 +510,17 @@ fn Alarms.run_due<E>(edit self, now: Moment, prepare: fn(Alarms, Str, Fired) fai
     every name, alarm in @alarms {
       if alarm.trigger == :cap and @fired.get(name) is some(heard) and heard.amount is some(given) {
         given == @sheet.demurrage(now)
+      }
+    }
+  }
+
+  // Once the work is complete, every settlement has been sent, and none is left at other amounts.
+  claim if succeeds and @sheet.is_complete(now) {
+    every name, alarm in @alarms {
+      if alarm.trigger == :settlement {
+        @fired.get(name) is some(heard)
+          and heard.amount == @sheet.demurrage(now)
+          and heard.despatch == @sheet.despatch(now)
       }
     }
   }
@@ -478,7 +535,7 @@ fn Alarms.run_due<E>(edit self, now: Moment, prepare: fn(Alarms, Str, Fired) fai
   claim (fails ActionFailed) == (fire failed or correct failed)
   claim identical(@sheet, old @sheet) and identical(@alarms, old @alarms)
 
-  demurrage = @sheet.demurrage(now)
+  (demurrage, despatch) = (@sheet.demurrage(now), @sheet.despatch(now))
   for at, trigger in Trigger.all {
     invariant identical(@doubts, old @doubts) and not (fire failed or correct failed)
     invariant every each: Text {
@@ -496,7 +553,7 @@ fn Alarms.run_due<E>(edit self, now: Moment, prepare: fn(Alarms, Str, Fired) fai
     }
 
     latest = news(@sheet, trigger)
-    told = latest.told(demurrage)
+    told = latest.told(demurrage, despatch)
     due = latest.due
     for name, alarm in @alarms {
       invariant identical(@doubts, old @doubts) and not (fire failed or correct failed)
@@ -522,7 +579,7 @@ fn Alarms.run_due<E>(edit self, now: Moment, prepare: fn(Alarms, Str, Fired) fai
         was_due = heard.due
         unless_canceled(() => prepare(self, name, told))
         @fired[name] = told
-        shift = Shift { name, trigger, was_due, due, now, demurrage }
+        shift = Shift { name, trigger, was_due, due, now, demurrage, despatch }
         correct(name, shift, alarm.correction) catch failure {
           @doubts.push_unique(Doubt { name, send: :correction })
           fail failure
@@ -530,7 +587,7 @@ fn Alarms.run_due<E>(edit self, now: Moment, prepare: fn(Alarms, Str, Fired) fai
       } else if due is some(time) and time <= now {
         unless_canceled(() => prepare(self, name, told))
         @fired[name] = told
-        firing = Firing { name, trigger, due: time, now, demurrage }
+        firing = Firing { name, trigger, due: time, now, demurrage, despatch }
         fire(name, firing, alarm.action) catch failure {
           @doubts.push_unique(Doubt { name, send: :action })
           fail failure
@@ -593,7 +650,8 @@ spec fn told_at(sheet: TimeSheet, trigger: Trigger, now: Moment) -> Fired {
     trigger,
     due,
     total: if trigger == :cap and due is none { some(sheet.total_demurrage()) } else { none },
-    amount: if trigger == :cap { some(sheet.demurrage(now)) } else { none },
+    amount: if trigger != :expiry { some(sheet.demurrage(now)) } else { none },
+    despatch: if trigger == :settlement { some(sheet.despatch(now)) } else { none },
   }
 }
 
@@ -622,13 +680,23 @@ spec fn Fired.is_stale(self, sheet: TimeSheet) -> Bool {
   @due != sheet.due(@trigger) or (@trigger == :cap and is_total_stale)
 }
 
-// The owner of a cap action was last given less than the final demurrage.
-spec fn Fired.is_short(self, sheet: TimeSheet) -> Bool {
-  @trigger == :cap and @amount is some(given) and given < sheet.total_demurrage()
+// The owner of a cap action was last given less than the final demurrage, or a settlement's owner
+// was given something other than the amounts at completion.
+spec fn Fired.needs_follow_up(self, sheet: TimeSheet) -> Bool {
+  match @trigger {
+    :expiry => false
+    :cap => @amount is some(given) and given < sheet.total_demurrage()
+    :settlement => sheet.settlement_time() is some(time)
+      and (@amount != sheet.demurrage(time) or @despatch != sheet.despatch(time))
+  }
+}
+
+spec fn Fired.can_follow_up(self, sheet: TimeSheet, now: Moment) -> Bool {
+  if @trigger == :settlement { sheet.is_complete(now) } else { sheet.is_final(now) }
 }
 
 spec fn Fired.needs_correction(self, sheet: TimeSheet, now: Moment) -> Bool {
-  @is_stale(sheet) or (@is_short(sheet) and sheet.is_final(now))
+  @is_stale(sheet) or (@needs_follow_up(sheet) and @can_follow_up(sheet, now))
 }
 
 // Either the alarm's owner has nothing more to hear yet, or it's pending and its time hasn't come.

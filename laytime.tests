@@ -93,6 +93,7 @@ test "an invoice and its credit note are told the trigger, the times and the amo
           due: hour(142),
           now: hour(143),
           demurrage: 60_000,
+          despatch: 0,
         }
 
         Outbox.send("invoice")
@@ -105,6 +106,7 @@ test "an invoice and its credit note are told the trigger, the times and the amo
           due: hour(152),
           now: hour(145),
           demurrage: 53_000,
+          despatch: 0,
         }
 
         Outbox.send("credit note")

@@ -22,7 +22,7 @@ pub TimeSheet is Json
 pub TimeSheet is Equal
 
 // What an action can wait for, in the order that they happen.
-pub type Trigger = expiry | cap
+pub type Trigger = expiry | cap | settlement
 
 pub type LogError = ends_before_it_starts(Text) | no_such_stoppage(Text)
 
@@ -154,6 +154,7 @@ pub fn TimeSheet.due(self, trigger: Trigger) -> Moment? {
   match trigger {
     :expiry => @expiry()
     :cap => @cap_time()
+    :settlement => @settlement_time()
   }
 }
 
@@ -205,6 +206,7 @@ pub spec fn TimeSheet.has_reached(self, trigger: Trigger, at: Moment) -> Bool {
   match trigger {
     :expiry => @is_expired(at)
     :cap => @is_capped(at)
+    :settlement => @is_complete(at)
   }
 }
 

@@ -12,15 +12,19 @@ type Few = Int where 0 <= it <= 3
 type Report = notice(Hour?) | complete(Hour?) | stop(Few, Hour, Few?) | restart
 
 data Bill { amount: Money, cap_time: Moment? }
+data Account { demurrage: Money, despatch: Money, completion: Moment? }
 
 port Charterer {
   send(bill: Bill)
+  settle(account: Account)
 }
 
-shared type FakeCharterer { bills: List<Bill> = [] }
+shared type FakeCharterer { bills: List<Bill> = [], accounts: List<Account> = [] }
 
 FakeCharterer is Charterer {
   fn send(edit self, bill: Bill) { @bills.push(bill) }
+
+  fn settle(edit self, account: Account) { @accounts.push(account) }
 }
 
 with Charterer = FakeCharterer {}
@@ -111,5 +115,64 @@ test "whenever reports come in, what's owed in the end is billed once, as soon a
         expect Charterer.bills.last()?.amount == owed and alarms.next_due(now) is none
       }
     }
+  })
+}
+
+fn register_settlement(edit alarms: Alarms) {
+  alarms.register(
+    "final",
+    :settlement,
+    told => Charterer.settle(Account {
+      demurrage: told.demurrage,
+      despatch: told.despatch,
+      completion: told.due,
+    }),
+    told => Charterer.settle(Account {
+      demurrage: told.demurrage,
+      despatch: told.despatch,
+      completion: told.due,
+    }),
+  )
+}
+
+// After each report, the desk fires and then waits. It only fires again if `next_due` says to.
+test "whenever reports come in, the account ends up settled for what's owed, with no repeats" (
+  is_always_on_demurrage: Bool,
+  completion: Hour,
+  reports: List<(Report, Few)>,
+) {
+  runs.keeping(() => {
+    var now = hour(4), saved = ""
+    var alarms = Alarms.new(Terms {
+      allowed: 3h,
+      daily_rate: 25,
+      cap: 5,
+      is_always_on_demurrage,
+      despatch_rate: 7,
+    })
+
+    register_settlement(edit alarms)
+
+    opening: List<(Report, Few)> = [(:notice(0), 0), (:complete(completion), 3)]
+    for (report, hours) in opening + reports {
+      take_in(edit alarms, report, saved)
+      if report == :restart { register_settlement(edit alarms) }
+      var next: Moment? = now
+      now += hours * 1h
+      while next is some(due) and due <= now {
+        alarms.fire_due_saving(due, snapshot => saved = json.encode(snapshot))
+        next = alarms.next_due(due)
+      }
+
+      sheet = alarms.sheet
+      if sheet.settlement_time() is some(time) and time <= now {
+        (demurrage, despatch) = (sheet.demurrage(now), sheet.despatch(now))
+        expect Charterer.accounts.last() == Account { demurrage, despatch, completion: time }
+      }
+    }
+
+    accounts = Charterer.accounts
+    expect accounts.all(account => account.demurrage == 0 or account.despatch == 0)
+    for at in 1..accounts.size { expect accounts[at] != accounts[at - 1] }
   })
 }

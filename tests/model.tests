@@ -41,8 +41,8 @@ type Event = fired(Int, Firing) | corrected(Int, Shift) | saved(Text?)
 // How a call to fire the alarms ended.
 type Outcome = done | failed(Text, Flaw) | full
 
-// When its owner last heard, they were given `amount`, and the demurrage came to `total` in the
-// end.
+// When its owner last heard, they were given `amount` and `despatch`, and the demurrage came to
+// `total` in the end.
 data ModelAlarm {
   trigger: Trigger,
   flaw: Flaw?,
@@ -50,6 +50,7 @@ data ModelAlarm {
   heard: Moment? = none,
   total: Int = 0,
   amount: Int = 0,
+  despatch: Int = 0,
 }
 
 // Demurrage is 1 an hour, and despatch is 2.
@@ -90,6 +91,7 @@ fn Model.despatch(self, by: Int) -> Int {
 }
 
 fn Model.due(self, trigger: Trigger) -> Moment? {
+  if trigger == :settlement { return hour(try @settlement()) }
   for each in (try @notice)..=(@completion else horizon) {
     (used, owed) = @totals(each)
     if used == @allowed and (trigger == :expiry or owed == @cap) { return hour(each) }
@@ -105,6 +107,12 @@ fn Model.status(self, alarm: ModelAlarm) -> Status {
     return :correction_queued
   }
 
+  if alarm.trigger == :settlement {
+    time = @settlement() else return :fired
+    if (alarm.amount, alarm.despatch) == (@totals(time).1, @despatch(time)) { return :fired }
+    return :follow_up(hour(time))
+  }
+
   if alarm.trigger == :expiry or alarm.amount == total { return :fired }
 
   var accrued_by = 0
@@ -116,9 +124,10 @@ fn Model.status(self, alarm: ModelAlarm) -> Status {
 fn Model.news(self, number: Int, at: Int) -> Event? {
   alarm = @alarms[number]
   (name, trigger, now, demurrage) = ("{number}", alarm.trigger, hour(at), Money(@totals(at).1))
+  despatch = Money(@despatch(at))
   match @status(alarm) {
     :pending(some(due)) if due <= now =>
-      :fired(number, Firing { name, trigger, due, now, demurrage })
+      :fired(number, Firing { name, trigger, due, now, demurrage, despatch })
     :correction_queued => {
       :corrected(number, Shift {
         name,
@@ -127,11 +136,12 @@ fn Model.news(self, number: Int, at: Int) -> Event? {
         due: @due(trigger),
         now,
         demurrage,
+        despatch,
       })
     }
     :follow_up(time) if time <= now => {
-      due = @due(:cap)
-      :corrected(number, Shift { name, trigger, was_due: due, due, now, demurrage })
+      due = @due(trigger)
+      :corrected(number, Shift { name, trigger, was_due: due, due, now, demurrage, despatch })
     }
     else => none
   }
@@ -165,7 +175,7 @@ fn Model.save(edit self, edit store: ModelStore, unconfirmed: Doubt?) {
 }
 
 fn Model.fire(edit self, at: Int, edit store: ModelStore) -> Outcome {
-  for trigger in [Trigger.expiry, Trigger.cap] {
+  for trigger in [Trigger.expiry, Trigger.cap, Trigger.settlement] {
     for number in 0..@alarms.size {
       if @alarms[number].trigger != trigger { continue }
       event = @news(number, at) else continue
@@ -174,6 +184,7 @@ fn Model.fire(edit self, at: Int, edit store: ModelStore) -> Outcome {
       @alarms[number].heard = @due(trigger)
       @alarms[number].total = @totals(horizon).1
       @alarms[number].amount = @totals(at).1
+      @alarms[number].despatch = @despatch(at)
       send: Send = if event is :fired(_, _) { :action } else { :correction }
       doubt = Doubt { name: "{number}", send }
       @save(edit store, doubt)
@@ -328,7 +339,12 @@ test "it agrees with the model" (
       despatch_rate: 48,
     })
 
-    opening: List<Step> = [:notice(notice), :register(:cap, none), :register(:expiry, none)]
+    opening: List<Step> = [
+      :notice(notice),
+      :register(:settlement, none),
+      :register(:cap, none),
+      :register(:expiry, none),
+    ]
     for step in opening + steps + [:fire(12)] {
       take_step(edit alarms, edit model, step)
       expect Heard.events == model.events

@@ -1,0 +1,222 @@
+// The account is settled at completion, and put right whenever a late report changes it.
+
+import error
+import json
+import laytime { ActionFailed, Alarms, Canceled, Doubt, Money, Snapshot, Stoppage, Terms, Trigger }
+import runs
+import tasks
+import ../hours { hour, stopped }
+
+// What an alarm's owner was told: the time, or the old time and the new one, and then the demurrage
+// and the despatch.
+type Letter = action(Moment, Money, Money) | correction(Moment?, Moment?, Money, Money)
+
+port Desk {
+  send(name: Text, letter: Letter)
+}
+
+shared type FakeDesk { letters: List<(Text, Letter)> = [] }
+
+FakeDesk is Desk {
+  fn send(edit self, name: Text, letter: Letter) { @letters.push((name, letter)) }
+}
+
+with Desk = FakeDesk {}
+
+fn letters(owner: Str = "final") -> List<Letter> {
+  Desk.letters.filter(((name, _)) => name == owner).map(((_, letter)) => letter)
+}
+
+fn register(edit alarms: Alarms, name: Str, trigger: Trigger, is_correction_lost: Bool = false) {
+  alarms.register(
+    name,
+    trigger,
+    firing => Desk.send(firing.name, :action(firing.due, firing.demurrage, firing.despatch)),
+    shift => {
+      Desk.send(shift.name, :correction(shift.was_due, shift.due, shift.demurrage, shift.despatch))
+      if is_correction_lost { fail error.other("the line dropped") }
+    },
+  )
+}
+
+const usual = Terms { allowed: 72h, daily_rate: 24_000, cap: 60_000, despatch_rate: 12_000 }
+
+fn completed(completion: Moment, terms: Terms = usual) -> Alarms {
+  var alarms = Alarms.new(terms)
+  register(edit alarms, "final", :settlement)
+  alarms.sheet.notice = hour(0)
+  alarms.sheet.completion = completion
+  alarms
+}
+
+test "a ship that finishes before the cap is invoiced, and late rain is credited" {
+  runs.keeping(() => {
+    var alarms = completed(hour(100))
+    register(edit alarms, "alert", :expiry)
+    alarms.fire_due(hour(72))
+    alarms.fire_due(hour(100) - 1us)
+    expect letters() == [] and alarms.status("final") == :pending(hour(100))
+    alarms.fire_due(hour(100))
+    expect letters() == [:action(hour(100), 28_000, 0)]
+
+    alarms.sheet.log_stoppage("rain", stopped(80, 95))
+    expect alarms.status("final") == :follow_up(hour(100))
+    alarms.fire_due(hour(120))
+    expect letters()[1..] == [:correction(hour(100), hour(100), 13_000, 0)]
+    alarms.fire_due(hour(130))
+    expect letters().size == 2 and letters("alert") == [:action(hour(72), 0, 0)]
+  })
+}
+
+fn log_rain_and_strike(edit alarms: Alarms) {
+  alarms.sheet.log_stoppage("rain", stopped(10, 24))
+  alarms.sheet.log_stoppage("strike", stopped(20, 30))
+}
+
+const turned_to_despatch: List<Letter> = [
+  :action(hour(80), 8000, 0),
+  :correction(hour(80), hour(80), 0, 6000),
+]
+
+test "late stoppages turn demurrage into despatch, and one that adds no time sends nothing" {
+  runs.keeping(() => {
+    var alarms = completed(hour(80))
+    alarms.fire_due(hour(80))
+    log_rain_and_strike(edit alarms)
+    alarms.fire_due(hour(90))
+    expect letters() == turned_to_despatch and alarms.sheet.laytime_used(hour(90)) == 60h
+
+    alarms.sheet.log_stoppage("swell", stopped(12, 14))
+    alarms.fire_due(hour(90))
+    expect letters() == turned_to_despatch
+  })
+}
+
+test "a completion that's put off is corrected at once, and followed up when it comes" {
+  runs.keeping(() => {
+    var alarms = completed(hour(60))
+    alarms.fire_due(hour(60))
+    alarms.sheet.completion = hour(66)
+    alarms.fire_due(hour(62))
+    expect alarms.next_due(hour(62)) == hour(66)
+    alarms.fire_due(hour(65))
+    expect letters() == [:action(hour(60), 0, 6000), :correction(hour(60), hour(66), 0, 0)]
+    alarms.fire_due(hour(66))
+    expect letters()[2..] == [:correction(hour(66), hour(66), 0, 3000)]
+  })
+}
+
+test "while completion is cleared, a change in the amounts sends nothing" {
+  runs.keeping(() => {
+    var alarms = completed(hour(100))
+    alarms.fire_due(hour(100))
+    alarms.sheet.completion = none
+    alarms.fire_due(hour(101))
+    expect alarms.next_due(hour(101)) is none
+    alarms.fire_due(hour(110))
+    expect letters() == [:action(hour(100), 28_000, 0), :correction(hour(100), none, 29_000, 0)]
+    alarms.sheet.completion = hour(112)
+    alarms.fire_due(hour(115))
+    expect letters()[2..] == [:correction(none, hour(112), 40_000, 0)]
+  })
+}
+
+test "a settlement runs after the alarms for expiry and the cap" {
+  runs.keeping(() => {
+    var alarms = completed(hour(150), Terms { ..usual, is_always_on_demurrage: true })
+    register(edit alarms, "invoice", :cap)
+    register(edit alarms, "alert", :expiry)
+    alarms.sheet.log_stoppage("rain", stopped(70, 75))
+    alarms.sheet.log_stoppage("swell", stopped(90, 100))
+    alarms.fire_due(hour(150))
+    expect Desk.letters == [
+      ("alert", :action(hour(77), 60_000, 0)),
+      ("invoice", :action(hour(137), 60_000, 0)),
+      ("final", :action(hour(150), 60_000, 0)),
+    ]
+  })
+}
+
+test "a settlement fires whatever laytime is left, even if nothing is owed" {
+  (completion, despatch) =
+    each((hour(72), Money(0)), (hour(72) - 1m, Money.units(833)), (hour(0), Money(36_000)))
+  runs.keeping(() => {
+    var alarms = completed(completion)
+    alarms.fire_due(hour(80))
+    expect letters() == [:action(completion, 0, despatch)]
+  })
+}
+
+test "a stoppage with no end doesn't hold up a settlement" {
+  runs.keeping(() => {
+    var alarms = completed(hour(60))
+    alarms.sheet.log_stoppage("strike", Stoppage { from: hour(50) })
+    alarms.fire_due(hour(80))
+    expect letters() == [:action(hour(60), 0, 11_000)]
+  })
+}
+
+test "nothing is settled if completion is before notice" {
+  runs.keeping(() => {
+    var alarms = completed(hour(-1))
+    alarms.fire_due(hour(80))
+    expect letters() == [] and alarms.status("final") == :pending(none)
+  })
+}
+
+fn restart(saved: Str, is_correction_lost: Bool = false) -> Alarms {
+  var alarms = Alarms.resume(json.decode_saved<Snapshot>(saved))
+  register(edit alarms, "final", :settlement, is_correction_lost)
+  alarms
+}
+
+test "across restarts, a settlement and its correction each run once, and a failure is in doubt" {
+  is_lost = each(false, true)
+  runs.keeping(() => {
+    var alarms = completed(hour(80)), saved = ""
+    alarms.fire_due_saving(hour(80), snapshot => saved = json.encode(snapshot))
+
+    alarms = restart(saved, is_lost)
+    alarms.fire_due_saving(hour(85), snapshot => saved = json.encode(snapshot))
+    log_rain_and_strike(edit alarms)
+    if is_lost {
+      expect alarms.fire_due_saving(
+        hour(90),
+        snapshot => saved = json.encode(snapshot),
+      ) fails ActionFailed { name: "final", is_correction: true, .. }
+    } else {
+      alarms.fire_due_saving(hour(90), snapshot => saved = json.encode(snapshot))
+    }
+
+    alarms = restart(saved)
+    alarms.fire_due_saving(hour(95), snapshot => saved = json.encode(snapshot))
+    expect letters() == turned_to_despatch and alarms.next_due(hour(95)) is none
+    expect alarms.doubts == if is_lost { [Doubt { name: "final", send: :correction }] } else { [] }
+  })
+}
+
+test "a settlement stays due in a canceled task" {
+  runs.keeping(() => {
+    var alarms = completed(hour(80))
+    tasks.limit_waits(1ms, () => {
+      _ = tasks.sleep(1s)
+      expect alarms.fire_due(hour(80)) fails Canceled {}
+    })
+
+    expect letters() == [] and alarms.doubts == [] and alarms.status("final") == :pending(hour(80))
+  })
+}
+
+// As an earlier release saved it, with completion at hour 60.
+const older = `{"sheet":{`
+  + `"terms":{"allowed":259200,"daily_rate":24000.00,"cap":60000.00,"is_always_on_demurrage":false},`
+  + `"notice":"1970-01-01T00:00:00.000Z","completion":"1970-01-03T12:00:00.000Z","stoppages":{}},`
+  + `"fired":{},"doubts":[],"unconfirmed_send":"unknown"}`
+
+test "a port call in an older snapshot is settled with no despatch" {
+  runs.keeping(() => {
+    var alarms = restart(older)
+    alarms.fire_due(hour(60))
+    expect letters() == [:action(hour(60), 0, 0)]
+  })
+}
