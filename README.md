@@ -45,6 +45,7 @@ Keep one `Alarms` for each port call. It reads no clock and starts no task, so c
 | `sheet.log_stoppage(reference, stoppage)` | Logs a stoppage, or replaces the one with that reference, so give each its own. Leave out `until` while it's going on. |
 | `sheet.withdraw_stoppage(reference)` | Takes one back. |
 | `sheet.expiry()`, `cap_time()`, `settlement_time()`, `laytime_used(at)`, `demurrage(at)`, `despatch(at)` | Work out the times and amounts. |
+| `sheet.statement(at)` | Gives the laytime statement as of any moment. |
 
 - Demurrage is pro rata, rounded down to the cent. Stoppages pause it, unless the terms say `is_always_on_demurrage: true`.
 - Despatch is owed to the charterer for the allowed laytime that's unused at completion, at the terms' daily `despatch_rate`, which is 0 if left out. It's pro rata, rounded down to the cent, and the cap doesn't limit it. If it's too large to hold, it's the largest amount. It's 0 until the *settlement time*, which is the completion. There's no such time while notice or completion is missing, or if completion is before notice.
@@ -64,6 +65,14 @@ A `:settlement` alarm fires at the settlement time, and is told the `demurrage` 
 - If its time moves after it has fired, it's corrected at once, with the amounts so far.
 - If its time hasn't moved, but either amount at completion differs from what its owner was last given, a follow-up gives both. That's due at the completion, so at once if that has passed, and its `was_due` and `due` are the same.
 - Nothing else corrects it. So while it has no time, a change in the amounts sends nothing.
+
+### The statement
+A `Statement` has the `laytime_used`, the `demurrage`, the `despatch` and the `lines` that back them.
+
+- The lines run in order from notice to the statement's moment, or to completion if that's earlier. There are none if that's no time at all, or there's no notice.
+- Each `Line` has a `from`, an `until` and a `kind` of `:laytime`, `:stopped` or `:demurrage`. None is empty, and neighbors differ in kind.
+- A stopped line's `causes` give the `reference` and `reason` of each stoppage that covers any of it, ordered by the stoppage's own start, and then by reference.
+- Demurrage lines go on past the cap. Under `is_always_on_demurrage`, all the time after expiry is demurrage.
 
 ### Restarts
 `fire_due` only remembers in memory. If your program may restart during a port call, save as you fire:

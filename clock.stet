@@ -65,7 +65,7 @@ pub fn time_up(start: Moment, end: Moment, length: Duration, stoppages: [Stoppag
 }
 
 // Returns where the stoppage begins and ends, leaving out what's before low or after high.
-fn Stoppage.part_between(self, low: Moment, high: Moment) -> (Moment, Moment) {
+pub fn Stoppage.part_between(self, low: Moment, high: Moment) -> (Moment, Moment) {
   stop = min(max(@from, low), high)
   (stop, min(max(@until else high, stop), high))
 }

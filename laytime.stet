@@ -14,6 +14,7 @@ import json { Json }
 import tasks
 import ./clock
 import ./sheet
+import ./statement
 import ./terms
 
 pub type Money = terms.Money
@@ -24,6 +25,10 @@ pub type Stoppage = clock.Stoppage
 pub type TimeSheet = sheet.TimeSheet
 pub type Trigger = sheet.Trigger
 pub type LogError = sheet.LogError
+pub type Statement = statement.Statement
+pub type Line = statement.Line
+pub type LineKind = statement.LineKind
+pub type Cause = statement.Cause
 
 // What an action is told. The amounts are the totals that are owed by `now`.
 pub data Firing {

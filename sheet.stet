@@ -5,6 +5,7 @@
 
 import json { Json }
 import ./clock { Stoppage }
+import ./statement { Line, Statement, is_unbroken, lines_between, micros_of }
 import ./terms { Amount, Money, Terms }
 
 pub type TimeSheet {
@@ -144,6 +145,38 @@ pub fn TimeSheet.despatch(self, at: Moment) -> Amount {
   completion = @settlement_time() else return 0
   if at < completion { return 0 }
   @terms.reward(@terms.allowed - @laytime_used(completion))
+}
+
+// Returns the statement as of a given time.
+pub fn TimeSheet.statement(self, at: Moment) -> Statement {
+  claim result.laytime_used == @laytime_used(at)
+  claim result.demurrage == @demurrage(at) and result.despatch == @despatch(at)
+  claim match @notice {
+    some(notice) => is_unbroken(result.lines, notice, min(at, @completion else at))
+    none => result.lines.is_empty()
+  }
+
+  // The lines bear out the figures.
+  claim micros_of(result.lines, :laytime) == result.laytime_used.micros()
+  claim micros_of(result.lines, :demurrage) == @overrun(at).micros()
+
+  Statement {
+    laytime_used: @laytime_used(at),
+    demurrage: @demurrage(at),
+    despatch: @despatch(at),
+    lines: @lines(at),
+  }
+}
+
+fn TimeSheet.lines(self, at: Moment) -> List<Line> {
+  notice = @notice else return []
+  end = min(at, @end())
+
+  // Laytime runs out while the clock is running, so no stopped line is cut in two here.
+  turn = min(@expiry() else end, end)
+  laytime = lines_between(notice, turn, :laytime, @stoppages)
+  if @terms.is_always_on_demurrage { return laytime + lines_between(turn, end, :demurrage, Map()) }
+  laytime + lines_between(turn, end, :demurrage, @stoppages)
 }
 
 pub fn TimeSheet.due(self, trigger: Trigger) -> Moment? {

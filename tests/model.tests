@@ -3,8 +3,8 @@
 import error
 import json
 import laytime {
-  ActionFailed, Alarms, Canceled, Doubt, Firing, Money, NotInDoubt, Send, Shift, Snapshot, Status,
-  Stoppage, Terms, Trigger,
+  ActionFailed, Alarms, Canceled, Cause, Doubt, Firing, Line, LineKind, Money, Statement,
+  NotInDoubt, Send, Shift, Snapshot, Status, Stoppage, Terms, Trigger,
 }
 import runs
 import ../hours { hour }
@@ -88,6 +88,54 @@ fn Model.settlement(self) -> Int? {
 
 fn Model.despatch(self, by: Int) -> Int {
   if @settlement() is some(time) and time <= by { 2 * (@allowed - @totals(time).0) } else { 0 }
+}
+
+// Looks at each hour, and joins those of a kind.
+fn Model.statement(self, by: Int) -> Statement {
+  var lines = List<Line>()
+  for each in (@notice else by)..min(by, @completion else by) {
+    is_expired = @totals(each).0 == @allowed
+    is_stopped = @stoppages.any((_, (from, until)) => from <= each < until)
+    kind: LineKind = if is_stopped and not (is_expired and @is_always_on_demurrage) {
+      :stopped
+    } else if is_expired {
+      :demurrage
+    } else {
+      :laytime
+    }
+
+    if lines.last()?.kind != kind {
+      lines.push(Line { from: hour(each), until: hour(each), kind })
+    }
+
+    lines[lines.size - 1].until += 1h
+  }
+
+  for edit line in lines {
+    if line.kind == :stopped { line.causes = @causes(line.from, line.until) }
+  }
+
+  (used, owed) = @totals(by)
+  Statement {
+    laytime_used: used * 1h,
+    demurrage: Money(owed),
+    despatch: Money(@despatch(by)),
+    lines,
+  }
+}
+
+fn Model.causes(self, start: Moment, end: Moment) -> List<Cause> {
+  var causes = List<Cause>()
+  for first in 0..=12 {
+    for reference in 0..=3 {
+      (from, until) = @stoppages.get(reference) else continue
+      if from == first and max(hour(from), start) < min(hour(until), end) {
+        causes.push(Cause { reference: "{reference}", reason: "reason {reference}" })
+      }
+    }
+  }
+
+  causes
 }
 
 fn Model.due(self, trigger: Trigger) -> Moment? {
@@ -291,7 +339,12 @@ fn take_step(edit alarms: Alarms, edit model: Model, step: Step) {
     }
     :stop(reference, from, length) => {
       until = length.map(n => hour(from + n))
-      alarms.sheet.log_stoppage("{reference}", Stoppage { from: hour(from), until })
+      alarms.sheet.log_stoppage("{reference}", Stoppage {
+        from: hour(from),
+        until,
+        reason: "reason {reference}",
+      })
+
       model.stoppages[reference] = (from, from + (length else 1000))
     }
     :withdraw(reference) => if model.stoppages.swap_remove(reference) is not none {
@@ -355,6 +408,10 @@ test "it agrees with the model" (
         expect alarms.sheet.laytime_used(hour(each)) == used * 1h
         expect alarms.sheet.demurrage(hour(each)) == Money(owed)
         expect alarms.sheet.despatch(hour(each)) == Money(model.despatch(each))
+      }
+
+      for each in [2, 7, horizon] {
+        expect alarms.sheet.statement(hour(each)) == model.statement(each)
       }
     }
   })
