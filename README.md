@@ -67,12 +67,13 @@ A `:settlement` alarm fires at the settlement time, and is told the `demurrage` 
 - Nothing else corrects it. So while it has no time, a change in the amounts sends nothing.
 
 ### The statement
-A `Statement` has the `laytime_used`, the `demurrage`, the `despatch` and the `lines` that back them.
+A `Statement` has the `laytime_used`, the `demurrage`, the `despatch` and the `lines` that back them. Every action and correction, of any trigger, is given the one as of `now`, as in `firing.statement.lines`. It's a `Frozen` that they share, and `.value` is the whole `Statement`.
 
 - The lines run in order from notice to the statement's moment, or to completion if that's earlier. There are none if that's no time at all, or there's no notice.
 - Each `Line` has a `from`, an `until` and a `kind` of `:laytime`, `:stopped` or `:demurrage`. None is empty, and neighbors differ in kind.
 - A stopped line's `causes` give the `reference` and `reason` of each stoppage that covers any of it, ordered by the stoppage's own start, and then by reference.
 - Demurrage lines go on past the cap. Under `is_always_on_demurrage`, all the time after expiry is demurrage.
+- A change in the lines alone corrects nothing.
 
 ### Restarts
 `fire_due` only remembers in memory. If your program may restart during a port call, save as you fire:

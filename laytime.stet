@@ -30,7 +30,8 @@ pub type Line = statement.Line
 pub type LineKind = statement.LineKind
 pub type Cause = statement.Cause
 
-// What an action is told. The amounts are the totals that are owed by `now`.
+// What an action is told. The amounts are the totals that are owed by `now`. The statement is as of
+// `now` too, and all the alarms of a call share it, since it grows with the stoppage log.
 pub data Firing {
   name: Text,
   trigger: Trigger,
@@ -38,6 +39,7 @@ pub data Firing {
   now: Moment,
   demurrage: Money,
   despatch: Money,
+  statement: Frozen<Statement>,
 }
 
 // What a correction is told. `was_due` is the time that its owner last heard, and `due` is the time
@@ -51,6 +53,7 @@ pub data Shift {
   now: Moment,
   demurrage: Money,
   despatch: Money,
+  statement: Frozen<Statement>,
 }
 
 pub type Action = later fn(Firing) fails error.Error
@@ -461,13 +464,15 @@ fn Alarms.run_due<E>(edit self, now: Moment, prepare: fn(Alarms, Str, Fired) fai
     @fired.has(each) == ((old @fired).has(each) or fire(name: each) called)
   }
 
-  // Each is told its own name and trigger, and the times and the amounts by the sheet as it stands.
+  // Each is told its own name and trigger, and the times, the amounts and the statement by the
+  // sheet as it stands.
   claim before fire(each, firing, _) {
     (old @alarms).get(each) is some(alarm)
       and (firing.name, firing.trigger, firing.now) == (each, alarm.trigger, now)
       and firing.due == (old @sheet).due(alarm.trigger)
       and firing.demurrage == (old @sheet).demurrage(now)
       and firing.despatch == (old @sheet).despatch(now)
+      and firing.statement.value == (old @sheet).statement(now)
   }
 
   claim before correct(each, shift, _) {
@@ -475,6 +480,7 @@ fn Alarms.run_due<E>(edit self, now: Moment, prepare: fn(Alarms, Str, Fired) fai
       and (shift.name, shift.trigger, shift.now) == (each, alarm.trigger, now)
       and shift.demurrage == (old @sheet).demurrage(now)
       and shift.despatch == (old @sheet).despatch(now)
+      and shift.statement.value == (old @sheet).statement(now)
   }
 
   // An invoice that waits for the cap is for the cap exactly, and nobody is quoted more.
@@ -541,6 +547,7 @@ fn Alarms.run_due<E>(edit self, now: Moment, prepare: fn(Alarms, Str, Fired) fai
   claim identical(@sheet, old @sheet) and identical(@alarms, old @alarms)
 
   (demurrage, despatch) = (@sheet.demurrage(now), @sheet.despatch(now))
+  statement = Frozen.of(@sheet.statement(now))
   for at, trigger in Trigger.all {
     invariant identical(@doubts, old @doubts) and not (fire failed or correct failed)
     invariant every each: Text {
@@ -584,7 +591,7 @@ fn Alarms.run_due<E>(edit self, now: Moment, prepare: fn(Alarms, Str, Fired) fai
         was_due = heard.due
         unless_canceled(() => prepare(self, name, told))
         @fired[name] = told
-        shift = Shift { name, trigger, was_due, due, now, demurrage, despatch }
+        shift = Shift { name, trigger, was_due, due, now, demurrage, despatch, statement }
         correct(name, shift, alarm.correction) catch failure {
           @doubts.push_unique(Doubt { name, send: :correction })
           fail failure
@@ -592,7 +599,7 @@ fn Alarms.run_due<E>(edit self, now: Moment, prepare: fn(Alarms, Str, Fired) fai
       } else if due is some(time) and time <= now {
         unless_canceled(() => prepare(self, name, told))
         @fired[name] = told
-        firing = Firing { name, trigger, due: time, now, demurrage, despatch }
+        firing = Firing { name, trigger, due: time, now, demurrage, despatch, statement }
         fire(name, firing, alarm.action) catch failure {
           @doubts.push_unique(Doubt { name, send: :action })
           fail failure

@@ -1,6 +1,6 @@
 import runs
 import tasks
-import ./hours { hour, stopped }
+import ./hours { hour, line, stopped }
 
 // Stands for whatever a chartering system sends.
 port Outbox {
@@ -80,7 +80,7 @@ test "an action that's registered late fires, and is told the demurrage so far" 
   })
 }
 
-test "an invoice and its credit note are told the trigger, the times and the amount" {
+test "an invoice and its credit note are told the trigger, the times, the amounts and the statement" {
   runs.keeping(() => {
     var alarms = berthed()
     alarms.register(
@@ -94,6 +94,12 @@ test "an invoice and its credit note are told the trigger, the times and the amo
           now: hour(143),
           demurrage: 60_000,
           despatch: 0,
+          statement: Frozen.of(Statement {
+            laytime_used: 72h,
+            demurrage: 60_000,
+            despatch: 0,
+            lines: [line(:laytime, 10, 82), line(:demurrage, 82, 143)],
+          }),
         }
 
         Outbox.send("invoice")
@@ -107,6 +113,17 @@ test "an invoice and its credit note are told the trigger, the times and the amo
           now: hour(145),
           demurrage: 53_000,
           despatch: 0,
+          statement: Frozen.of(Statement {
+            laytime_used: 72h,
+            demurrage: 53_000,
+            despatch: 0,
+            lines: [
+              line(:laytime, 10, 20),
+              line(:stopped, 20, 30, ["rain"]),
+              line(:laytime, 30, 92),
+              line(:demurrage, 92, 145),
+            ],
+          }),
         }
 
         Outbox.send("credit note")

@@ -1,5 +1,5 @@
-// Runs a port call that's far larger than a real one. If the times were worked out again for each
-// alarm, this would take many minutes.
+// Runs a port call that's far larger than a real one. If the times or the statement were worked out
+// or copied again for each alarm, this would take many minutes.
 
 import laytime { Alarms, Stoppage, Terms, Trigger }
 import runs
@@ -25,6 +25,41 @@ fn log_showers(edit alarms: Alarms, notice: Moment) {
     from = notice + number * 1s
     alarms.sheet.log_stoppage("{number}", Stoppage { from, until: from + 2s })
   }
+}
+
+// These don't touch, so each adds two lines to the statement.
+fn log_gusts(edit alarms: Alarms, first: Moment) {
+  for number in reverse 0..size {
+    from = first + number * 2s
+    alarms.sheet.log_stoppage("gust {number}", Stoppage { from, until: from + 1s })
+  }
+}
+
+fn tally_if(is_right: Bool) {
+  if is_right { Tally.add() }
+}
+
+// The ship finishes 10 hours early, and then turns out to have saved 100,000 seconds more.
+fn settle(notice: Moment) {
+  var alarms =
+    Alarms.new(Terms { allowed: 72h, daily_rate: 24_000, cap: 60_000, despatch_rate: 8640 })
+  alarms.sheet.notice = notice
+  alarms.sheet.completion = notice + 62h
+  for number in 0..size {
+    alarms.register(
+      "{number}",
+      :settlement,
+      firing => tally_if(firing.despatch == 3600 and firing.statement.lines.size == 1),
+      shift => tally_if(shift.despatch == 13_600 and shift.statement.lines.size == 2 * size + 1),
+    )
+  }
+
+  before = Tally.total()
+  alarms.fire_due(notice + 62h)
+  log_gusts(edit alarms, notice + 1h)
+  alarms.fire_due(notice + 70h)
+  if Tally.total() != before + 2 * size { panic("each settlement should have been followed up") }
+  if alarms.next_due(notice + 70h) is not none { panic("no settlement should be left") }
 }
 
 fn main() {
@@ -60,6 +95,7 @@ fn main() {
       }
 
       if alarms.next_due(now) is not none { panic("no follow-up should be left") }
+      settle(notice)
     })
   }
 }

@@ -174,8 +174,15 @@ fn Model.news(self, number: Int, at: Int) -> Event? {
   (name, trigger, now, demurrage) = ("{number}", alarm.trigger, hour(at), Money(@totals(at).1))
   despatch = Money(@despatch(at))
   match @status(alarm) {
-    :pending(some(due)) if due <= now =>
-      :fired(number, Firing { name, trigger, due, now, demurrage, despatch })
+    :pending(some(due)) if due <= now => :fired(number, Firing {
+      name,
+      trigger,
+      due,
+      now,
+      demurrage,
+      despatch,
+      statement: Frozen.of(@statement(at)),
+    })
     :correction_queued => {
       :corrected(number, Shift {
         name,
@@ -185,11 +192,21 @@ fn Model.news(self, number: Int, at: Int) -> Event? {
         now,
         demurrage,
         despatch,
+        statement: Frozen.of(@statement(at)),
       })
     }
     :follow_up(time) if time <= now => {
       due = @due(trigger)
-      :corrected(number, Shift { name, trigger, was_due: due, due, now, demurrage, despatch })
+      :corrected(number, Shift {
+        name,
+        trigger,
+        was_due: due,
+        due,
+        now,
+        demurrage,
+        despatch,
+        statement: Frozen.of(@statement(at)),
+      })
     }
     else => none
   }

@@ -2,23 +2,28 @@
 
 import error
 import json
-import laytime { ActionFailed, Alarms, Canceled, Doubt, Money, Snapshot, Stoppage, Terms, Trigger }
+import laytime {
+  ActionFailed, Alarms, Canceled, Doubt, Money, Snapshot, Statement, Stoppage, Terms, Trigger,
+}
 import runs
 import tasks
-import ../hours { hour, stopped }
+import ../hours { hour, line, stopped }
 
 // What an alarm's owner was told: the time, or the old time and the new one, and then the demurrage
 // and the despatch.
 type Letter = action(Moment, Money, Money) | correction(Moment?, Moment?, Money, Money)
 
 port Desk {
-  send(name: Text, letter: Letter)
+  send(name: Text, letter: Letter, statement: Statement)
 }
 
-shared type FakeDesk { letters: List<(Text, Letter)> = [] }
+shared type FakeDesk { letters: List<(Text, Letter)> = [], statements: List<Statement> = [] }
 
 FakeDesk is Desk {
-  fn send(edit self, name: Text, letter: Letter) { @letters.push((name, letter)) }
+  fn send(edit self, name: Text, letter: Letter, statement: Statement) {
+    @letters.push((name, letter))
+    @statements.push(statement)
+  }
 }
 
 with Desk = FakeDesk {}
@@ -31,9 +36,13 @@ fn register(edit alarms: Alarms, name: Str, trigger: Trigger, is_correction_lost
   alarms.register(
     name,
     trigger,
-    firing => Desk.send(firing.name, :action(firing.due, firing.demurrage, firing.despatch)),
+    firing => {
+      letter = Letter.action(firing.due, firing.demurrage, firing.despatch)
+      Desk.send(firing.name, letter, firing.statement.value)
+    },
     shift => {
-      Desk.send(shift.name, :correction(shift.was_due, shift.due, shift.demurrage, shift.despatch))
+      letter = Letter.correction(shift.was_due, shift.due, shift.demurrage, shift.despatch)
+      Desk.send(shift.name, letter, shift.statement.value)
       if is_correction_lost { fail error.other("the line dropped") }
     },
   )
@@ -63,6 +72,13 @@ test "a ship that finishes before the cap is invoiced, and late rain is credited
     expect alarms.status("final") == :follow_up(hour(100))
     alarms.fire_due(hour(120))
     expect letters()[1..] == [:correction(hour(100), hour(100), 13_000, 0)]
+    expect Desk.statements.last()?.lines == [
+      line(:laytime, 0, 72),
+      line(:demurrage, 72, 80),
+      line(:stopped, 80, 95, ["rain"]),
+      line(:demurrage, 95, 100),
+    ]
+
     alarms.fire_due(hour(130))
     expect letters().size == 2 and letters("alert") == [:action(hour(72), 0, 0)]
   })
@@ -84,11 +100,23 @@ test "late stoppages turn demurrage into despatch, and one that adds no time sen
     alarms.fire_due(hour(80))
     log_rain_and_strike(edit alarms)
     alarms.fire_due(hour(90))
-    expect letters() == turned_to_despatch and alarms.sheet.laytime_used(hour(90)) == 60h
+    expect letters() == turned_to_despatch
+    expect Desk.statements.last() == Statement {
+      laytime_used: 60h,
+      demurrage: 0,
+      despatch: 6000,
+      lines: [
+        line(:laytime, 0, 10),
+        line(:stopped, 10, 30, ["rain", "strike"]),
+        line(:laytime, 30, 80),
+      ],
+    }
 
     alarms.sheet.log_stoppage("swell", stopped(12, 14))
     alarms.fire_due(hour(90))
     expect letters() == turned_to_despatch
+    expect alarms.sheet.statement(hour(90)).lines[1]
+      == line(:stopped, 10, 30, ["rain", "swell", "strike"])
   })
 }
 
@@ -134,6 +162,15 @@ test "a settlement runs after the alarms for expiry and the cap" {
       ("invoice", :action(hour(137), 60_000, 0)),
       ("final", :action(hour(150), 60_000, 0)),
     ]
+
+    expect Desk.statements.all(
+      statement => statement.lines == [
+        line(:laytime, 0, 70),
+        line(:stopped, 70, 75, ["rain"]),
+        line(:laytime, 75, 77),
+        line(:demurrage, 77, 150),
+      ]
+    )
   })
 }
 
@@ -144,6 +181,7 @@ test "a settlement fires whatever laytime is left, even if nothing is owed" {
     var alarms = completed(completion)
     alarms.fire_due(hour(80))
     expect letters() == [:action(completion, 0, despatch)]
+    expect Desk.statements[0].lines.is_empty() == (completion == hour(0))
   })
 }
 
