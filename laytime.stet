@@ -349,12 +349,17 @@ pub fn Alarms.next_due(self, now: Moment) -> Moment? {
 
   claim if result is some(time) { time >= now }
 
-  latest = Trigger.all.map(trigger => news(@sheet, trigger))
+  latest = Trigger.all.map(trigger => @awaited_news(trigger))
   @alarms
     .filter_map(
-      (name, alarm) => status_of(@fired.get(name), latest[Int(alarm.trigger)]).next_run(now)
+      (name, alarm) => status_of(@fired.get(name), try latest[Int(alarm.trigger)]).next_run(now)
     )
     .min()
+}
+
+// News takes several passes over the stoppage log, so this is none if no alarm waits for it.
+fn Alarms.awaited_news(self, trigger: Trigger) -> News? {
+  if @alarms.any((_, alarm) => alarm.trigger == trigger) { news(@sheet, trigger) } else { none }
 }
 
 // Runs each action or follow-up whose time has come, and each correction that's queued. Alarms for
@@ -546,9 +551,10 @@ fn Alarms.run_due<E>(edit self, now: Moment, prepare: fn(Alarms, Str, Fired) fai
   claim (fails ActionFailed) == (fire failed or correct failed)
   claim identical(@sheet, old @sheet) and identical(@alarms, old @alarms)
 
-  (demurrage, despatch) = (@sheet.demurrage(now), @sheet.despatch(now))
-  statement = Frozen.of(@sheet.statement(now))
+  // Most calls have nothing to run, so the statement is only drawn up for the first that does.
+  var drawn_up: Frozen<Statement>? = none
   for at, trigger in Trigger.all {
+    invariant if drawn_up is some(kept) { kept.value == @sheet.statement(now) }
     invariant identical(@doubts, old @doubts) and not (fire failed or correct failed)
     invariant every each: Text {
       @fired.get(each) == (old self).heard_by(each, is_told(each), now)
@@ -564,10 +570,10 @@ fn Alarms.run_due<E>(edit self, now: Moment, prepare: fn(Alarms, Str, Fired) fai
       }
     }
 
-    latest = news(@sheet, trigger)
-    told = latest.told(demurrage, despatch)
+    latest = @awaited_news(trigger) else continue
     due = latest.due
     for name, alarm in @alarms {
+      invariant if drawn_up is some(kept) { kept.value == @sheet.statement(now) }
       invariant identical(@doubts, old @doubts) and not (fire failed or correct failed)
       invariant every each: Text {
         @fired.get(each) == (old self).heard_by(each, is_told(each), now)
@@ -586,8 +592,12 @@ fn Alarms.run_due<E>(edit self, now: Moment, prepare: fn(Alarms, Str, Fired) fai
       }
 
       if alarm.trigger != trigger { continue }
+      if status_of(@fired.get(name), latest).next_run(now) != now { continue }
+      statement = drawn_up else Frozen.of(@sheet.statement(now))
+      drawn_up = statement
+      (demurrage, despatch) = (statement.demurrage, statement.despatch)
+      told = latest.told(demurrage, despatch)
       if @fired.get(name) is some(heard) {
-        if status_of(heard, latest).next_run(now) != now { continue }
         was_due = heard.due
         unless_canceled(() => prepare(self, name, told))
         @fired[name] = told
@@ -596,7 +606,7 @@ fn Alarms.run_due<E>(edit self, now: Moment, prepare: fn(Alarms, Str, Fired) fai
           @doubts.push_unique(Doubt { name, send: :correction })
           fail failure
         }
-      } else if due is some(time) and time <= now {
+      } else if due is some(time) {
         unless_canceled(() => prepare(self, name, told))
         @fired[name] = told
         firing = Firing { name, trigger, due: time, now, demurrage, despatch, statement }

@@ -1,11 +1,16 @@
 // The laytime statement that backs an invoice, and how a stretch of time is cut into its lines.
 
 import ./clock { Stoppage }
-import ./terms { Money }
+import ./terms { Amount }
 
 // A port call as of some moment. The lines run from notice to then, or to completion if that's
 // earlier, with no gap or overlap.
-pub data Statement { laytime_used: Duration, demurrage: Money, despatch: Money, lines: List<Line> }
+pub data Statement {
+  laytime_used: Duration,
+  demurrage: Amount,
+  despatch: Amount,
+  lines: List<Line>,
+}
 
 // A line includes `from` but not `until`. Only one that's stopped has causes: the stoppages that
 // cover any of it, in order of their own starts and then of their references.
