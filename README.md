@@ -94,20 +94,25 @@ A firing is saved before it runs, so a crash can't repeat it, but can lose it. T
 - Only one process should run a port call's alarms at a time.
 - Your save has to be durable when it returns, and one that failed mustn't land after a later one, or a restart could resume from an old snapshot.
 - A save gets up to 5 s past a cancel or a deadline, so that a shutdown loses nothing that hadn't begun.
+- Snapshots from before despatch still open, with a `despatch_rate` of 0.
 - Snapshots from before follow-ups and doubts still open. Their unconfirmed name joins `doubts` with a `send` of `:unknown`. They don't say what amount was last given. So a correction that was sent back then has no follow-up, and you should check those invoices against `sheet.demurrage`.
 
 ## What's proved
 The times and amounts:
 - The time that counts is exactly the microseconds between notice and completion that no stoppage covers. So overlaps count once, and time before notice never does.
 - Demurrage is the daily rate for the time since expiry that counts, which includes stoppages under `is_always_on_demurrage`. It's nothing before expiry, and never exceeds the cap or the final demurrage.
+- Despatch is the despatch rate for the laytime that's unused at completion, up to the largest amount, and is nothing until the settlement time. Demurrage and despatch are never both owed.
+- A statement has the sheet's figures. Its lines run from notice to its moment or the completion, with no gap or overlap. None is empty, neighbors differ in kind, and each moment is in a line of the right kind.
+- Its laytime lines add up to the laytime used, and its demurrage lines, priced and capped, to the demurrage. Which stoppages a line names is only tested.
 
 The alarms:
 - No action fires before its time by the sheet as it stands, and the `now` that you pass.
 - An `Alarms` never fires an action twice, even one that fails, and never fires one that had fired in the snapshot that it resumed.
 - A correction runs only for an action that has fired, and only if its time has moved since its owner last heard, a cap action's final demurrage has changed, or it's a follow-up. It runs once for that change, even if it fails.
-- A follow-up runs only for a cap action whose owner was last given less than the final demurrage, and only once that has accrued. It gives that amount, with both times the same.
+- A cap action is followed up only if its owner was last given less than the final demurrage, and only once that has accrued. A settlement is followed up only once its time has come, and only if an amount differs from what was last given. A follow-up gives the final amounts, with both times the same, and an expiry action has none.
 - Once demurrage has reached its final amount and `fire_due` succeeds, that's the last amount given to the owner of each cap action that has fired and is registered, unless an older snapshot left the amount unknown.
-- An action or a correction is told its own name and trigger, the right times, and the demurrage that has accrued by `now`. For an action that waits for the cap, that's the cap exactly.
+- Once the settlement time has come and `fire_due` succeeds, each settlement alarm that's registered has fired, and its owner was last given exactly the demurrage and the despatch that are owed. A send that failed counts as given, and is in `doubts` until it's acknowledged.
+- An action or a correction is told its own name and trigger, the right times, and the demurrage, the despatch and the statement as of `now`. For an action that waits for the cap, the demurrage is the cap exactly.
 - When `fire_due` succeeds, every action that's due has fired, and every correction and follow-up that's due has run. It fails only if one of those does, or with `Canceled`.
 - `next_due` is the first time at which there's more to do, and `status` agrees with the sheet.
 - `register` refuses a name only if it's taken, and no alarm is dropped or replaced.
@@ -127,9 +132,10 @@ Saving, with `fire_due_saving`:
 
 ## What's only tested
 - The order of firing, which alarm an `ActionFailed` names, and the wording of failures.
+- The `causes` of a statement's lines, and their order.
 - That a snapshot reads back from JSON as it was, and that whole runs repeat nothing, lose no stoppage and end with every lost send in doubt, with simulated crashes and lost replies.
-- That over a whole run of late reports and restarts, the final amount is billed once, as soon as it has accrued.
-- That a new stoppage never brings a time forward or raises the demurrage.
+- That over a whole run of late reports and restarts, the final amount is billed once, as soon as it has accrued, and no settlement repeats the one before.
+- That a new stoppage never brings a time forward, raises the demurrage or lowers the despatch.
 - That `Canceled` comes only in a canceled task, that nothing begins in one, and that whatever hadn't begun isn't in doubt and is sent later, even after a restart.
 - That the compiler refuses to copy an `Alarms` or to edit its doubts, and that `fire_due` handles 100,000 alarms and stoppages. `fire_due_saving` saves the whole port call for each alarm that it runs, so thousands take seconds.
 

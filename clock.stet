@@ -79,8 +79,11 @@ pub spec fn ticks(start: Moment, end: Moment, stoppages: [Stoppage]) -> Duration
   claim 0s <= result <= max(end - start, 0s)
 
   if end <= start { return 0s }
-  is_stopped = any stoppage in stoppages { stoppage.covers(end - 1us) }
-  ticks(start, end - 1us, stoppages) + if is_stopped { 0s } else { 1us }
+  ticks(start, end - 1us, stoppages) + if is_stopped(end - 1us, stoppages) { 0s } else { 1us }
+}
+
+pub spec fn is_stopped(time: Moment, stoppages: [Stoppage]) -> Bool {
+  any stoppage in stoppages { stoppage.covers(time) }
 }
 
 pub spec fn Stoppage.covers(self, time: Moment) -> Bool { @from <= time and not @is_over_by(time) }
@@ -107,16 +110,28 @@ pub proof fn never_runs_back(start: Moment, from: Moment, until: Moment, stoppag
   if from < until { never_runs_back(start, from, until - 1us, stoppages) }
 }
 
-proof fn runs_through(start: Moment, from: Moment, until: Moment, stoppages: [Stoppage]) {
+pub proof fn adds_up(start: Moment, middle: Moment, end: Moment, stoppages: [Stoppage]) {
+  require start <= middle <= end
+  decreases (end - middle).micros()
+  claim ticks(start, end, stoppages)
+    == ticks(start, middle, stoppages) + ticks(middle, end, stoppages)
+
+  if middle < end { adds_up(start, middle, end - 1us, stoppages) }
+}
+
+pub proof fn runs_through(start: Moment, from: Moment, until: Moment, stoppages: [Stoppage]) {
   require start <= from <= until
-  require from == until or every each in stoppages { each.is_over_by(from) or until <= each.from }
+  require every time: Moment {
+    if from <= time < until { not is_stopped(time, stoppages) }
+  }
+
   decreases (until - from).micros()
   claim ticks(start, until, stoppages) == ticks(start, from, stoppages) + (until - from)
 
   if from < until { runs_through(start, from, until - 1us, stoppages) }
 }
 
-proof fn stands_through(start: Moment, from: Moment, until: Moment, stoppages: [Stoppage]) {
+pub proof fn stands_through(start: Moment, from: Moment, until: Moment, stoppages: [Stoppage]) {
   require start <= from <= until
   require from == until or any each in stoppages { each.covers(from) and each.covers(until - 1us) }
   decreases (until - from).micros()

@@ -477,7 +477,7 @@ fn Alarms.run_due<E>(edit self, now: Moment, prepare: fn(Alarms, Str, Fired) fai
       and firing.due == (old @sheet).due(alarm.trigger)
       and firing.demurrage == (old @sheet).demurrage(now)
       and firing.despatch == (old @sheet).despatch(now)
-      and firing.statement.value == (old @sheet).statement(now)
+      and (old @sheet).is_statement(firing.statement.value, now)
   }
 
   claim before correct(each, shift, _) {
@@ -485,7 +485,7 @@ fn Alarms.run_due<E>(edit self, now: Moment, prepare: fn(Alarms, Str, Fired) fai
       and (shift.name, shift.trigger, shift.now) == (each, alarm.trigger, now)
       and shift.demurrage == (old @sheet).demurrage(now)
       and shift.despatch == (old @sheet).despatch(now)
-      and shift.statement.value == (old @sheet).statement(now)
+      and (old @sheet).is_statement(shift.statement.value, now)
   }
 
   // An invoice that waits for the cap is for the cap exactly, and nobody is quoted more.
@@ -554,7 +554,7 @@ fn Alarms.run_due<E>(edit self, now: Moment, prepare: fn(Alarms, Str, Fired) fai
   // Most calls have nothing to run, so the statement is only drawn up for the first that does.
   var drawn_up: Frozen<Statement>? = none
   for at, trigger in Trigger.all {
-    invariant if drawn_up is some(kept) { kept.value == @sheet.statement(now) }
+    invariant if drawn_up is some(kept) { @sheet.is_statement(kept.value, now) }
     invariant identical(@doubts, old @doubts) and not (fire failed or correct failed)
     invariant every each: Text {
       @fired.get(each) == (old self).heard_by(each, is_told(each), now)
@@ -573,7 +573,7 @@ fn Alarms.run_due<E>(edit self, now: Moment, prepare: fn(Alarms, Str, Fired) fai
     latest = @awaited_news(trigger) else continue
     due = latest.due
     for name, alarm in @alarms {
-      invariant if drawn_up is some(kept) { kept.value == @sheet.statement(now) }
+      invariant if drawn_up is some(kept) { @sheet.is_statement(kept.value, now) }
       invariant identical(@doubts, old @doubts) and not (fire failed or correct failed)
       invariant every each: Text {
         @fired.get(each) == (old self).heard_by(each, is_told(each), now)
@@ -592,11 +592,15 @@ fn Alarms.run_due<E>(edit self, now: Moment, prepare: fn(Alarms, Str, Fired) fai
       }
 
       if alarm.trigger != trigger { continue }
+      prove (status_of(@fired.get(name), latest).next_run(now) == now)
+        == not @is_settled(name, trigger, now)
       if status_of(@fired.get(name), latest).next_run(now) != now { continue }
       statement = drawn_up else Frozen.of(@sheet.statement(now))
       drawn_up = statement
       (demurrage, despatch) = (statement.demurrage, statement.despatch)
       told = latest.told(demurrage, despatch)
+      prove told == told_at(@sheet, trigger, now)
+      proof telling_settles(@sheet, trigger, now)
       if @fired.get(name) is some(heard) {
         was_due = heard.due
         unless_canceled(() => prepare(self, name, told))
@@ -617,6 +621,10 @@ fn Alarms.run_due<E>(edit self, now: Moment, prepare: fn(Alarms, Str, Fired) fai
       }
     }
   }
+
+  prove every _, alarm in @alarms { Int(alarm.trigger) < 3 }
+  prove every name, alarm in @alarms { @is_settled(name, alarm.trigger, now) }
+  proof stops_at_completion(@sheet, now)
 }
 
 // A canceled task can't send anything, so an action that began in one would be used up for nothing.
@@ -726,5 +734,21 @@ spec fn Alarms.is_settled(self, name: Str, trigger: Trigger, now: Moment) -> Boo
   match @fired.get(name) {
     some(heard) => not heard.needs_correction(@sheet, now)
     none => not @sheet.has_reached(trigger, now)
+  }
+}
+
+// An owner who has just been told has nothing more to hear yet.
+proof fn telling_settles(sheet: TimeSheet, trigger: Trigger, now: Moment) {
+  claim not told_at(sheet, trigger, now).needs_correction(sheet, now)
+
+  stops_at_completion(sheet, now)
+}
+
+proof fn stops_at_completion(sheet: TimeSheet, now: Moment) {
+  claim if sheet.is_complete(now) {
+    sheet.settlement_time() is some(time)
+      and sheet.demurrage(time) == sheet.demurrage(now)
+      and sheet.despatch(time) == sheet.despatch(now)
+      and sheet.is_final(now)
   }
 }

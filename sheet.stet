@@ -5,7 +5,9 @@
 
 import json { Json }
 import ./clock { Stoppage }
-import ./statement { Line, Statement, is_unbroken, lines_between, micros_of }
+import ./statement {
+  Line, LineKind, Statement, has_none_of, is_unbroken, joins, lines_between, micros_of,
+}
 import ./terms { Amount, Money, Terms }
 
 pub type TimeSheet {
@@ -149,16 +151,14 @@ pub fn TimeSheet.despatch(self, at: Moment) -> Amount {
 
 // Returns the statement as of a given time.
 pub fn TimeSheet.statement(self, at: Moment) -> Statement {
-  claim result.laytime_used == @laytime_used(at)
-  claim result.demurrage == @demurrage(at) and result.despatch == @despatch(at)
-  claim match @notice {
-    some(notice) => is_unbroken(result.lines, notice, min(at, @completion else at))
-    none => result.lines.is_empty()
-  }
+  claim @is_statement(result, at)
 
-  // The lines bear out the figures.
+  // Whoever checks the lines comes to the same figures.
   claim micros_of(result.lines, :laytime) == result.laytime_used.micros()
-  claim micros_of(result.lines, :demurrage) == @overrun(at).micros()
+  claim result.demurrage.units == min(
+    @terms.daily_rate.units * micros_of(result.lines, :demurrage) / (24h).micros(),
+    @terms.cap.units,
+  )
 
   Statement {
     laytime_used: @laytime_used(at),
@@ -169,14 +169,45 @@ pub fn TimeSheet.statement(self, at: Moment) -> Statement {
 }
 
 fn TimeSheet.lines(self, at: Moment) -> List<Line> {
+  claim @are_lines(result, at)
+  claim micros_of(result, :laytime) == @laytime_used(at).micros()
+  claim micros_of(result, :demurrage) == @overrun(at).micros()
+
   notice = @notice else return []
   end = min(at, @end())
+  if end <= notice { return [] }
 
   // Laytime runs out while the clock is running, so no stopped line is cut in two here.
   turn = min(@expiry() else end, end)
+  proof turns_at(self, notice, turn, end)
+  proof clock.adds_up(notice, turn, end, @stoppages.values())
+  proof clock.runs_through(turn, turn, end, [])
   laytime = lines_between(notice, turn, :laytime, @stoppages)
-  if @terms.is_always_on_demurrage { return laytime + lines_between(turn, end, :demurrage, Map()) }
-  laytime + lines_between(turn, end, :demurrage, @stoppages)
+  demurrage = if @terms.is_always_on_demurrage {
+    lines_between(turn, end, :demurrage, Map())
+  } else {
+    lines_between(turn, end, :demurrage, @stoppages)
+  }
+
+  proof has_none_of(laytime, :laytime, :demurrage, @stoppages.values())
+  proof has_none_of(
+    demurrage,
+    :demurrage,
+    :laytime,
+    if @terms.is_always_on_demurrage { [] } else { @stoppages.values() },
+  )
+  prove if turn < end and laytime.last() is some(line) {
+    line.from <= turn - 1us < line.until and line.kind == :laytime
+  }
+
+  prove if demurrage.first() is some(line) {
+    line.from <= turn < line.until and line.kind != :laytime
+  }
+
+  proof joins(laytime, demurrage, notice, turn, end)
+  prove every line in laytime { @is_right(line) }
+  prove every line in demurrage { @is_right(line) }
+  laytime + demurrage
 }
 
 pub fn TimeSheet.due(self, trigger: Trigger) -> Moment? {
@@ -243,6 +274,33 @@ pub spec fn TimeSheet.has_reached(self, trigger: Trigger, at: Moment) -> Bool {
   }
 }
 
+// The figures are the sheet's, and the lines say what each moment was.
+pub spec fn TimeSheet.is_statement(self, statement: Statement, at: Moment) -> Bool {
+  statement.laytime_used == @laytime_used(at)
+    and statement.demurrage == @demurrage(at)
+    and statement.despatch == @despatch(at)
+    and @are_lines(statement.lines, at)
+}
+
+pub spec fn TimeSheet.are_lines(self, lines: [Line], at: Moment) -> Bool {
+  opaque
+  notice = @notice else return lines.is_empty()
+  is_unbroken(lines, notice, min(at, @completion else at))
+    and every line in lines { @is_right(line) }
+}
+
+spec fn TimeSheet.is_right(self, line: Line) -> Bool {
+  every time: Moment {
+    if line.from <= time < line.until { line.kind == @kind_at(time) }
+  }
+}
+
+spec fn TimeSheet.kind_at(self, time: Moment) -> LineKind {
+  if @is_expired(time) and @terms.is_always_on_demurrage { return :demurrage }
+  if clock.is_stopped(time, @stoppages.values()) { return :stopped }
+  if @is_expired(time) { :demurrage } else { :laytime }
+}
+
 spec fn TimeSheet.differs_only_at(self, reference: Str, before: TimeSheet) -> Bool {
   @terms == before.terms
     and @notice == before.notice
@@ -260,4 +318,16 @@ proof fn overrun_is_longest_at_end(sheet: TimeSheet, at: Moment) {
   if sheet.notice is some(notice) {
     clock.never_runs_back(notice, min(at, sheet.end()), sheet.end(), sheet.stoppages.values())
   }
+}
+
+// At expiry, just the allowed time has been used, and the clock was running a moment before.
+proof fn turns_at(sheet: TimeSheet, notice: Moment, turn: Moment, end: Moment) {
+  require sheet.notice == notice and notice < end <= sheet.end()
+  require turn == min(sheet.expiry() else end, end)
+  claim notice <= turn and sheet.counted(turn) <= sheet.terms.allowed
+  claim turn == end or sheet.counted(turn) == sheet.terms.allowed
+  claim if notice < turn < end { not clock.is_stopped(turn - 1us, sheet.stoppages.values()) }
+
+  if sheet.expiry() is some(expiry) { prove sheet.is_expired(expiry) }
+  if notice < turn { prove not sheet.is_expired(turn - 1us) }
 }

@@ -1,6 +1,6 @@
 // The laytime statement that backs an invoice, and how a stretch of time is cut into its lines.
 
-import ./clock { Stoppage }
+import ./clock { Stoppage, is_stopped }
 import ./terms { Amount }
 
 // A port call as of some moment. The lines run from notice to then, or to completion if that's
@@ -29,7 +29,10 @@ pub fn lines_between(
 ) -> List<Line> {
   require running != :stopped
   claim is_unbroken(result, start, end)
-  claim every line in result { line.kind == running or line.kind == :stopped }
+  claim every line in result {
+    start <= line.from and line.until <= end and line.fits(running, log.values())
+  }
+
   claim micros_of(result, running) == clock.ticks(start, end, log.values()).micros()
 
   var lines = List<Line>(), cursor = start
@@ -37,11 +40,44 @@ pub fn lines_between(
 
   var in_order = log.entry_list()
   in_order.sort_by(entry => (entry.value.from, entry.key[..]))
-  for entry in in_order {
+  spec stoppages = log.values()
+  prove every entry in in_order { stoppages.has(entry.value) }
+  prove every stoppage in stoppages {
+    any entry in in_order { entry.value == stoppage }
+  }
+
+  prove every i in 0..in_order.size {
+    every j in i..in_order.size { in_order[i].value.from <= in_order[j].value.from }
+  }
+
+  for at, entry in in_order {
+    invariant start <= cursor <= end and is_unbroken(lines, start, cursor)
+    invariant if lines.last() is some(line) { line.kind == :stopped }
+    invariant every line in lines {
+      start <= line.from and line.until <= cursor and line.fits(running, stoppages)
+    }
+
+    invariant micros_of(lines, running) == clock.ticks(start, cursor, stoppages).micros()
+    invariant every done in in_order[..at] {
+      every time: Moment {
+        if cursor <= time < end { not done.value.covers(time) }
+      }
+    }
+
     (first, last) = entry.value.part_between(start, end)
     if first == last { continue }
 
     (stop, restart) = entry.value.part_between(cursor, end)
+    prove every time: Moment {
+      if cursor <= time < stop { not is_stopped(time, stoppages) }
+    }
+
+    prove every time: Moment {
+      if stop <= time < restart { is_stopped(time, stoppages) }
+    }
+
+    proof clock.runs_through(start, cursor, stop, stoppages)
+    proof clock.stands_through(start, stop, restart, stoppages)
     if cursor < stop {
       lines.push(Line { from: cursor, until: stop, kind: running })
     }
@@ -57,6 +93,11 @@ pub fn lines_between(
     cursor = restart
   }
 
+  prove every time: Moment {
+    if cursor <= time < end { not is_stopped(time, stoppages) }
+  }
+
+  proof clock.runs_through(start, cursor, end, stoppages)
   if cursor < end { lines.push(Line { from: cursor, until: end, kind: running }) }
   lines
 }
@@ -77,4 +118,30 @@ pub spec fn is_unbroken(lines: [Line], start: Moment, end: Moment) -> Bool {
 // What the lines of one kind add up to.
 pub spec fn micros_of(lines: [Line], kind: LineKind) -> Int {
   lines.sum(line => if line.kind == kind { (line.until - line.from).micros() } else { 0 })
+}
+
+// The line is stopped if stoppages cover all of it, and of the kind `running` if they cover none.
+pub spec fn Line.fits(self, running: LineKind, stoppages: [Stoppage]) -> Bool {
+  every time: Moment {
+    if @from <= time < @until {
+      @kind == if is_stopped(time, stoppages) { LineKind.stopped } else { running }
+    }
+  }
+}
+
+pub proof fn has_none_of(lines: [Line], running: LineKind, other: LineKind, stoppages: [Stoppage]) {
+  require other != running and other != :stopped
+  require every line in lines { line.from < line.until and line.fits(running, stoppages) }
+  claim micros_of(lines, other) == 0
+
+  prove every line in lines { line.kind != other } by {
+    prove is_stopped(line.from, stoppages) or not is_stopped(line.from, stoppages)
+  }
+}
+
+pub proof fn joins(first: [Line], second: [Line], start: Moment, middle: Moment, end: Moment) {
+  require start <= middle <= end
+  require is_unbroken(first, start, middle) and is_unbroken(second, middle, end)
+  require first.is_empty() or second.is_empty() or first[first.size - 1].kind != second[0].kind
+  claim is_unbroken(first + second, start, end)
 }
