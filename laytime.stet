@@ -622,7 +622,7 @@ fn Alarms.run_due<E>(edit self, now: Moment, prepare: fn(Alarms, Str, Fired) fai
     }
   }
 
-  prove every _, alarm in @alarms { Int(alarm.trigger) < 3 }
+  prove every _, alarm in @alarms { Int(alarm.trigger) < Trigger.all.size }
   prove every name, alarm in @alarms { @is_settled(name, alarm.trigger, now) }
   proof stops_at_completion(@sheet, now)
 }
@@ -740,8 +740,6 @@ spec fn Alarms.is_settled(self, name: Str, trigger: Trigger, now: Moment) -> Boo
 // An owner who has just been told has nothing more to hear yet.
 proof fn telling_settles(sheet: TimeSheet, trigger: Trigger, now: Moment) {
   claim not told_at(sheet, trigger, now).needs_correction(sheet, now)
-
-  stops_at_completion(sheet, now)
 }
 
 proof fn stops_at_completion(sheet: TimeSheet, now: Moment) {

@@ -196,16 +196,8 @@ fn TimeSheet.lines(self, at: Moment) -> List<Line> {
     :laytime,
     if @terms.is_always_on_demurrage { [] } else { @stoppages.values() },
   )
-  prove if turn < end and laytime.last() is some(line) {
-    line.from <= turn - 1us < line.until and line.kind == :laytime
-  }
-
-  prove if demurrage.first() is some(line) {
-    line.from <= turn < line.until and line.kind != :laytime
-  }
 
   proof joins(laytime, demurrage, notice, turn, end)
-  prove every line in laytime { @is_right(line) }
   prove every line in demurrage { @is_right(line) }
   laytime + demurrage
 }
@@ -327,7 +319,4 @@ proof fn turns_at(sheet: TimeSheet, notice: Moment, turn: Moment, end: Moment) {
   claim notice <= turn and sheet.counted(turn) <= sheet.terms.allowed
   claim turn == end or sheet.counted(turn) == sheet.terms.allowed
   claim if notice < turn < end { not clock.is_stopped(turn - 1us, sheet.stoppages.values()) }
-
-  if sheet.expiry() is some(expiry) { prove sheet.is_expired(expiry) }
-  if notice < turn { prove not sheet.is_expired(turn - 1us) }
 }

@@ -42,13 +42,6 @@ pub fn lines_between(
   in_order.sort_by(entry => (entry.value.from, entry.key[..]))
   spec stoppages = log.values()
   prove every entry in in_order { stoppages.has(entry.value) }
-  prove every stoppage in stoppages {
-    any entry in in_order { entry.value == stoppage }
-  }
-
-  prove every i in 0..in_order.size {
-    every j in i..in_order.size { in_order[i].value.from <= in_order[j].value.from }
-  }
 
   for at, entry in in_order {
     invariant start <= cursor <= end and is_unbroken(lines, start, cursor)
@@ -64,14 +57,11 @@ pub fn lines_between(
       }
     }
 
+    // One that covers none of this time neither breaks a line nor is named in one.
     (first, last) = entry.value.part_between(start, end)
     if first == last { continue }
 
     (stop, restart) = entry.value.part_between(cursor, end)
-    prove every time: Moment {
-      if cursor <= time < stop { not is_stopped(time, stoppages) }
-    }
-
     prove every time: Moment {
       if stop <= time < restart { is_stopped(time, stoppages) }
     }
@@ -91,10 +81,6 @@ pub fn lines_between(
     }
 
     cursor = restart
-  }
-
-  prove every time: Moment {
-    if cursor <= time < end { not is_stopped(time, stoppages) }
   }
 
   proof clock.runs_through(start, cursor, end, stoppages)
@@ -133,10 +119,6 @@ pub proof fn has_none_of(lines: [Line], running: LineKind, other: LineKind, stop
   require other != running and other != :stopped
   require every line in lines { line.from < line.until and line.fits(running, stoppages) }
   claim micros_of(lines, other) == 0
-
-  prove every line in lines { line.kind != other } by {
-    prove is_stopped(line.from, stoppages) or not is_stopped(line.from, stoppages)
-  }
 }
 
 pub proof fn joins(first: [Line], second: [Line], start: Moment, middle: Moment, end: Moment) {
