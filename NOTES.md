@@ -1,13 +1,13 @@
 # Notes
 
 ## Open questions
-None.
+- Should an alarm that has fired, and is then removed and registered again, fire a second time? The ticket on removal says that registering again puts right a wrong trigger or recipient, but SPEC.md and rule 4 say that an action never fires again, and an alarm is only known by its name. Rule 4 is kept, so that no invoice goes out twice. For the same trigger, the name carries on as fired and only gets corrections. For another trigger, it's refused. So once the action has gone out, the desk has to use a new name to send it afresh.
 
 ## Rules that must always hold
 1. No action fires before its time, as worked out from the stoppage log as it stands now.
 2. Overlapping stoppages are counted only once, and time before notice of readiness never counts against laytime.
 3. Accrued demurrage never exceeds the cap.
-4. An action that has fired is never fired again.
+4. An action that has fired is never fired again, even if its alarm is removed and registered again.
 5. If the time of an action that has fired moves, its owner gets a correction. So does the owner of a cap action whenever the final demurrage changes. Apart from a follow-up (rules 10 and 13), nobody gets one otherwise, so a change in a statement's lines alone corrects nothing.
 6. An action whose time has come isn't skipped.
 7. A correction isn't sent twice for the same change.
@@ -15,10 +15,12 @@ None.
 9. No action or correction begins in a task that's canceled or past its deadline. It stays due.
 10. Once demurrage has reached its final amount and a call to fire succeeds, the last amount given to each fired cap action's owner is what's owed. An older snapshot doesn't say what was given, so this starts with that alarm's next correction.
 11. No follow-up is sent early, or twice.
-12. A send that may have been lost stays listed until someone acknowledges it. Nothing on the list is run again, and the list holds nothing up.
+12. A send that may have been lost stays listed until someone acknowledges it, even if its alarm is removed. Nothing on the list is run again, and the list holds nothing up.
 13. Once the settlement time has come and a call to fire succeeds, each settlement alarm's owner was last given exactly what's owed, by the sheet as it stands.
 14. Demurrage and despatch are never both owed.
 15. A statement has no gap or overlap. Its laytime lines add up to the laytime used, and its demurrage lines, priced and capped, to the demurrage.
+16. Nothing runs for an alarm while it's removed. So rules 5, 6, 10 and 13 only promise a send to an alarm that's registered.
+17. Removing an alarm changes nothing in the sheet, or for any other alarm.
 
 ## Other rules
 - An action's owner is the system that registered it, and not the shipowner.
@@ -36,5 +38,5 @@ None.
 - Stoppages that start together are listed by the bytes of their references, so "10" comes before "9", and "Z" before "a".
 - A send that returns without failing isn't in doubt, even if a cancel overlapped it. So an action that hides its own failure is never listed.
 - A snapshot is saved before a send and not straight after it. So after a crash, the list may name a send that did go out, or one whose acknowledgment hadn't been saved yet.
-- An alarm can be acknowledged after a restart without being registered again.
-- An alarm's name is taken for good. After a restart, one that had fired can only be registered for the same trigger, and its correction waits until it is.
+- An alarm can be acknowledged after a restart or a removal without being registered again.
+- A name is free again once its alarm is removed, and is then last in the order of registration. After a removal or a restart, one that had fired can only be registered for the same trigger, and its correction waits until it is.
