@@ -36,6 +36,7 @@ Keep one `Alarms` for each port call. It reads no clock and starts no task, so c
 | Call | What it does |
 |-|-|
 | `register(name, trigger, action, correction)` | Adds an alarm for `:expiry`, `:cap` or `:settlement`. Both functions may use ports, wait, and fail with an `error.Error`. |
+| `remove(name)` | Takes an alarm back, so that none of its functions runs. It fails with `NotRegistered` if there's none of that name. |
 | `fire_due(now)` | Runs the actions and follow-ups that are due, and the corrections that are queued. |
 | `next_due(now)` | Says when there's next something to run, or none if that waits on the sheet. |
 | `status(name)` | Returns `:pending(time)`, `:fired`, `:correction_queued` or `:follow_up(time)`. |
@@ -56,6 +57,18 @@ Keep one `Alarms` for each port call. It reads no clock and starts no task, so c
 - If an action or a correction fails, `fire_due` stops with `ActionFailed`, and the next call runs the rest. The one that failed isn't run again, as it may have done its work, so put any retries inside it.
 - What failed joins `doubts`, unless it's already there, and stays until you acknowledge it. That holds nothing up, so the correction of a lost invoice still goes out.
 - If the task is canceled or past its deadline, `fire_due` fails with `Canceled` before it begins another action or correction, and the rest stay due. One that's already running is cut short and isn't run again, and joins `doubts` if it fails. So put a send that has to finish inside `as_cleanup`.
+
+### Removing an alarm
+`remove` works whatever the alarm's trigger and status, and runs and saves nothing. From then on the alarm has no status, `next_due` leaves it out, and its action, corrections and follow-ups don't run, even if they're overdue. The other alarms keep their order.
+
+To put right a wrong trigger or recipient, remove the alarm and register its name again. Only the new functions are used, and it counts as the latest to be registered.
+
+**If its action has already fired, use a new name to send it afresh.** Removing doesn't forget what was sent, so that no invoice goes out twice:
+- Registered again for the same trigger, it carries on as fired. The new action doesn't run, and the new correction gets whatever has changed since the last send.
+- For another trigger, `register` fails with `NameTaken`.
+- Its `doubts` stay until you acknowledge them.
+
+A restart begins with no alarms registered, so a removed alarm stays away unless you register it again.
 
 ### Settlement
 A `:settlement` alarm fires at the settlement time, and is told the `demurrage` and the `despatch`, even if both are 0. Within one call, it runs after the alarms for expiry and the cap. It's saved, canceled and put in doubt like any other.
@@ -115,7 +128,7 @@ The alarms:
 - An action or a correction is told its own name and trigger, the right times, and the demurrage, the despatch and the statement as of `now`. For an action that waits for the cap, the demurrage is the cap exactly.
 - When `fire_due` succeeds, every action that's due has fired, and every correction and follow-up that's due has run. It fails only if one of those does, or with `Canceled`.
 - `next_due` is the first time at which there's more to do, and `status` agrees with the sheet.
-- `register` refuses a name only if it's taken, and no alarm is dropped or replaced.
+- `register` refuses a name only if it's taken, and nothing but `remove` drops or replaces an alarm.
 - An action or a correction that fails goes on the end of `doubts`, with its name and which it was, unless it's there already. Firing changes the list in no other way.
 - Only `acknowledge` takes a doubt off the list. It takes exactly that alarm's, changes nothing else, runs nothing, and fails only if there are none.
 

@@ -162,13 +162,13 @@ pub unique type Alarms {
   // What may never have been sent, oldest first. Each stays until its alarm is acknowledged.
   pub readonly doubts: List<Doubt> = [],
 }
-  // A correction compares two times for the same trigger, even after a restart.
+  // A correction compares two times for the same trigger, even after a restart or a removal.
   claim every name, alarm in @alarms {
     if @fired.get(name) is some(heard) { heard.trigger == alarm.trigger }
   }
 
-  // No alarm is dropped or replaced.
-  claim every method {
+  // Nothing else drops or replaces an alarm.
+  claim every method except [remove] {
     every name, alarm in old @alarms { @alarms.get(name) is some(kept) and identical(kept, alarm) }
   }
 
@@ -197,6 +197,12 @@ pub data NameTaken { name: Text }
 
 NameTaken is Shown {
   fn text(self) -> Text { "there's already an alarm named {@name}" }
+}
+
+pub data NotRegistered { name: Text }
+
+NotRegistered is Shown {
+  fn text(self) -> Text { "there's no alarm named {@name}" }
 }
 
 pub data NotInDoubt { name: Text }
@@ -249,7 +255,8 @@ pub fn Alarms.resume(snapshot: Snapshot) -> Alarms {
 }
 
 // Registers an action, and the correction to run if the sheet shifts it after it has fired. If its
-// time has already come, the next `fire_due` runs it.
+// time has already come, the next `fire_due` runs it. A name that had fired before a restart or a
+// removal doesn't fire again, and is refused for any other trigger.
 pub fn Alarms.register(
   edit self,
   name: Str,
@@ -273,6 +280,15 @@ pub fn Alarms.register(
   fired_for_another = @fired.get(name) is some(heard) and heard.trigger != trigger
   if @alarms.has(name) or fired_for_another { fail NameTaken { name } }
   @alarms[name] = Alarm { trigger, action, correction }
+}
+
+// Takes an alarm back, so that none of its functions runs. What was already sent isn't forgotten:
+// its doubts stay listed, and if its action has fired, registering the name again won't repeat it.
+pub fn Alarms.remove(edit self, name: Str) fails NotRegistered {
+  if not @alarms.has(name) { fail NotRegistered { name } }
+
+  // `swap_remove` would change the order of firing.
+  @alarms.retain((other, _) => other != name)
 }
 
 // Takes an alarm's entries off the list of doubts, once someone has looked into them. The next

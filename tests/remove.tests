@@ -1,0 +1,179 @@
+// The desk can take an alarm back, but not what it has already sent.
+
+import error
+import json
+import laytime { ActionFailed, Alarms, Doubt, NameTaken, NotRegistered, Snapshot, Terms, Trigger }
+import runs
+import ../hours { hour, stopped }
+
+port World {
+  send(line: Text)
+  save(text: Text)
+  load() -> Text
+}
+
+shared type FakeWorld { sent: List<Text> = [], saved: Text = "" }
+
+FakeWorld is World {
+  fn send(edit self, line: Text) { @sent.push(line) }
+
+  fn save(edit self, text: Text) { @saved = text }
+
+  fn load(self) -> Text { @saved }
+}
+
+with World = FakeWorld {}
+
+fn save(snapshot: Snapshot) { World.save(json.encode(snapshot)) }
+
+fn restart() -> Alarms { Alarms.resume(json.decode_saved<Snapshot>(World.load())) }
+
+// `mark` tells these functions from others that had the same name.
+fn register(edit alarms: Alarms, name: Str, trigger: Trigger, mark: Str = "") {
+  alarms.register(
+    name,
+    trigger,
+    firing => World.send("{mark}{firing.name} {firing.demurrage}"),
+    shift => World.send("{mark}{shift.name} corrected to {shift.demurrage}"),
+  )
+}
+
+// Laytime runs out at hour 72, and the cap is reached at hour 132.
+fn berthed(waiting: [(Text, Trigger)]) -> Alarms {
+  var alarms = Alarms.new(Terms { allowed: 72h, daily_rate: 24_000, cap: 60_000 })
+  alarms.sheet.notice = hour(0)
+  for (name, trigger) in waiting { register(edit alarms, name, trigger) }
+  alarms
+}
+
+test "a removed alarm has no status and doesn't fire, and the other still does" {
+  runs.keeping(() => {
+    var alarms = berthed([("alert", :expiry), ("invoice", :cap)])
+    alarms.remove("alert")
+    expect alarms.status("alert") is none and alarms.next_due(hour(10)) == hour(132)
+    alarms.fire_due(hour(72))
+    expect World.sent == []
+    alarms.fire_due(hour(132))
+    expect World.sent == ["invoice 60000.00"]
+  })
+}
+
+test "a wrong trigger is put right by registering the name again" {
+  runs.keeping(() => {
+    var alarms = berthed([("invoice", :expiry)])
+    alarms.fire_due(hour(10))
+    alarms.remove("invoice")
+    register(edit alarms, "invoice", :cap, mark: "new ")
+    expect alarms.status("invoice") == :pending(hour(132))
+    alarms.fire_due(hour(72))
+    expect World.sent == []
+    alarms.fire_due(hour(132))
+    expect World.sent == ["new invoice 60000.00"]
+  })
+}
+
+test "a name that's registered again fires last, and the others keep their order" {
+  runs.keeping(() => {
+    var alarms = berthed([("a", :expiry), ("b", :expiry), ("c", :expiry), ("d", :expiry)])
+    alarms.remove("a")
+    register(edit alarms, "a", :expiry)
+    alarms.fire_due(hour(80))
+    expect World.sent == ["b 8000.00", "c 8000.00", "d 8000.00", "a 8000.00"]
+  })
+}
+
+test "an overdue action doesn't run once it's removed" {
+  runs.keeping(() => {
+    var alarms = berthed([("alert", :expiry)])
+    expect alarms.next_due(hour(80)) == hour(80)
+    alarms.remove("alert")
+    expect alarms.next_due(hour(80)) is none
+    alarms.fire_due(hour(80))
+    expect World.sent == []
+  })
+}
+
+test "a name that isn't registered can't be removed" {
+  runs.keeping(() => {
+    var alarms = berthed([("alert", :expiry), ("copy", :expiry)])
+    expect alarms.remove("nobody") fails NotRegistered { name: "nobody" }
+    alarms.remove("alert")
+    expect alarms.remove("alert") fails NotRegistered { name: "alert" }
+    expect alarms.status("copy") == :pending(hour(72))
+  })
+}
+
+test "an account that's agreed by hand gets no more corrections" {
+  runs.keeping(() => {
+    var alarms = berthed([("final", :settlement), ("copy", :settlement)])
+    alarms.sheet.completion = hour(100)
+    alarms.fire_due(hour(100))
+    alarms.sheet.log_stoppage("rain", stopped(80, 95))
+    alarms.remove("final")
+    alarms.fire_due(hour(120))
+    expect World.sent == ["final 28000.00", "copy 28000.00", "copy corrected to 13000.00"]
+    expect alarms.next_due(hour(120)) is none
+  })
+}
+
+test "a removed alarm stays away after a restart, and isn't in doubt" {
+  runs.keeping(() => {
+    var alarms = berthed([("alert", :expiry), ("invoice", :cap)])
+    alarms.remove("alert")
+    alarms.fire_due_saving(hour(80), save)
+    expect World.sent == []
+
+    alarms = restart()
+    register(edit alarms, "invoice", :cap)
+    alarms.fire_due_saving(hour(132), save)
+    expect World.sent == ["invoice 60000.00"] and alarms.doubts == [] and restart().doubts == []
+  })
+}
+
+test "an invoice that has gone out isn't sent again under its name, but is still corrected" {
+  restarts = each(false, true)
+  runs.keeping(() => {
+    var alarms = berthed([("invoice", :cap)])
+    alarms.fire_due_saving(hour(132), save)
+    alarms.sheet.log_stoppage("rain", stopped(20, 30))
+    alarms.remove("invoice")
+    alarms.fire_due_saving(hour(135), save)
+    if restarts { alarms = restart() }
+
+    register(edit alarms, "invoice", :cap, mark: "new ")
+    expect alarms.status("invoice") == :correction_queued
+    for now in [136, 142] { alarms.fire_due_saving(hour(now), save) }
+    expect World.sent == [
+      "invoice 60000.00",
+      "new invoice corrected to 54000.00",
+      "new invoice corrected to 60000.00",
+    ]
+  })
+}
+
+test "an invoice that has gone out on the wrong trigger needs a new name" {
+  runs.keeping(() => {
+    var alarms = berthed([("invoice", :expiry)])
+    alarms.fire_due(hour(72))
+    alarms.remove("invoice")
+    expect register(edit alarms, "invoice", :cap) fails NameTaken { name: "invoice" }
+    expect alarms.status("invoice") is none
+    register(edit alarms, "second invoice", :cap)
+    alarms.fire_due(hour(132))
+    expect World.sent == ["invoice 0.00", "second invoice 60000.00"]
+  })
+}
+
+test "a removed alarm's send stays in doubt until it's acknowledged" {
+  runs.keeping(() => {
+    lost = [Doubt { name: "fax", send: :action }]
+    var alarms = berthed([])
+    alarms.register("fax", :expiry, _ => fail error.other("the line dropped"), _ => {})
+    expect alarms.fire_due(hour(72)) fails ActionFailed { name: "fax", .. }
+    alarms.remove("fax")
+    alarms.fire_due_saving(hour(73), save)
+    expect alarms.doubts == lost and restart().doubts == lost
+    alarms.acknowledge("fax")
+    expect alarms.doubts == []
+  })
+}
