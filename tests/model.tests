@@ -3,8 +3,8 @@
 import error
 import json
 import laytime {
-  ActionFailed, Alarms, Canceled, Cause, Doubt, Firing, Line, LineKind, Money, Statement,
-  NotInDoubt, Send, Shift, Snapshot, Status, Stoppage, Terms, Trigger,
+  ActionFailed, Alarms, Canceled, Cause, Doubt, Firing, Line, LineKind, Money, Statement, NameTaken,
+  NotInDoubt, NotRegistered, Send, Shift, Snapshot, Status, Stoppage, Terms, Trigger,
 }
 import runs
 import ../hours { hour }
@@ -30,20 +30,23 @@ type Step =
   | stop(Few, Hour, Few?)
   | withdraw(Few)
   | register(Trigger, Flaw?)
+  | remove(Few)
+  | register_again(Few, Trigger, Flaw?)
   | acknowledge(Few)
   | fire(Hour)
   | fire_saving(Hour, Saving)
 
-// Each call of an action or a correction, with the number of its alarm and all that it was told,
-// and each save, with the alarm that it leaves in doubt.
+// Each call of an action or a correction, with the serial of its registration and all that it was
+// told, and each save, with the alarm that it leaves in doubt.
 type Event = fired(Int, Firing) | corrected(Int, Shift) | saved(Text?)
 
 // How a call to fire the alarms ended.
 type Outcome = done | failed(Text, Flaw) | full
 
 // When its owner last heard, they were given `amount` and `despatch`, and the demurrage came to
-// `total` in the end.
+// `total` in the end. Each registration has its own serial, which tells new functions from old.
 data ModelAlarm {
+  serial: Int,
   trigger: Trigger,
   flaw: Flaw?,
   has_fired: Bool = false,
@@ -61,7 +64,10 @@ data Model {
   notice: Hour? = none,
   completion: Hour? = none,
   stoppages: Map<Int, (Int, Int)> = Map(),
+  // Every alarm that there has been, and the numbers of those that are registered, oldest first.
   alarms: List<ModelAlarm> = [],
+  registered: List<Int> = [],
+  next_serial: Int = 0,
   doubts: List<Doubt> = [],
   events: List<Event> = [],
 }
@@ -174,7 +180,7 @@ fn Model.news(self, number: Int, at: Int) -> Event? {
   (name, trigger, now, demurrage) = ("{number}", alarm.trigger, hour(at), Money(@totals(at).1))
   despatch = Money(@despatch(at))
   match @status(alarm) {
-    :pending(some(due)) if due <= now => :fired(number, Firing {
+    :pending(some(due)) if due <= now => :fired(alarm.serial, Firing {
       name,
       trigger,
       due,
@@ -184,7 +190,7 @@ fn Model.news(self, number: Int, at: Int) -> Event? {
       statement: Frozen.of(@statement(at)),
     })
     :correction_queued => {
-      :corrected(number, Shift {
+      :corrected(alarm.serial, Shift {
         name,
         trigger,
         was_due: alarm.heard,
@@ -197,7 +203,7 @@ fn Model.news(self, number: Int, at: Int) -> Event? {
     }
     :follow_up(time) if time <= now => {
       due = @due(trigger)
-      :corrected(number, Shift {
+      :corrected(alarm.serial, Shift {
         name,
         trigger,
         was_due: due,
@@ -214,7 +220,7 @@ fn Model.news(self, number: Int, at: Int) -> Event? {
 
 fn Model.next_due(self, from: Int) -> Moment? {
   for at in from..=horizon {
-    for number in 0..@alarms.size {
+    for number in @registered {
       if @news(number, at) is not none { return hour(at) }
     }
   }
@@ -241,7 +247,7 @@ fn Model.save(edit self, edit store: ModelStore, unconfirmed: Doubt?) {
 
 fn Model.fire(edit self, at: Int, edit store: ModelStore) -> Outcome {
   for trigger in [Trigger.expiry, Trigger.cap, Trigger.settlement] {
-    for number in 0..@alarms.size {
+    for number in copy @registered {
       if @alarms[number].trigger != trigger { continue }
       event = @news(number, at) else continue
       if store.is_full() { return :full }
@@ -284,13 +290,36 @@ fn hear(event: Event, is_failing: Bool) {
   if is_failing { fail error.other("the line dropped") }
 }
 
-fn register(edit alarms: Alarms, number: Int, trigger: Trigger, flaw: Flaw?) {
+fn register(edit alarms: Alarms, number: Int, alarm: ModelAlarm) {
   alarms.register(
     "{number}",
-    trigger,
-    firing => hear(:fired(number, firing), flaw == :action),
-    shift => hear(:corrected(number, shift), flaw == :correction),
+    alarm.trigger,
+    firing => hear(:fired(alarm.serial, firing), alarm.flaw == :action),
+    shift => hear(:corrected(alarm.serial, shift), alarm.flaw == :correction),
   )
+}
+
+// The number is the next one, or an earlier alarm's. What that one has sent still counts.
+fn try_register(
+  edit alarms: Alarms,
+  edit model: Model,
+  number: Int,
+  trigger: Trigger,
+  flaw: Flaw?,
+) {
+  serial = model.next_serial
+  model.next_serial += 1
+  if number == model.alarms.size { model.alarms.push(ModelAlarm { serial, trigger, flaw }) }
+  earlier = model.alarms[number]
+  alarm = ModelAlarm { ..earlier, serial, trigger, flaw }
+  if model.registered.has(number) or (earlier.has_fired and earlier.trigger != trigger) {
+    expect register(edit alarms, number, alarm) fails NameTaken { .. }
+    return
+  }
+
+  register(edit alarms, number, alarm)
+  model.alarms[number] = alarm
+  model.registered.push(number)
 }
 
 data Full {}
@@ -310,7 +339,7 @@ fn outcome_of(firing: fn() fails ActionFailed | Canceled | Full) -> Outcome {
 
 fn resume(saved: Str, model: Model) -> Alarms {
   var alarms = Alarms.resume(json.decode_saved<Snapshot>(saved))
-  for number, alarm in model.alarms { register(edit alarms, number, alarm.trigger, alarm.flaw) }
+  for number in model.registered { register(edit alarms, number, model.alarms[number]) }
   alarms
 }
 
@@ -339,7 +368,11 @@ fn fire_saving(edit alarms: Alarms, edit model: Model, now: Int, saving: Saving)
 }
 
 fn expect_same_alarms(alarms: Alarms, model: Model) {
-  for number, alarm in model.alarms { expect alarms.status("{number}") == model.status(alarm) }
+  for number, alarm in model.alarms {
+    expected = if model.registered.has(number) { some(model.status(alarm)) } else { none }
+    expect alarms.status("{number}") == expected
+  }
+
   expect alarms.status("{model.alarms.size}") is none and alarms.doubts == model.doubts
   expect [0, 6].all(from => alarms.next_due(hour(from)) == model.next_due(from))
 }
@@ -367,10 +400,16 @@ fn take_step(edit alarms: Alarms, edit model: Model, step: Step) {
     :withdraw(reference) => if model.stoppages.swap_remove(reference) is not none {
       alarms.sheet.withdraw_stoppage("{reference}")
     }
-    :register(trigger, flaw) => {
-      register(edit alarms, model.alarms.size, trigger, flaw)
-      model.alarms.push(ModelAlarm { trigger, flaw })
+    :register(trigger, flaw) =>
+      try_register(edit alarms, edit model, model.alarms.size, trigger, flaw)
+    :remove(number) => if model.registered.find(number) is some(at) {
+      alarms.remove("{number}")
+      _ = model.registered.remove(at)
+    } else {
+      expect alarms.remove("{number}") fails NotRegistered { .. }
     }
+    :register_again(number, trigger, flaw) =>
+      try_register(edit alarms, edit model, number, trigger, flaw)
     :acknowledge(number) => {
       name = "{number}"
       rest = model.doubts.filter(doubt => doubt.name != name)
