@@ -62,6 +62,28 @@ fn settle(notice: Moment) {
   if alarms.next_due(notice + 70h) is not none { panic("no settlement should be left") }
 }
 
+// Each removal passes over all the alarms, to keep their order, so only one in a thousand goes.
+fn remove_some(notice: Moment) {
+  var alarms = Alarms.new(Terms { allowed: 72h, daily_rate: 24_000, cap: 60_000 })
+  alarms.sheet.notice = notice
+  for number in 0..size {
+    alarms.register(
+      "{number}",
+      :expiry,
+      _ => {
+        if number % 1000 == 0 { panic("a removed alarm shouldn't fire") }
+        Tally.add()
+      },
+      _ => {},
+    )
+  }
+
+  for number in 0..size by 1000 { alarms.remove("{number}") }
+  before = Tally.total()
+  alarms.fire_due(notice + 72h)
+  if Tally.total() != before + size - size / 1000 { panic("the rest should have fired") }
+}
+
 fn main() {
   with Tally = Counter {} {
     runs.keeping(() => {
@@ -96,6 +118,7 @@ fn main() {
 
       if alarms.next_due(now) is not none { panic("no follow-up should be left") }
       settle(notice)
+      remove_some(notice)
     })
   }
 }
