@@ -120,15 +120,17 @@ The times and amounts:
 
 The alarms:
 - No action fires before its time by the sheet as it stands, and the `now` that you pass.
-- An `Alarms` never fires an action twice, even one that fails, and never fires one that had fired in the snapshot that it resumed.
+- An `Alarms` never fires an action twice, even one that fails or whose name is removed and registered again, and never fires one that had fired in the snapshot that it resumed.
 - A correction runs only for an action that has fired, and only if its time has moved since its owner last heard, a cap action's final demurrage has changed, or it's a follow-up. It runs once for that change, even if it fails.
 - A cap action is followed up only if its owner was last given less than the final demurrage, and only once that has accrued. A settlement is followed up only once its time has come, and only if an amount differs from what was last given. A follow-up gives the final amounts, with both times the same, and an expiry action has none.
 - Once demurrage has reached its final amount and `fire_due` succeeds, that's the last amount given to the owner of each cap action that has fired and is registered, unless an older snapshot left the amount unknown.
 - Once the settlement time has come and `fire_due` succeeds, each settlement alarm that's registered has fired, and its owner was last given exactly the demurrage and the despatch that are owed. A send that failed counts as given, and is in `doubts` until it's acknowledged.
 - An action or a correction is told its own name and trigger, the right times, and the demurrage, the despatch and the statement as of `now`. For an action that waits for the cap, the demurrage is the cap exactly.
-- When `fire_due` succeeds, every action that's due has fired, and every correction and follow-up that's due has run. It fails only if one of those does, or with `Canceled`.
+- When `fire_due` succeeds, every registered alarm's action that's due has fired, and its correction or follow-up that's due has run. It fails only if one of those does, or with `Canceled`.
 - `next_due` is the first time at which there's more to do, and `status` agrees with the sheet.
-- `register` refuses a name only if it's taken, and nothing but `remove` drops or replaces an alarm.
+- `register` refuses a name only if it's registered, or has fired for another trigger. Nothing but `remove` drops or replaces an alarm.
+- `remove` takes away exactly the alarm that's named, and keeps the others in their order of registration. It changes nothing else, whether in the sheet, the doubts or what any owner has heard, and runs and saves nothing. It fails only if the name isn't registered, and then changes nothing.
+- A removed alarm stays away until it's registered again. Meanwhile nothing runs for it, it has no status, and `next_due` leaves it out.
 - An action or a correction that fails goes on the end of `doubts`, with its name and which it was, unless it's there already. Firing changes the list in no other way.
 - Only `acknowledge` takes a doubt off the list. It takes exactly that alarm's, changes nothing else, runs nothing, and fails only if there are none.
 
@@ -144,15 +146,15 @@ Saving, with `fire_due_saving`:
 - They end at the `Snapshot` that your `save` is given, and begin again at the one that `resume` is given.
 
 ## What's only tested
-- The order of firing, which alarm an `ActionFailed` names, and the wording of failures.
+- The order of firing, which alarm an `ActionFailed` or a `NotRegistered` names, and the wording of failures.
 - The `causes` of a statement's lines, and their order.
 - That a snapshot reads back from JSON as it was, and that whole runs repeat nothing, lose no stoppage and end with every lost send in doubt, with simulated crashes and lost replies.
 - That over a whole run of late reports and restarts, the final amount is billed once, as soon as it has accrued, and no settlement repeats the one before.
 - That a new stoppage never brings a time forward, raises the demurrage or lowers the despatch.
 - That `Canceled` comes only in a canceled task, that nothing begins in one, and that whatever hadn't begun isn't in doubt and is sent later, even after a restart.
-- That the compiler refuses to copy an `Alarms` or to edit its doubts, and that `fire_due` handles 100,000 alarms and stoppages. `fire_due_saving` saves the whole port call for each alarm that it runs, so thousands take seconds.
+- That the compiler refuses to copy an `Alarms` or to edit its doubts, and that `fire_due` handles 100,000 alarms and stoppages. `fire_due_saving` saves the whole port call for each alarm that it runs, so thousands take seconds. Each `remove` passes over all the alarms, so removing tens of thousands takes seconds too.
 
-Generated port calls, with failures and restarts, are also compared with a model that counts hour by hour.
+Generated port calls, with failures, removals and restarts, are also compared with a model that counts hour by hour.
 
 ## What's checked at run time
 The allowed time, both rates and the cap can't be negative. That's checked when `Terms` are made, unless the compiler can prove it. Reading a snapshot checks it too, and refuses a stoppage that ends before it starts.

@@ -172,6 +172,15 @@ pub unique type Alarms {
     every name, alarm in old @alarms { @alarms.get(name) is some(kept) and identical(kept, alarm) }
   }
 
+  // A removed alarm stays away until it's registered again, and nothing runs for it meanwhile.
+  claim every method except [register] {
+    every name, _ in @alarms { (old @alarms).has(name) }
+  }
+
+  claim every method {
+    every name: Text { (old @alarms).has(name) or not is_told(name) }
+  }
+
   // Nothing makes an action pending again.
   claim every method {
     every name, _ in old @fired { @fired.has(name) }
@@ -285,6 +294,14 @@ pub fn Alarms.register(
 // Takes an alarm back, so that none of its functions runs. What was already sent isn't forgotten:
 // its doubts stay listed, and if its action has fired, registering the name again won't repeat it.
 pub fn Alarms.remove(edit self, name: Str) fails NotRegistered {
+  claim succeeds == (old @alarms).has(name) and not @alarms.has(name)
+  claim if fails { identical(self, old self) }
+
+  // The other alarms keep their functions and their order, and nothing else changes.
+  claim identical(@alarms.entry_list(), (old @alarms).entry_list().filter(each => each.key != name))
+  claim identical(self, Alarms { ..old self, alarms: @alarms })
+  claim fire never called and correct never called and store never called
+
   if not @alarms.has(name) { fail NotRegistered { name } }
 
   // `swap_remove` would change the order of firing.
