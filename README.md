@@ -112,33 +112,44 @@ A firing is saved before it runs, so a crash can't repeat it, but can lose it. T
 
 ## What's proved
 The times and amounts:
-- The time that counts is exactly the microseconds between notice and completion that no stoppage covers. So overlaps count once, and time before notice never does.
-- Demurrage is the daily rate for the time since expiry that counts, which includes stoppages under `is_always_on_demurrage`. It's nothing before expiry, and never exceeds the cap or the final demurrage.
+- The time that counts is exactly the time between notice and completion that no stoppage covers. So overlaps count once, and time before notice never does.
+- Demurrage is the daily rate for the time that counts after expiry, or under `is_always_on_demurrage`, for all the time from expiry to completion. It's nothing before expiry, and never exceeds the cap or the final demurrage.
 - Despatch is the despatch rate for the laytime that's unused at completion, up to the largest amount, and is nothing until the settlement time. Demurrage and despatch are never both owed.
 - A statement has the sheet's figures. Its lines run from notice to its moment or the completion, with no gap or overlap. None is empty, neighbors differ in kind, and each moment is in a line of the right kind.
 - Its laytime lines add up to the laytime used, and its demurrage lines, priced and capped, to the demurrage. Which stoppages a line names is only tested.
 
-The alarms:
-- No action fires before its time by the sheet as it stands, and the `now` that you pass.
-- An `Alarms` never fires an action twice, even one that fails or whose name is removed and registered again, and never fires one that had fired in the snapshot that it resumed.
-- A correction runs only for an action that has fired, and only if its time has moved since its owner last heard, a cap action's final demurrage has changed, or it's a follow-up. It runs once for that change, even if it fails.
-- A cap action is followed up only if its owner was last given less than the final demurrage, and only once that has accrued. A settlement is followed up only once its time has come, and only if an amount differs from what was last given. A follow-up gives the final amounts, with both times the same, and an expiry action has none.
-- Once demurrage has reached its final amount and `fire_due` succeeds, that's the last amount given to the owner of each cap action that has fired and is registered, unless an older snapshot left the amount unknown.
-- Once the settlement time has come and `fire_due` succeeds, each settlement alarm that's registered has fired, and its owner was last given exactly the demurrage and the despatch that are owed. A send that failed counts as given, and is in `doubts` until it's acknowledged.
-- An action or a correction is told its own name and trigger, the right times, and the demurrage, the despatch and the statement as of `now`. For an action that waits for the cap, the demurrage is the cap exactly.
-- When `fire_due` succeeds, every registered alarm's action that's due has fired, and its correction or follow-up that's due has run. It fails only if one of those does, or with `Canceled`.
+**The rules below say what an alarm was told, and not what reached anyone.** A *send* is one run of an action or a correction. An alarm counts as told even if the send failed or was lost in a crash, so watch `doubts`. And an alarm is known only by its name. If you register a name again for a new recipient, what went to the old one still counts, and the new one may never be told anything.
+
+Firing:
+- No action fires before its time, by the sheet as it stands and the `now` that you pass.
+- An `Alarms` never fires an action twice under one name, even if it failed, was removed and registered again, or had fired in the snapshot that was resumed.
+- Each send is told its alarm's name and trigger, the right times, and the demurrage, the despatch and the statement as of `now`. For an action that waits for the cap, the demurrage is the cap exactly.
+- When `fire_due` succeeds, every send that's due for a registered alarm has run. It fails only if a send does, or with `Canceled`.
 - `next_due` is the first time at which there's more to do, and `status` agrees with the sheet.
+
+Corrections:
+- An alarm is corrected only after it has fired, and only once for each change. Apart from a follow-up, that takes a move in its time or, for the cap, a final demurrage that has changed or that an older snapshot left out.
+- A cap alarm is followed up only if it was last told less than the final demurrage, and only once that has accrued.
+- A settlement alarm is followed up only if it was last told other amounts than those at completion, and only once the settlement time has come.
+- A follow-up gives the final amounts, with `was_due` and `due` the same. An expiry alarm has none.
+- Once the final demurrage has accrued and `fire_due` succeeds, each registered cap alarm that has fired was last told that amount, unless an older snapshot doesn't say what it was told.
+- Once the settlement time has come and `fire_due` succeeds, each registered settlement alarm has fired, and was last told exactly the demurrage and the despatch that are owed.
+
+Registering and removing:
 - `register` refuses a name only if it's registered, or has fired for another trigger. Nothing but `remove` drops or replaces an alarm.
-- `remove` takes away exactly the alarm that's named, and keeps the others in their order of registration. It changes nothing else, whether in the sheet, the doubts or what any owner has heard, and runs and saves nothing. It fails only if the name isn't registered, and then changes nothing.
-- A removed alarm stays away until it's registered again. Meanwhile nothing runs for it, it has no status, and `next_due` leaves it out.
-- An action or a correction that fails goes on the end of `doubts`, with its name and which it was, unless it's there already. Firing changes the list in no other way.
+- `remove` takes away just the alarm that's named, and keeps the others in their order of registration. It runs and saves nothing, and leaves the sheet, the doubts and the record of what was sent as they were. It fails only if the name isn't registered, and then changes nothing.
+- A removed alarm stays away until it's registered again. Meanwhile nothing runs for it, it has no status, and `next_due` leaves it out. A snapshot doesn't record a removal, so after a restart it's up to you to leave the alarm out.
+
+Doubts:
+- A send that fails goes on the end of `doubts`, as its alarm's action or correction, unless it's there already. Firing changes the list in no other way.
 - Only `acknowledge` takes a doubt off the list. It takes exactly that alarm's, changes nothing else, runs nothing, and fails only if there are none.
 
 Saving, with `fire_due_saving`:
 - All of the above holds, except that it also fails if a save does.
-- No action or correction runs until a snapshot that records it has been saved.
-- Each snapshot has the whole sheet, the doubts, and what each owner has heard. The alarm that it leaves unconfirmed was due. When the call succeeds, the last snapshot is up to date and leaves none unconfirmed.
-- While an action or a correction runs, the last snapshot leaves it unconfirmed, and that call saves no other if it fails. `resume` keeps a snapshot's doubts, and adds what it left unconfirmed.
+- Each snapshot has the whole sheet, the doubts, and what each alarm was last told.
+- No send runs until a snapshot has been saved that records it, and names its alarm as `unconfirmed`. Only an alarm that was due is named. If the send fails, that call saves nothing more.
+- When the call succeeds, the last snapshot is up to date, and has no `unconfirmed`.
+- `resume` keeps a snapshot's doubts, and adds its `unconfirmed` to them.
 
 ### Where the proofs stop
 - A proof can't count the calls of a later function. So the rules in laytime.stet are about the helpers `fire`, `correct` and `store`, and proved.stet shows that each calls the function that it's handed exactly once. That they're handed the alarm's own function, or your `save`, and that nothing else calls those, is only tested.
