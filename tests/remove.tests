@@ -177,3 +177,27 @@ test "a removed alarm's send stays in doubt until it's acknowledged" {
     expect alarms.doubts == []
   })
 }
+
+// Returns what the desk is told if a name can't be registered.
+fn refusal(edit alarms: Alarms, name: Str, trigger: Trigger) -> Text? {
+  register(edit alarms, name, trigger) catch refused { return "{refused}" }
+  none
+}
+
+test "a settlement that went to the wrong party needs a new name, and the desk is told so" {
+  trigger = each(Trigger.all)
+  runs.keeping(() => {
+    var alarms = berthed([("final", :settlement)])
+    alarms.sheet.completion = hour(100)
+    alarms.fire_due(hour(100))
+    alarms.remove("final")
+    expect refusal(edit alarms, "final", trigger)
+      == "the alarm named final has already fired, so a new name is needed"
+    expect alarms.status("final") is none
+
+    register(edit alarms, "final 2", :settlement)
+    alarms.sheet.log_stoppage("rain", stopped(80, 95))
+    alarms.fire_due(hour(120))
+    expect World.sent == ["final 28000.00", "final 2 13000.00"]
+  })
+}
