@@ -1,13 +1,10 @@
 # Notes
 
-## Open questions
-- Should an alarm that has fired, and is then removed and registered again, fire a second time? The ticket on removal says that registering again puts right a wrong trigger or recipient, but SPEC.md and rule 4 say that an action never fires again, and an alarm is only known by its name. Rule 4 is kept, so that no invoice goes out twice. For the same trigger, the name carries on as fired and only gets corrections. For another trigger, it's refused. So once the action has gone out, the desk has to use a new name to send it afresh.
-
 ## Rules that must always hold
 1. No action fires before its time, as worked out from the stoppage log as it stands now.
 2. Overlapping stoppages are counted only once, and time before notice of readiness never counts against laytime.
 3. Accrued demurrage never exceeds the cap.
-4. An action that has fired is never fired again, even if its alarm is removed and registered again.
+4. An action that has fired is never fired again. Once its alarm is removed, its name is refused for every trigger.
 5. If the time of an action that has fired moves, its owner gets a correction. So does the owner of a cap action whenever the final demurrage changes. Apart from a follow-up (rules 10 and 13), nobody gets one otherwise, so a change in a statement's lines alone corrects nothing.
 6. An action whose time has come isn't skipped.
 7. A correction isn't sent twice for the same change.
@@ -39,4 +36,5 @@
 - A send that returns without failing isn't in doubt, even if a cancel overlapped it. So an action that hides its own failure is never listed.
 - A snapshot is saved before a send and not straight after it. So after a crash, the list may name a send that did go out, or one whose acknowledgment hadn't been saved yet.
 - An alarm can be acknowledged after a restart or a removal without being registered again.
-- A name is free again once its alarm is removed, and is then last in the order of registration. After a removal or a restart, one that had fired can only be registered for the same trigger, and its correction waits until it is.
+- After a restart, the correction of an alarm that had fired waits until it's registered again.
+- A name that's registered is refused as in use, even if it has fired.

@@ -35,7 +35,7 @@ Keep one `Alarms` for each port call. It reads no clock and starts no task, so c
 
 | Call | What it does |
 |-|-|
-| `register(name, trigger, action, correction)` | Adds an alarm for `:expiry`, `:cap` or `:settlement`. Both functions may use ports, wait, and fail with an `error.Error`. |
+| `register(name, trigger, action, correction)` | Adds an alarm for `:expiry`, `:cap` or `:settlement`. Both functions may use ports, wait, and fail with an `error.Error`. It fails with `NameTaken` if the name is in use, and with `AlreadyFired` if it's used up. |
 | `remove(name)` | Takes an alarm back, so that none of its functions runs. It fails with `NotRegistered` if there's none of that name. |
 | `fire_due(now)` | Runs the actions and follow-ups that are due, and the corrections that are queued. |
 | `next_due(now)` | Says when there's next something to run, or none if that waits on the sheet. |
@@ -63,10 +63,7 @@ Keep one `Alarms` for each port call. It reads no clock and starts no task, so c
 
 To put right a wrong trigger or recipient, remove the alarm and register its name again. Only the new functions are used, and it counts as the latest to be registered.
 
-**If its action has already fired, use a new name to send it afresh.** Removing doesn't forget what was sent, so that no invoice goes out twice:
-- Registered again for the same trigger, it carries on as fired. The new action doesn't run, and the new correction gets whatever has changed since the last send.
-- For another trigger, `register` fails with `NameTaken`.
-- Its `doubts` stay until you acknowledge them.
+**If its action has already fired, even if that failed, use a new name to send it afresh.** No name fires twice, so registering the old one fails with `AlreadyFired` for every trigger, and changes nothing. Its `doubts` stay until you acknowledge them.
 
 A restart begins with no alarms registered, so a removed alarm stays away unless you register it again.
 
@@ -103,6 +100,7 @@ for doubt in alarms.doubts { Log.line("check whether {doubt.name} was sent ({dou
 ```
 
 A firing is saved before it runs, so a crash can't repeat it, but can lose it. The snapshot's `unconfirmed` names that alarm, and resuming adds it to `doubts`. Every snapshot has the doubts as they stand, so call `fire_due_saving` after `acknowledge` to save that.
+- A name that had fired carries on as fired. For another trigger, it's refused with `AlreadyFired`.
 - Read with `decode_saved`. It refuses a field that it doesn't know, where `decode` would skip it and could lose the stoppage log.
 - Only one process should run a port call's alarms at a time.
 - Your save has to be durable when it returns, and one that failed mustn't land after a later one, or a restart could resume from an old snapshot.

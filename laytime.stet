@@ -159,6 +159,8 @@ pub unique type Alarms {
   pub sheet: TimeSheet,
   alarms: Map<Text, Alarm> = Map(),
   fired: Map<Text, Fired> = Map(),
+  // The names that were removed, and haven't been registered since.
+  removed: Set<Text> = Set(),
   // What may never have been sent, oldest first. Each stays until its alarm is acknowledged.
   pub readonly doubts: List<Doubt> = [],
 }
@@ -179,6 +181,15 @@ pub unique type Alarms {
 
   claim every method {
     every name: Text { (old @alarms).has(name) or not is_told(name) }
+  }
+
+  claim every name in @removed { not @alarms.has(name) }
+
+  // If its action had fired, it stays away for good.
+  claim every method {
+    every name in old @removed {
+      if (old @fired).has(name) { @removed.has(name) }
+    }
   }
 
   // Nothing makes an action pending again.
@@ -206,6 +217,14 @@ pub data NameTaken { name: Text }
 
 NameTaken is Shown {
   fn text(self) -> Text { "there's already an alarm named {@name}" }
+}
+
+pub data AlreadyFired { name: Text }
+
+AlreadyFired is Shown {
+  fn text(self) -> Text {
+    "the alarm named {@name} has already fired, so a new name is needed"
+  }
 }
 
 pub data NotRegistered { name: Text }
@@ -242,6 +261,7 @@ pub fn Alarms.new(terms: Terms) -> Alarms {
   claim result.sheet.terms == terms and result.sheet.stoppages.is_empty()
   claim result.sheet.notice is none and result.sheet.completion is none
   claim result.alarms.is_empty() and result.fired.is_empty() and result.doubts.is_empty()
+  claim result.removed.is_empty()
 
   Alarms { sheet: TimeSheet.new(terms) }
 }
@@ -264,48 +284,63 @@ pub fn Alarms.resume(snapshot: Snapshot) -> Alarms {
 }
 
 // Registers an action, and the correction to run if the sheet shifts it after it has fired. If its
-// time has already come, the next `fire_due` runs it. A name that had fired before a restart or a
-// removal doesn't fire again, and is refused for any other trigger.
+// time has already come, the next `fire_due` runs it. A name that has fired is refused once it's
+// removed. Otherwise it carries on after a restart, for the same trigger only, and doesn't fire
+// again.
 pub fn Alarms.register(
   edit self,
   name: Str,
   trigger: Trigger,
   take action: Action,
   take correction: Correction,
-) fails NameTaken {
-  claim fails
-    == ((old @alarms).has(name)
-      or ((old @fired).get(name) is some(heard) and heard.trigger != trigger))
+) fails NameTaken | AlreadyFired {
+  claim (fails NameTaken) == (old @alarms).has(name)
+  claim (fails AlreadyFired)
+    == (not (old @alarms).has(name)
+      and (old @fired).get(name) is some(heard)
+      and ((old @removed).has(name) or heard.trigger != trigger))
   claim if succeeds {
     @alarms.keys() == (old @alarms).keys() + [name]
       and @alarms.get(name) is some(alarm)
       and identical(alarm, Alarm { trigger, action: old action, correction: old correction })
   } else {
-    identical(@alarms, old @alarms)
+    identical(self, old self)
+  }
+
+  claim every other: Text {
+    @removed.has(other) == ((old @removed).has(other) and (fails or other != name))
   }
 
   claim identical(@sheet, old @sheet) and identical(@fired, old @fired) and @doubts == old @doubts
 
-  fired_for_another = @fired.get(name) is some(heard) and heard.trigger != trigger
-  if @alarms.has(name) or fired_for_another { fail NameTaken { name } }
+  if @alarms.has(name) { fail NameTaken { name } }
+  if @fired.get(name) is some(heard) and (@removed.has(name) or heard.trigger != trigger) {
+    fail AlreadyFired { name }
+  }
+
+  @removed.swap_remove(name)
   @alarms[name] = Alarm { trigger, action, correction }
 }
 
 // Takes an alarm back, so that none of its functions runs. What was already sent isn't forgotten:
-// its doubts stay listed, and if its action has fired, registering the name again won't repeat it.
+// its doubts stay listed, and if its action has fired, the name can't be registered again.
 pub fn Alarms.remove(edit self, name: Str) fails NotRegistered {
   claim succeeds == (old @alarms).has(name) and not @alarms.has(name)
   claim if fails { identical(self, old self) }
+  claim every other: Text {
+    @removed.has(other) == ((old @removed).has(other) or (succeeds and other == name))
+  }
 
   // The other alarms keep their functions and their order, and nothing else changes.
   claim identical(@alarms.entry_list(), (old @alarms).entry_list().filter(each => each.key != name))
-  claim identical(self, Alarms { ..old self, alarms: @alarms })
+  claim identical(self, Alarms { ..old self, alarms: @alarms, removed: @removed })
   claim fire never called and correct never called and store never called
 
   if not @alarms.has(name) { fail NotRegistered { name } }
 
   // `swap_remove` would change the order of firing.
   @alarms.retain((other, _) => other != name)
+  @removed.add(name)
 }
 
 // Takes an alarm's entries off the list of doubts, once someone has looked into them. The next

@@ -248,6 +248,8 @@ test "a failure says what it's about" {
     == "the correction of alarm fax failed: {cause}"
   expect "{Canceled {}}" == "the task was canceled, and the alarms that hadn't run are still due"
   expect "{NameTaken { name: "fax" }}" == "there's already an alarm named fax"
+  expect "{AlreadyFired { name: "fax" }}"
+    == "the alarm named fax has already fired, so a new name is needed"
   expect "{NotRegistered { name: "fax" }}" == "there's no alarm named fax"
   expect "{NotInDoubt { name: "fax" }}" == "nothing is in doubt for an alarm named fax"
 }

@@ -3,8 +3,9 @@
 import error
 import json
 import laytime {
-  ActionFailed, Alarms, Canceled, Cause, Doubt, Firing, Line, LineKind, Money, Statement, NameTaken,
-  NotInDoubt, NotRegistered, Send, Shift, Snapshot, Status, Stoppage, Terms, Trigger,
+  ActionFailed, Alarms, AlreadyFired, Canceled, Cause, Doubt, Firing, Line, LineKind, Money,
+  Statement, NameTaken, NotInDoubt, NotRegistered, Send, Shift, Snapshot, Status, Stoppage, Terms,
+  Trigger,
 }
 import runs
 import ../hours { hour }
@@ -50,6 +51,7 @@ data ModelAlarm {
   trigger: Trigger,
   flaw: Flaw?,
   has_fired: Bool = false,
+  is_removed: Bool = false,
   heard: Moment? = none,
   total: Int = 0,
   amount: Int = 0,
@@ -299,7 +301,7 @@ fn register(edit alarms: Alarms, number: Int, alarm: ModelAlarm) {
   )
 }
 
-// The number is the next one, or an earlier alarm's. What that one has sent still counts.
+// The number is the next one, or an earlier alarm's.
 fn try_register(
   edit alarms: Alarms,
   edit model: Model,
@@ -311,9 +313,14 @@ fn try_register(
   model.next_serial += 1
   if number == model.alarms.size { model.alarms.push(ModelAlarm { serial, trigger, flaw }) }
   earlier = model.alarms[number]
-  alarm = ModelAlarm { ..earlier, serial, trigger, flaw }
-  if model.registered.has(number) or (earlier.has_fired and earlier.trigger != trigger) {
+  alarm = ModelAlarm { ..earlier, serial, trigger, flaw, is_removed: false }
+  if model.registered.has(number) {
     expect register(edit alarms, number, alarm) fails NameTaken { .. }
+    return
+  }
+
+  if earlier.has_fired and (earlier.is_removed or earlier.trigger != trigger) {
+    expect register(edit alarms, number, alarm) fails AlreadyFired { .. }
     return
   }
 
@@ -364,6 +371,7 @@ fn fire_saving(edit alarms: Alarms, edit model: Model, now: Int, saving: Saving)
   if saving.restarts and kept.last() is some(saved) {
     alarms = resume(saved, model)
     model.doubts = store.kept[kept.size - 1].doubts
+    for edit alarm in model.alarms { alarm.is_removed = false }
   }
 }
 
@@ -405,6 +413,7 @@ fn take_step(edit alarms: Alarms, edit model: Model, step: Step) {
     :remove(number) => if model.registered.find(number) is some(at) {
       alarms.remove("{number}")
       _ = model.registered.remove(at)
+      model.alarms[number].is_removed = true
     } else {
       expect alarms.remove("{number}") fails NotRegistered { .. }
     }

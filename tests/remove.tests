@@ -2,7 +2,9 @@
 
 import error
 import json
-import laytime { ActionFailed, Alarms, Doubt, NameTaken, NotRegistered, Snapshot, Terms, Trigger }
+import laytime {
+  ActionFailed, Alarms, AlreadyFired, Doubt, NameTaken, NotRegistered, Snapshot, Terms, Trigger,
+}
 import runs
 import ../hours { hour, stopped }
 
@@ -130,24 +132,17 @@ test "a removed alarm stays away after a restart, and isn't in doubt" {
   })
 }
 
-test "an invoice that has gone out isn't sent again under its name, but is still corrected" {
-  restarts = each(false, true)
+test "after a restart, a name that had fired only carries on for the same trigger" {
   runs.keeping(() => {
-    var alarms = berthed([("invoice", :cap)])
-    alarms.fire_due_saving(hour(132), save)
-    alarms.sheet.log_stoppage("rain", stopped(20, 30))
-    alarms.remove("invoice")
-    alarms.fire_due_saving(hour(135), save)
-    if restarts { alarms = restart() }
+    var alarms = berthed([("invoice", :expiry)])
+    alarms.fire_due_saving(hour(80), save)
+    expect register(edit alarms, "invoice", each(Trigger.all)) fails NameTaken { name: "invoice" }
 
-    register(edit alarms, "invoice", :cap, mark: "new ")
-    expect alarms.status("invoice") == :correction_queued
-    for now in [136, 142] { alarms.fire_due_saving(hour(now), save) }
-    expect World.sent == [
-      "invoice 60000.00",
-      "new invoice corrected to 54000.00",
-      "new invoice corrected to 60000.00",
-    ]
+    alarms = restart()
+    expect register(edit alarms, "invoice", :cap) fails AlreadyFired { name: "invoice" }
+    register(edit alarms, "invoice", :expiry)
+    alarms.fire_due(hour(81))
+    expect World.sent == ["invoice 8000.00"]
   })
 }
 
@@ -156,7 +151,7 @@ test "an invoice that has gone out on the wrong trigger needs a new name" {
     var alarms = berthed([("invoice", :expiry)])
     alarms.fire_due(hour(72))
     alarms.remove("invoice")
-    expect register(edit alarms, "invoice", :cap) fails NameTaken { name: "invoice" }
+    expect register(edit alarms, "invoice", :cap) fails AlreadyFired { name: "invoice" }
     expect alarms.status("invoice") is none
     register(edit alarms, "second invoice", :cap)
     alarms.fire_due(hour(132))

@@ -1,6 +1,6 @@
 import error
 import json
-import laytime { Alarms, Doubt, Money, NameTaken, Send, Snapshot, Stoppage, Terms }
+import laytime { Alarms, AlreadyFired, Doubt, Money, Send, Snapshot, Stoppage, Terms }
 import runs
 import sim
 import ../hours { hour, stopped }
@@ -85,7 +85,7 @@ test "a name that had fired can't be taken for the other trigger" {
     var before = start()
     before.fire_due_saving(hour(85), save)
     var after = Alarms.resume(load() else panic("it was saved"))
-    expect after.register("alert", :cap, _ => {}, _ => {}) fails NameTaken { name: "alert" }
+    expect after.register("alert", :cap, _ => {}, _ => {}) fails AlreadyFired { name: "alert" }
   })
 }
 
