@@ -169,3 +169,38 @@ test "an older snapshot's unconfirmed name is in doubt, even before it's registe
     expect restart().doubts == [] and World.lines == []
   })
 }
+
+fn register_settlement(edit alarms: Alarms) {
+  alarms.register("final", :settlement, _ => {}, shift => send("{shift.demurrage}", is_down: true))
+}
+
+// The correction at hour 120 has failed, and swell has been logged since.
+fn twice_stopped() -> Alarms {
+  var alarms = Alarms.new(Terms { allowed: 72h, daily_rate: 24_000, cap: 60_000 })
+  register_settlement(edit alarms)
+  alarms.sheet.notice = hour(0)
+  alarms.sheet.completion = hour(100)
+  alarms.fire_due_saving(hour(100), save)
+  alarms.sheet.log_stoppage("rain", stopped(80, 95))
+  expect alarms.fire_due_saving(hour(120), save) fails ActionFailed { .. }
+  alarms.sheet.log_stoppage("swell", stopped(95, 100))
+  alarms
+}
+
+test "a second failed correction is still listed once the first is acknowledged" {
+  runs.keeping(() => {
+    var alarms = twice_stopped()
+    expect alarms.fire_due(hour(121)) fails ActionFailed { .. }
+    expect World.lines == ["13000.00", "8000.00"]
+
+    alarms.acknowledge("final")
+    expect alarms.doubts.size == 1
+    alarms.fire_due_saving(hour(122), save)
+    alarms = Alarms.resume(load())
+    expect alarms.doubts.size == 1
+
+    alarms.acknowledge("final")
+    expect alarms.doubts == []
+    expect alarms.acknowledge("final") fails NotInDoubt { name: "final" }
+  })
+}
