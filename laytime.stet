@@ -204,7 +204,11 @@ pub unique type Alarms {
     }
   }
 
-  // Nothing else forgets a doubt.
+  // Each send that fails gets an entry of its own, and nothing else forgets one.
+  claim every method except [acknowledge] {
+    @doubts.size == (old @doubts).size + if fire failed or correct failed { 1 } else { 0 }
+  }
+
   claim every method except [acknowledge] {
     every doubt in old @doubts { @doubts.has(doubt) }
   }
@@ -274,6 +278,10 @@ pub fn Alarms.resume(snapshot: Snapshot) -> Alarms {
     some(name) => with_doubt(snapshot.doubts, name, snapshot.unconfirmed_send)
     none => snapshot.doubts
   }
+
+  // A send that the crash may have lost doesn't hide behind an earlier one.
+  claim result.doubts.size
+    == snapshot.doubts.size + if snapshot.unconfirmed is none { 0 } else { 1 }
 
   var doubts = snapshot.doubts
   if snapshot.unconfirmed is some(name) {
@@ -347,6 +355,7 @@ pub fn Alarms.remove(edit self, name: Str) fails NotRegistered {
 // snapshot records that.
 pub fn Alarms.acknowledge(edit self, name: Str) fails NotInDoubt {
   claim succeeds == any doubt in old @doubts { doubt.name == name }
+  claim @doubts.size == (old @doubts).size - if succeeds { 1 } else { 0 }
   claim @doubts == (old @doubts).filter(doubt => doubt.name != name)
   claim identical(@sheet, old @sheet) and identical(@alarms, old @alarms)
   claim identical(@fired, old @fired) and fire never called and correct never called
