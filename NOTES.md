@@ -12,7 +12,7 @@
 9. No action or correction begins in a task that's canceled or past its deadline. It stays due.
 10. Once demurrage has reached its final amount and a call to fire succeeds, the last amount given to each fired cap action's owner is what's owed. An older snapshot doesn't say what was given, so this starts with that alarm's next correction.
 11. No follow-up is sent early, or twice.
-12. A send that may have been lost stays listed until someone acknowledges it, even if its alarm is removed. Nothing on the list is run again, and the list holds nothing up.
+12. Each send that may have been lost has its own entry, which stays listed until someone acknowledges it, even if its alarm is removed. One acknowledgment clears one entry. Nothing on the list is run again, and the list holds nothing up.
 13. Once the settlement time has come and a call to fire succeeds, each settlement alarm's owner was last given exactly what's owed, by the sheet as it stands.
 14. Demurrage and despatch are never both owed.
 15. A statement has no gap or overlap. Its laytime lines add up to the laytime used, and its demurrage lines, priced and capped, to the demurrage.
@@ -35,6 +35,7 @@
 - Stoppages that start together are listed by the bytes of their references, so "10" comes before "9", and "Z" before "a".
 - A send that returns without failing isn't in doubt, even if a cancel overlapped it. So an action that hides its own failure is never listed.
 - A snapshot is saved before a send and not straight after it. So after a crash, the list may name a send that did go out, or one whose acknowledgment hadn't been saved yet.
+- An entry's time is the `now` of the call that fired, and not the time that was due. Two entries can be just alike.
 - An alarm can be acknowledged after a restart or a removal without being registered again.
 - After a restart, the correction of an alarm that had fired waits until it's registered again.
 - A name that's registered is refused as in use, even if it has fired.

@@ -40,8 +40,8 @@ Keep one `Alarms` for each port call. It reads no clock and starts no task, so c
 | `fire_due(now)` | Runs the actions and follow-ups that are due, and the corrections that are queued. |
 | `next_due(now)` | Says when there's next something to run, or none if that waits on the sheet. |
 | `status(name)` | Returns `:pending(time)`, `:fired`, `:correction_queued` or `:follow_up(time)`. |
-| `doubts` | Lists the sends that may have been lost, oldest first. Each has the alarm's `name`, and a `send` of `:action` or `:correction`. |
-| `acknowledge(name)` | Clears that alarm's doubts, and runs nothing. It fails with `NotInDoubt` if there are none. |
+| `doubts` | Lists the sends that may have been lost, oldest first. Each has the alarm's `name`, a `send` of `:action` or `:correction`, and what was `given`: the time it was fired `at`, the `demurrage` and the `despatch`. |
+| `acknowledge(name)` | Clears that alarm's oldest doubt, and runs nothing. It fails with `NotInDoubt` if there are none. |
 | `sheet.notice`, `sheet.completion` | Set these to when notice of readiness was given, and when the cargo work ended. |
 | `sheet.log_stoppage(reference, stoppage)` | Logs a stoppage, or replaces the one with that reference, so give each its own. Leave out `until` while it's going on. |
 | `sheet.withdraw_stoppage(reference)` | Takes one back. |
@@ -55,7 +55,7 @@ Keep one `Alarms` for each port call. It reads no clock and starts no task, so c
 - A correction gives the amounts so far. If a cap action's gave less than the final demurrage, which is what it comes to in the end by the sheet as it stands, one more correction follows as soon as that has accrued. This *follow-up* gives the final amount, and its `was_due` and `due` are the same: the cap's time, or none. It moves with the sheet, and is saved, canceled and allowed to fail like any correction.
 - The action itself never runs again, and an expiry action has no follow-up. To act at a new time of expiry, register an alarm with a new name.
 - If an action or a correction fails, `fire_due` stops with `ActionFailed`, and the next call runs the rest. The one that failed isn't run again, as it may have done its work, so put any retries inside it.
-- What failed joins `doubts`, unless it's already there, and stays until you acknowledge it. That holds nothing up, so the correction of a lost invoice still goes out.
+- Each send that fails gets its own entry in `doubts`, which stays until you acknowledge it. That holds nothing up, so the correction of a lost invoice still goes out.
 - If the task is canceled or past its deadline, `fire_due` fails with `Canceled` before it begins another action or correction, and the rest stay due. One that's already running is cut short and isn't run again, and joins `doubts` if it fails. So put a send that has to finish inside `as_cleanup`.
 
 ### Removing an alarm
@@ -99,12 +99,13 @@ var alarms = Alarms.resume(json.decode_saved<laytime.Snapshot>(io.read("call.jso
 for doubt in alarms.doubts { Log.line("check whether {doubt.name} was sent ({doubt.send})") }
 ```
 
-A firing is saved before it runs, so a crash can't repeat it, but can lose it. The snapshot's `unconfirmed` names that alarm, and resuming adds it to `doubts`. Every snapshot has the doubts as they stand, so call `fire_due_saving` after `acknowledge` to save that.
+A firing is saved before it runs, so a crash can't repeat it, but can lose it. The snapshot's `unconfirmed` names that alarm, and resuming adds the send to `doubts`, with its time and amounts. Every snapshot has the doubts as they stand, so call `fire_due_saving` after `acknowledge` to save that.
 - A name that had fired carries on as fired. For another trigger, it's refused with `AlreadyFired`.
 - Read with `decode_saved`. It refuses a field that it doesn't know, where `decode` would skip it and could lose the stoppage log.
 - Only one process should run a port call's alarms at a time.
 - Your save has to be durable when it returns, and one that failed mustn't land after a later one, or a restart could resume from an old snapshot.
 - A save gets up to 5 s past a cancel or a deadline, so that a shutdown loses nothing that hadn't begun.
+- A doubt from an older snapshot has no time or amounts, so its `given` is none.
 - Snapshots from before despatch still open, with a `despatch_rate` of 0.
 - Snapshots from before follow-ups and doubts still open. Their unconfirmed name joins `doubts` with a `send` of `:unknown`. They don't say what amount was last given. So a correction that was sent back then has no follow-up, and you should check those invoices against `sheet.demurrage`.
 

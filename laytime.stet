@@ -136,18 +136,23 @@ fn News.told(self, demurrage: Amount, despatch: Amount) -> Fired {
 // Which of an alarm's functions is meant. Older snapshots don't say.
 pub type Send = action | correction | unknown
 
-// An action or a correction that may or may not have done its work, and won't be run again.
-pub data Doubt { name: Text, send: Send }
+// The `now` of a send, and the amounts that it gave.
+pub data Given { at: Moment, demurrage: Money, despatch: Money }
+
+// One run of an action or a correction that may or may not have done its work, and won't be
+// repeated. Older snapshots don't say what it gave.
+pub data Doubt { name: Text, send: Send, given: Given? = none }
 
 // All that has to outlive the process. It has no actions, since those can't be saved.
 pub type Snapshot {
   sheet: TimeSheet,
   fired: Map<Text, Fired>,
   doubts: List<Doubt> = [],
-  // The alarm whose action or correction was about to run when this was saved, and which of the two
-  // it was. If this snapshot is resumed, that joins the doubts.
+  // The alarm whose action or correction was about to run when this was saved, which of the two it
+  // was, and what it would give. If this snapshot is resumed, that joins the doubts.
   pub readonly unconfirmed: Text? = none,
   unconfirmed_send: Send = :unknown,
+  unconfirmed_given: Given? = none,
 }
 
 pub Snapshot is Json { is_saved = true }
@@ -161,7 +166,7 @@ pub unique type Alarms {
   fired: Map<Text, Fired> = Map(),
   // The names that were removed, and haven't been registered since.
   removed: Set<Text> = Set(),
-  // What may never have been sent, oldest first. Each stays until its alarm is acknowledged.
+  // What may never have been sent, oldest first. Each stays until it's acknowledged.
   pub readonly doubts: List<Doubt> = [],
 }
   // A correction compares two times for the same trigger, even after a restart or a removal.
@@ -275,7 +280,8 @@ pub fn Alarms.new(terms: Terms) -> Alarms {
 pub fn Alarms.resume(snapshot: Snapshot) -> Alarms {
   claim identical(result.sheet, snapshot.sheet) and identical(result.fired, snapshot.fired)
   claim result.doubts == match snapshot.unconfirmed {
-    some(name) => with_doubt(snapshot.doubts, name, snapshot.unconfirmed_send)
+    some(name) => snapshot.doubts
+      + [Doubt { name, send: snapshot.unconfirmed_send, given: snapshot.unconfirmed_given }]
     none => snapshot.doubts
   }
 
@@ -285,7 +291,7 @@ pub fn Alarms.resume(snapshot: Snapshot) -> Alarms {
 
   var doubts = snapshot.doubts
   if snapshot.unconfirmed is some(name) {
-    doubts.push_unique(Doubt { name, send: snapshot.unconfirmed_send })
+    doubts.push(Doubt { name, send: snapshot.unconfirmed_send, given: snapshot.unconfirmed_given })
   }
 
   Alarms { sheet: snapshot.sheet, fired: snapshot.fired, doubts }
@@ -351,17 +357,23 @@ pub fn Alarms.remove(edit self, name: Str) fails NotRegistered {
   @removed.add(name)
 }
 
-// Takes an alarm's entries off the list of doubts, once someone has looked into them. The next
+// Takes an alarm's oldest entry off the list of doubts, once someone has looked into it. The next
 // snapshot records that.
 pub fn Alarms.acknowledge(edit self, name: Str) fails NotInDoubt {
   claim succeeds == any doubt in old @doubts { doubt.name == name }
   claim @doubts.size == (old @doubts).size - if succeeds { 1 } else { 0 }
-  claim @doubts == (old @doubts).filter(doubt => doubt.name != name)
-  claim identical(@sheet, old @sheet) and identical(@alarms, old @alarms)
-  claim identical(@fired, old @fired) and fire never called and correct never called
+  claim if fails { @doubts == old @doubts }
+  claim every at, doubt in old @doubts {
+    if doubt.name == name and (old @doubts)[..at].all(earlier => earlier.name != name) {
+      @doubts == (old @doubts)[..at] + (old @doubts)[at + 1..]
+    }
+  }
 
-  if not @doubts.any(doubt => doubt.name == name) { fail NotInDoubt { name } }
-  @doubts.retain(doubt => doubt.name != name)
+  claim identical(self, Alarms { ..old self, doubts: @doubts })
+  claim fire never called and correct never called
+
+  oldest = @doubts.find_where(doubt => doubt.name == name) else fail NotInDoubt { name }
+  _ = @doubts.remove(oldest)
 }
 
 // Returns none if no alarm has this name.
@@ -479,11 +491,11 @@ pub fn Alarms.fire_due_saving<E>(edit self, now: Moment, save: fn(Snapshot) fail
 
   // Nothing is sent until the latest snapshot says that it has been.
   claim before fire(name, firing, _) {
-    is_saved_as_told(name, :action, told_at(old @sheet, firing.trigger, now))
+    is_saved_as_told(doubt_of_action(name, firing), told_at(old @sheet, firing.trigger, now))
   }
 
   claim before correct(name, shift, _) {
-    is_saved_as_told(name, :correction, told_at(old @sheet, shift.trigger, now))
+    is_saved_as_told(doubt_of_correction(name, shift), told_at(old @sheet, shift.trigger, now))
   }
 
   // Each snapshot has the whole sheet, every doubt, and what each owner has heard or is about to.
@@ -516,11 +528,12 @@ pub fn Alarms.fire_due_saving<E>(edit self, now: Moment, save: fn(Snapshot) fail
 
   claim fails == (fire failed or correct failed or store failed or fail_if_canceled failed)
 
-  @run_due(now, (alarms, name, heard) => {
+  @run_due(now, (alarms, doubt, heard) => {
     var snapshot = alarms.snapshot()
-    snapshot.unconfirmed = name
-    snapshot.unconfirmed_send = if alarms.fired.has(name) { :correction } else { :action }
-    snapshot.fired[name] = heard
+    snapshot.unconfirmed = doubt.name
+    snapshot.unconfirmed_send = doubt.send
+    snapshot.unconfirmed_given = doubt.given
+    snapshot.fired[doubt.name] = heard
     store(snapshot, save)
   }) catch Canceled(canceled) {
     // The last snapshot may record something that now won't run.
@@ -533,8 +546,9 @@ pub fn Alarms.fire_due_saving<E>(edit self, now: Moment, save: fn(Snapshot) fail
 
 fn Alarms.snapshot(self) -> Snapshot { Snapshot { sheet: @sheet, fired: @fired, doubts: @doubts } }
 
-// `prepare` is shown each entry before it goes into `fired`, and stops the run if it fails.
-fn Alarms.run_due<E>(edit self, now: Moment, prepare: fn(Alarms, Str, Fired) fails E)
+// Before each send, `prepare` is shown the doubt that losing it would leave, and the entry that
+// will go into `fired`. It stops the run if it fails.
+fn Alarms.run_due<E>(edit self, now: Moment, prepare: fn(Alarms, Doubt, Fired) fails E)
     fails ActionFailed | Canceled | E {
   // No action fires early or twice.
   claim before fire(each, _, _) {
@@ -678,21 +692,24 @@ fn Alarms.run_due<E>(edit self, now: Moment, prepare: fn(Alarms, Str, Fired) fai
       told = latest.told(demurrage, despatch)
       prove told == told_at(@sheet, trigger, now)
       proof telling_settles(@sheet, trigger, now)
+      given = Given { at: now, demurrage, despatch }
       if @fired.get(name) is some(heard) {
         was_due = heard.due
-        unless_canceled(() => prepare(self, name, told))
+        doubt = Doubt { name, send: :correction, given }
+        unless_canceled(() => prepare(self, doubt, told))
         @fired[name] = told
         shift = Shift { name, trigger, was_due, due, now, demurrage, despatch, statement }
         correct(name, shift, alarm.correction) catch failure {
-          @doubts.push_unique(Doubt { name, send: :correction })
+          @doubts.push(doubt)
           fail failure
         }
       } else if due is some(time) {
-        unless_canceled(() => prepare(self, name, told))
+        doubt = Doubt { name, send: :action, given }
+        unless_canceled(() => prepare(self, doubt, told))
         @fired[name] = told
         firing = Firing { name, trigger, due: time, now, demurrage, despatch, statement }
         fire(name, firing, alarm.action) catch failure {
-          @doubts.push_unique(Doubt { name, send: :action })
+          @doubts.push(doubt)
           fail failure
         }
       }
@@ -762,22 +779,32 @@ spec fn told_at(sheet: TimeSheet, trigger: Trigger, now: Moment) -> Fired {
   }
 }
 
-spec fn is_saved_as_told(name: Str, send: Send, told: Fired) -> Bool {
+spec fn is_saved_as_told(doubt: Doubt, told: Fired) -> Bool {
   last store(snapshot, _) returned _
-    and snapshot.unconfirmed == name
-    and snapshot.unconfirmed_send == send
-    and snapshot.fired.get(name) == told
+    and snapshot.unconfirmed == doubt.name
+    and snapshot.unconfirmed_send == doubt.send
+    and snapshot.unconfirmed_given == doubt.given
+    and snapshot.fired.get(doubt.name) == told
 }
 
-spec fn with_doubt(doubts: [Doubt], name: Str, send: Send) -> [Doubt] {
-  doubt = Doubt { name, send }
-  if doubts.has(doubt) { doubts } else { doubts + [doubt] }
+spec fn doubt_of_action(name: Str, firing: Firing) -> Doubt {
+  given = Given { at: firing.now, demurrage: firing.demurrage, despatch: firing.despatch }
+  Doubt { name, send: :action, given }
+}
+
+spec fn doubt_of_correction(name: Str, shift: Shift) -> Doubt {
+  given = Given { at: shift.now, demurrage: shift.demurrage, despatch: shift.despatch }
+  Doubt { name, send: :correction, given }
 }
 
 spec fn adds_only_what_failed(earlier: [Doubt], doubts: [Doubt]) -> Bool {
   (fire failed or correct failed or doubts == earlier)
-    and (every fire(name, _, _) failed _ { doubts == with_doubt(earlier, name, :action) })
-    and (every correct(name, _, _) failed _ { doubts == with_doubt(earlier, name, :correction) })
+    and (every fire(name, firing, _) failed _ {
+      doubts == earlier + [doubt_of_action(name, firing)]
+    })
+    and (every correct(name, shift, _) failed _ {
+      doubts == earlier + [doubt_of_correction(name, shift)]
+    })
 }
 
 // The time has moved since the owner heard it or, for the cap, the final demurrage has.

@@ -6,7 +6,7 @@ import laytime { Alarms, Canceled, Doubt, Snapshot, Terms }
 import runs
 import sim
 import tasks
-import ../hours { hour, stopped }
+import ../hours { hour, lost, stopped }
 
 // An action or a correction that began, and whether it was already too late for it to send.
 data Attempt { name: Text, is_hopeless: Bool }
@@ -55,8 +55,8 @@ fn send(name: Text, is_quiet: Bool) {
 }
 
 fn doubt_about(line: Str) -> Doubt {
-  if line == "alert corrected" { return Doubt { name: "alert", send: :correction } }
-  Doubt { name: line, send: :action }
+  if line == "alert corrected" { return lost("alert", :correction, 200, 60_000) }
+  lost(line, :action, 200, 60_000)
 }
 
 fn register(edit alarms: Alarms, is_quiet: Bool) {

@@ -5,7 +5,7 @@ import json
 import laytime { ActionFailed, Alarms, Canceled, Doubt, NotInDoubt, Snapshot, Terms }
 import runs
 import tasks
-import ../hours { hour, stopped }
+import ../hours { hour, lost, stopped }
 
 port World {
   note(line: Text)
@@ -63,19 +63,19 @@ fn restart() -> Alarms {
 
 test "an invoice that failed stays in doubt until it's acknowledged" {
   runs.keeping(() => {
-    lost = [Doubt { name: "invoice", send: :action }]
+    listed = [lost("invoice", :action, 132, 60_000)]
     var alarms = berthed(failing: "invoice")
     expect alarms.fire_due_saving(hour(132), save) fails ActionFailed { name: "invoice", .. }
-    expect alarms.doubts == lost and restart().doubts == lost
+    expect alarms.doubts == listed and restart().doubts == listed
     alarms.fire_due_saving(hour(132), save)
-    expect World.lines == ["invoice", "broker"] and alarms.doubts == lost
+    expect World.lines == ["invoice", "broker"] and alarms.doubts == listed
 
     alarms = restart()
-    expect alarms.doubts == lost
+    expect alarms.doubts == listed
     alarms.sheet.log_stoppage("rain", stopped(20, 30))
     alarms.fire_due_saving(hour(150), save)
     expect alarms.acknowledge("broker") fails NotInDoubt { name: "broker" }
-    expect alarms.doubts == lost
+    expect alarms.doubts == listed
 
     alarms.acknowledge("invoice")
     alarms.fire_due_saving(hour(150), save)
@@ -87,7 +87,7 @@ test "an invoice that failed stays in doubt until it's acknowledged" {
   })
 }
 
-test "without saving, doubts are listed oldest first and once each, and are cleared by alarm" {
+test "without saving, each lost send is listed, and an acknowledgment clears its alarm's oldest" {
   runs.keeping(() => {
     var alarms = berthed(failing: "invoice")
     alarms.register("fax", :expiry, _ => send("fax", true), _ => send("fax corrected", true))
@@ -97,14 +97,14 @@ test "without saving, doubts are listed oldest first and once each, and are clea
     }
 
     expect World.lines == ["fax", "invoice", "fax corrected", "fax corrected"]
-    expect alarms.doubts == [
-      Doubt { name: "fax", send: :action },
-      Doubt { name: "invoice", send: :action },
-      Doubt { name: "fax", send: :correction },
-    ]
+    invoice = lost("invoice", :action, 200, 60_000)
+    correction = lost("fax", :correction, 200, 60_000)
+    expect alarms.doubts == [lost("fax", :action, 200, 60_000), invoice, correction, correction]
 
     alarms.acknowledge("fax")
-    expect alarms.doubts == [Doubt { name: "invoice", send: :action }]
+    expect alarms.doubts == [invoice, correction, correction]
+    alarms.acknowledge("fax")
+    expect alarms.doubts == [invoice, correction]
   })
 }
 
@@ -112,7 +112,7 @@ data Crashed {}
 
 test "a correction that a crash may have lost stays in doubt, and is still followed up" {
   runs.keeping(() => {
-    lost = [Doubt { name: "invoice", send: :correction }]
+    listed = [lost("invoice", :correction, 135, 53_000)]
     var alarms = berthed()
     alarms.fire_due_saving(hour(132), save)
     alarms.sheet.log_stoppage("rain", stopped(20, 30))
@@ -122,14 +122,14 @@ test "a correction that a crash may have lost stays in doubt, and is still follo
     }) fails Crashed {}
 
     alarms = restart()
-    expect alarms.doubts == lost
+    expect alarms.doubts == listed
     for now in [136, 137] { alarms.fire_due_saving(hour(now), save) }
     alarms = restart()
-    expect alarms.doubts == lost and alarms.next_due(hour(137)) == hour(142)
+    expect alarms.doubts == listed and alarms.next_due(hour(137)) == hour(142)
     alarms.fire_due_saving(hour(142), save)
     expect World.lines.filter(line => line.starts_with("invoice"))
       == ["invoice", "invoice corrected to 60000.00"]
-    expect alarms.doubts == lost
+    expect alarms.doubts == listed
   })
 }
 
@@ -170,6 +170,20 @@ test "an older snapshot's unconfirmed name is in doubt, even before it's registe
   })
 }
 
+test "an older snapshot's doubts have no time or amounts, and its unconfirmed send is one more" {
+  runs.keeping(() => {
+    World.save(
+      older.replace(
+        `"unconfirmed":`,
+        `"doubts":[{"name":"invoice","send":"correction"}],"unconfirmed_send":"correction","unconfirmed":`,
+      )
+    )
+
+    doubt = Doubt { name: "invoice", send: :correction, given: none }
+    expect restart().doubts == [doubt, doubt]
+  })
+}
+
 fn register_settlement(edit alarms: Alarms) {
   alarms.register("final", :settlement, _ => {}, shift => send("{shift.demurrage}", is_down: true))
 }
@@ -187,20 +201,40 @@ fn twice_stopped() -> Alarms {
   alarms
 }
 
+fn both_lost() -> List<Doubt> {
+  [lost("final", :correction, 120, 13_000), lost("final", :correction, 121, 8000)]
+}
+
 test "a second failed correction is still listed once the first is acknowledged" {
   runs.keeping(() => {
     var alarms = twice_stopped()
     expect alarms.fire_due(hour(121)) fails ActionFailed { .. }
-    expect World.lines == ["13000.00", "8000.00"]
+    expect World.lines == ["13000.00", "8000.00"] and alarms.doubts == both_lost()
 
     alarms.acknowledge("final")
-    expect alarms.doubts.size == 1
+    expect alarms.doubts == both_lost()[1..]
     alarms.fire_due_saving(hour(122), save)
     alarms = Alarms.resume(load())
-    expect alarms.doubts.size == 1
+    expect alarms.doubts == both_lost()[1..]
 
     alarms.acknowledge("final")
     expect alarms.doubts == []
     expect alarms.acknowledge("final") fails NotInDoubt { name: "final" }
+  })
+}
+
+test "a second correction that a crash may have lost has its own entry, with its time and amounts" {
+  runs.keeping(() => {
+    var alarms = twice_stopped()
+    expect alarms.fire_due_saving(hour(121), snapshot => {
+      save(snapshot)
+      fail Crashed {}
+    }) fails Crashed {}
+
+    alarms = Alarms.resume(load())
+    expect alarms.doubts == both_lost()
+    register_settlement(edit alarms)
+    alarms.fire_due_saving(hour(122), save)
+    expect Alarms.resume(load()).doubts == both_lost() and World.lines == ["13000.00"]
   })
 }

@@ -2,10 +2,10 @@
 
 import error
 import json
-import laytime { ActionFailed, Alarms, Canceled, Doubt, Money, Shift, Snapshot, Terms, TimeSheet }
+import laytime { ActionFailed, Alarms, Canceled, Money, Shift, Snapshot, Terms, TimeSheet }
 import runs
 import tasks
-import ../hours { hour, stopped }
+import ../hours { hour, lost, stopped }
 
 // What an alarm's owner was told. A correction has the old time and then the new one.
 type Letter = action(Money) | correction(Moment?, Moment?, Money)
@@ -159,7 +159,7 @@ test "a follow-up stays due in a canceled task, and one that fails isn't run aga
 
     alarms.fire_due(hour(500))
     expect Desk.letters["invoice"] == first_two + [:correction(hour(142), hour(142), 60_000)]
-    expect alarms.doubts == [Doubt { name: "invoice", send: :correction }]
+    expect alarms.doubts == [lost("invoice", :correction, 142, 60_000)]
   })
 }
 

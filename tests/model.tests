@@ -8,7 +8,7 @@ import laytime {
   Trigger,
 }
 import runs
-import ../hours { hour }
+import ../hours { hour, lost }
 
 // The ranges are small, so that steps often overlap and tie.
 type Hour = Int where 0 <= it <= 12
@@ -235,15 +235,11 @@ data ModelStore { room: Int? = none, kept: List<Model> = [] }
 
 fn ModelStore.is_full(self) -> Bool { @room == @kept.size }
 
-fn Model.doubt(edit self, doubt: Doubt) {
-  if not @doubts.has(doubt) { @doubts.push(doubt) }
-}
-
 fn Model.save(edit self, edit store: ModelStore, unconfirmed: Doubt?) {
   if store.room is none { return }
   @events.push(:saved(unconfirmed?.name))
   var restarted = self
-  if unconfirmed is some(doubt) { restarted.doubt(doubt) }
+  if unconfirmed is some(doubt) { restarted.doubts.push(doubt) }
   store.kept.push(restarted)
 }
 
@@ -259,12 +255,12 @@ fn Model.fire(edit self, at: Int, edit store: ModelStore) -> Outcome {
       @alarms[number].amount = @totals(at).1
       @alarms[number].despatch = @despatch(at)
       send: Send = if event is :fired(_, _) { :action } else { :correction }
-      doubt = Doubt { name: "{number}", send }
+      doubt = lost("{number}", send, at, Money(@totals(at).1), Money(@despatch(at)))
       @save(edit store, doubt)
       @events.push(event)
       ran: Flaw = if event is :fired(_, _) { :action } else { :correction }
       if @alarms[number].flaw == ran {
-        @doubt(doubt)
+        @doubts.push(doubt)
         return :failed("{number}", ran)
       }
     }
@@ -419,16 +415,11 @@ fn take_step(edit alarms: Alarms, edit model: Model, step: Step) {
     }
     :register_again(number, trigger, flaw) =>
       try_register(edit alarms, edit model, number, trigger, flaw)
-    :acknowledge(number) => {
-      name = "{number}"
-      rest = model.doubts.filter(doubt => doubt.name != name)
-      if rest == model.doubts {
-        expect alarms.acknowledge(name) fails NotInDoubt { .. }
-      } else {
-        alarms.acknowledge(name)
-      }
-
-      model.doubts = rest
+    :acknowledge(number) => if model.doubts.map(doubt => doubt.name).find("{number}") is some(at) {
+      alarms.acknowledge("{number}")
+      _ = model.doubts.remove(at)
+    } else {
+      expect alarms.acknowledge("{number}") fails NotInDoubt { .. }
     }
     :fire(now) => {
       var no_store = ModelStore {}

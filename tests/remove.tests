@@ -3,10 +3,10 @@
 import error
 import json
 import laytime {
-  ActionFailed, Alarms, AlreadyFired, Doubt, NameTaken, NotRegistered, Snapshot, Terms, Trigger,
+  ActionFailed, Alarms, AlreadyFired, NameTaken, NotRegistered, Snapshot, Terms, Trigger,
 }
 import runs
-import ../hours { hour, stopped }
+import ../hours { hour, lost, stopped }
 
 port World {
   send(line: Text)
@@ -161,15 +161,26 @@ test "an invoice that has gone out on the wrong trigger needs a new name" {
 
 test "a removed alarm's send stays in doubt until it's acknowledged" {
   runs.keeping(() => {
-    lost = [Doubt { name: "fax", send: :action }]
+    listed = [lost("fax", :action, 72, 0)]
     var alarms = berthed([])
     alarms.register("fax", :expiry, _ => fail error.other("the line dropped"), _ => {})
     expect alarms.fire_due(hour(72)) fails ActionFailed { name: "fax", .. }
     alarms.remove("fax")
     alarms.fire_due_saving(hour(73), save)
-    expect alarms.doubts == lost and restart().doubts == lost
+    expect alarms.doubts == listed and restart().doubts == listed
     alarms.acknowledge("fax")
     expect alarms.doubts == []
+  })
+}
+
+test "an invoice that failed can't be sent again under its name, and is listed with its amount" {
+  runs.keeping(() => {
+    var alarms = berthed([])
+    alarms.register("invoice", :cap, _ => fail error.other("no such mailbox"), _ => {})
+    expect alarms.fire_due(hour(132)) fails ActionFailed { name: "invoice", .. }
+    alarms.remove("invoice")
+    expect register(edit alarms, "invoice", :cap) fails AlreadyFired { name: "invoice" }
+    expect alarms.doubts == [lost("invoice", :action, 132, 60_000, 0)]
   })
 }
 

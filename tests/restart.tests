@@ -3,7 +3,7 @@ import json
 import laytime { Alarms, AlreadyFired, Doubt, Money, Send, Snapshot, Stoppage, Terms }
 import runs
 import sim
-import ../hours { hour, stopped }
+import ../hours { hour, lost, stopped }
 
 // What outlives the process: the last snapshot, and what was sent.
 port World {
@@ -173,8 +173,8 @@ test "a snapshot with a damaged name isn't read as if that part were missing" {
 }
 
 // Says whether a desk that restarts now would be warned of a send.
-fn is_in_doubt(name: Str, send: Send) -> Bool {
-  load() is some(snapshot) and Alarms.resume(snapshot).doubts.has(Doubt { name, send })
+fn is_in_doubt(doubt: Doubt) -> Bool {
+  load() is some(snapshot) and Alarms.resume(snapshot).doubts.has(doubt)
 }
 
 // Carries on from the last snapshot.
@@ -193,7 +193,7 @@ test "whatever crashes, nothing is sent twice, and what may be lost is named" {
   work()
   for name in ["alert", "invoice"] {
     times = World.sent.count(line => line == name)
-    expect times == 1 or (times == 0 and is_in_doubt(name, :action))
+    expect times == 1 or (times == 0 and is_in_doubt(lost(name, :action, 200, 60_000)))
   }
 }
 
@@ -227,6 +227,6 @@ test "whatever crashes, no correction is sent twice, and no stoppage is forgotte
     ("broker", Send.action, "broker"),
   ] {
     times = World.sent.count(line => line == news)
-    expect times == 1 or (times == 0 and is_in_doubt(name, send))
+    expect times == 1 or (times == 0 and is_in_doubt(lost(name, send, 150, 56_000)))
   }
 }

@@ -3,11 +3,11 @@
 import error
 import json
 import laytime {
-  ActionFailed, Alarms, Canceled, Doubt, Money, Snapshot, Statement, Stoppage, Terms, Trigger,
+  ActionFailed, Alarms, Canceled, Money, Snapshot, Statement, Stoppage, Terms, Trigger,
 }
 import runs
 import tasks
-import ../hours { hour, line, stopped }
+import ../hours { hour, line, lost, stopped }
 
 // What an alarm's owner was told: the time, or the old time and the new one, and then the demurrage
 // and the despatch.
@@ -229,7 +229,7 @@ test "across restarts, a settlement and its correction each run once, and a fail
     alarms = restart(saved)
     alarms.fire_due_saving(hour(95), snapshot => saved = json.encode(snapshot))
     expect letters() == turned_to_despatch and alarms.next_due(hour(95)) is none
-    expect alarms.doubts == if is_lost { [Doubt { name: "final", send: :correction }] } else { [] }
+    expect alarms.doubts == if is_lost { [lost("final", :correction, 90, 0, 6000)] } else { [] }
   })
 }
 
