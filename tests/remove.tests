@@ -207,3 +207,21 @@ test "a settlement that went to the wrong party needs a new name, and the desk i
     expect World.sent == ["final 28000.00", "final 2 13000.00"]
   })
 }
+
+test "an account that's agreed by hand gets no correction after a restart" {
+  runs.keeping(() => {
+    var alarms = berthed([("final", :settlement), ("invoice", :cap)])
+    alarms.sheet.completion = hour(100)
+    alarms.fire_due_saving(hour(100), save)
+    for name in ["final", "invoice"] { alarms.remove(name) }
+    alarms.sheet.log_stoppage("rain", stopped(80, 95))
+    alarms.fire_due_saving(hour(120), save)
+
+    alarms = restart()
+    expect register(edit alarms, "final", :settlement) fails AlreadyFired { name: "final" }
+    register(edit alarms, "invoice", :cap)
+    expect alarms.status("invoice") == :pending(none)
+    alarms.fire_due(hour(121))
+    expect World.sent == ["final 28000.00"]
+  })
+}
