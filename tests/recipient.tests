@@ -1,7 +1,8 @@
 // Looks at a port call from the side of those who are sent things. Each registration is for a new
 // recipient, who knows nothing of what went to anyone else under the same name.
 
-import laytime { Alarms, Send, Terms, Trigger }
+import json
+import laytime { Alarms, Send, Snapshot, Terms, Trigger }
 import runs
 import ../hours { hour, stopped }
 
@@ -38,14 +39,17 @@ fn register(edit alarms: Alarms, name: Name, trigger: Trigger, recipient: Int) -
   true
 }
 
-// Every trigger's time has long passed whenever the desk fires.
+// Every trigger's time has passed by hour 100.
+fn completed() -> Alarms {
+  var alarms = Alarms.new(Terms { allowed: 3h, daily_rate: 24, cap: 5 })
+  alarms.sheet.notice = hour(0)
+  alarms.sheet.completion = hour(20)
+  alarms
+}
+
 test "whoever is registered is sent the action, before any correction" (steps: List<Step>) {
   runs.keeping(() => {
-    var alarms = Alarms.new(Terms { allowed: 3h, daily_rate: 24, cap: 5 })
-    alarms.sheet.notice = hour(0)
-    alarms.sheet.completion = hour(20)
-
-    var recipients = Map<Name, Int>()
+    var alarms = completed(), recipients = Map<Name, Int>()
     for at, step in steps + [:fire] {
       match step {
         :register(name, trigger) => if register(edit alarms, name, trigger, at) {
@@ -61,6 +65,37 @@ test "whoever is registered is sent the action, before any correction" (steps: L
               and not letters[1..].has(:action)
           }
         }
+      }
+    }
+  })
+}
+
+fn restart(edit alarms: Alarms) {
+  var saved = ""
+  alarms.fire_due_saving(hour(100), snapshot => saved = json.encode(snapshot))
+  alarms = Alarms.resume(json.decode_saved<Snapshot>(saved))
+}
+
+// After a restart, this desk may register anything, and it keeps no record of what it removed.
+test "nothing more is sent under a name that's removed after it fired, whatever restarts follow" (
+  steps: List<(Step, Bool)>,
+) {
+  runs.keeping(() => {
+    var alarms = completed(), closed = Map<Name, List<Send>>()
+    for (step, restarts) in steps {
+      match step {
+        :register(name, trigger) => _ = register(edit alarms, name, trigger, recipient: name)
+        :remove(name) => if alarms.status("{name}") is not none {
+          alarms.remove("{name}")
+          if Post.letters.get(name) is some(letters) { closed[name] = letters }
+        }
+        :rain(hours) => alarms.sheet.log_stoppage("rain", stopped(0, hours))
+        :fire => alarms.fire_due(hour(100))
+      }
+
+      if restarts { restart(edit alarms) }
+      for name, letters in closed {
+        expect Post.letters[name] == letters and alarms.status("{name}") is none
       }
     }
   })
