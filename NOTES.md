@@ -18,6 +18,7 @@
 15. A statement has no gap or overlap. Its laytime lines add up to the laytime used, and its demurrage lines, priced and capped, to the demurrage.
 16. Nothing runs for an alarm while it's removed. So rules 5, 6, 10 and 13 only promise a send to an alarm that's registered.
 17. Removing an alarm changes nothing in the sheet, or for any other alarm.
+18. A removed alarm that had fired never sends anything again, even after a restart from a later snapshot.
 
 ## Other rules
 - An action's owner is the system that registered it, and not the shipowner.

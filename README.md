@@ -37,6 +37,7 @@ Keep one `Alarms` for each port call. It reads no clock and starts no task, so c
 |-|-|
 | `register(name, trigger, action, correction)` | Adds an alarm for `:expiry`, `:cap` or `:settlement`. Both functions may use ports, wait, and fail with an `error.Error`. It fails with `NameTaken` if the name is in use, and with `AlreadyFired` if it's used up. |
 | `remove(name)` | Takes an alarm back, so that none of its functions runs. It fails with `NotRegistered` if there's none of that name. |
+| `is_removed(name)` | Says whether that name was removed, and hasn't been registered since. |
 | `fire_due(now)` | Runs the actions and follow-ups that are due, and the corrections that are queued. |
 | `next_due(now)` | Says when there's next something to run, or none if that waits on the sheet. |
 | `status(name)` | Returns `:pending(time)`, `:fired`, `:correction_queued` or `:follow_up(time)`. |
@@ -65,7 +66,7 @@ To put right a wrong trigger or recipient, remove the alarm and register its nam
 
 **If its action has already fired, even if that failed, use a new name to send it afresh.** No name fires twice, so registering the old one fails with `AlreadyFired` for every trigger, and changes nothing. Its `doubts` stay until you acknowledge them.
 
-A restart begins with no alarms registered, so a removed alarm stays away unless you register it again.
+A name `is_removed` until it's successfully registered again. Every snapshot has those names, so call `fire_due_saving` after `remove` to make it last through a restart.
 
 ### Settlement
 A `:settlement` alarm fires at the settlement time, and is told the `demurrage` and the `despatch`, even if both are 0. Within one call, it runs after the alarms for expiry and the cap. It's saved, canceled and put in doubt like any other.
@@ -92,10 +93,14 @@ A `Statement` has the `laytime_used`, the `demurrage`, the `despatch` and the `l
 alarms.fire_due_saving(now, snapshot => io.save("call.json", json.encode(snapshot)))
 ```
 
-After the restart, resume, and then register the same alarms under the same names:
+After the restart, resume, and then register the same alarms under the same names, leaving out those that were removed:
 
 ```stet
 var alarms = Alarms.resume(json.decode_saved<laytime.Snapshot>(io.read("call.json")))
+for (name, trigger) in [("invoice", Trigger.cap), ("final", Trigger.settlement)] {
+  if not alarms.is_removed(name) { alarms.register(name, trigger, send_bill, send_correction) }
+}
+
 for doubt in alarms.doubts { Log.line("check whether {doubt.name} was sent ({doubt.send})") }
 ```
 
@@ -105,7 +110,7 @@ A firing is saved before it runs, so a crash can't repeat it, but can lose it. T
 - Only one process should run a port call's alarms at a time.
 - Your save has to be durable when it returns, and one that failed mustn't land after a later one, or a restart could resume from an old snapshot.
 - A save gets up to 5 s past a cancel or a deadline, so that a shutdown loses nothing that hadn't begun.
-- A doubt from an older snapshot has no time or amounts, so its `given` is none.
+- Snapshots from before removals were saved still open. No name in them is removed, and their doubts have no time or amounts, so `given` is none.
 - Snapshots from before despatch still open, with a `despatch_rate` of 0.
 - Snapshots from before follow-ups and doubts still open. Their unconfirmed name joins `doubts` with a `send` of `:unknown`. They don't say what amount was last given. So a correction that was sent back then has no follow-up, and you should check those invoices against `sheet.demurrage`.
 

@@ -147,6 +147,7 @@ pub data Doubt { name: Text, send: Send, given: Given? = none }
 pub type Snapshot {
   sheet: TimeSheet,
   fired: Map<Text, Fired>,
+  removed: Set<Text> = Set(),
   doubts: List<Doubt> = [],
   // The alarm whose action or correction was about to run when this was saved, which of the two it
   // was, and what it would give. If this snapshot is resumed, that joins the doubts.
@@ -189,6 +190,8 @@ pub unique type Alarms {
   }
 
   claim every name in @removed { not @alarms.has(name) }
+
+  claim every method except [register, remove] { identical(@removed, old @removed) }
 
   // If its action had fired, it stays away for good.
   claim every method {
@@ -275,10 +278,11 @@ pub fn Alarms.new(terms: Terms) -> Alarms {
   Alarms { sheet: TimeSheet.new(terms) }
 }
 
-// Carries on after a restart. Register the alarms again under the same names, and those that had
-// fired won't fire again.
+// Carries on after a restart. Register the alarms again under the same names, apart from those that
+// are removed. Those that had fired won't fire again.
 pub fn Alarms.resume(snapshot: Snapshot) -> Alarms {
   claim identical(result.sheet, snapshot.sheet) and identical(result.fired, snapshot.fired)
+  claim identical(result.removed, snapshot.removed) and result.alarms.is_empty()
   claim result.doubts == match snapshot.unconfirmed {
     some(name) => snapshot.doubts
       + [Doubt { name, send: snapshot.unconfirmed_send, given: snapshot.unconfirmed_given }]
@@ -294,7 +298,7 @@ pub fn Alarms.resume(snapshot: Snapshot) -> Alarms {
     doubts.push(Doubt { name, send: snapshot.unconfirmed_send, given: snapshot.unconfirmed_given })
   }
 
-  Alarms { sheet: snapshot.sheet, fired: snapshot.fired, doubts }
+  Alarms { sheet: snapshot.sheet, fired: snapshot.fired, removed: snapshot.removed, doubts }
 }
 
 // Registers an action, and the correction to run if the sheet shifts it after it has fired. If its
@@ -355,6 +359,13 @@ pub fn Alarms.remove(edit self, name: Str) fails NotRegistered {
   // `swap_remove` would change the order of firing.
   @alarms.retain((other, _) => other != name)
   @removed.add(name)
+}
+
+// Says whether a name was removed and hasn't been registered since. Each snapshot records that.
+pub fn Alarms.is_removed(self, name: Str) -> Bool {
+  claim result == @removed.has(name)
+
+  @removed.has(name)
 }
 
 // Takes an alarm's oldest entry off the list of doubts, once someone has looked into it. The next
@@ -498,9 +509,11 @@ pub fn Alarms.fire_due_saving<E>(edit self, now: Moment, save: fn(Snapshot) fail
     is_saved_as_told(doubt_of_correction(name, shift), told_at(old @sheet, shift.trigger, now))
   }
 
-  // Each snapshot has the whole sheet, every doubt, and what each owner has heard or is about to.
+  // Each snapshot has the whole sheet, every doubt and removal, and what each owner has heard or is
+  // about to.
   claim before store(snapshot, _) { identical(snapshot.sheet, old @sheet) }
   claim before store(snapshot, _) { snapshot.doubts == old @doubts }
+  claim before store(snapshot, _) { identical(snapshot.removed, old @removed) }
   claim before store(snapshot, _) {
     every name: Text {
       snapshot.fired.get(name)
@@ -544,7 +557,9 @@ pub fn Alarms.fire_due_saving<E>(edit self, now: Moment, save: fn(Snapshot) fail
   store(@snapshot(), save)
 }
 
-fn Alarms.snapshot(self) -> Snapshot { Snapshot { sheet: @sheet, fired: @fired, doubts: @doubts } }
+fn Alarms.snapshot(self) -> Snapshot {
+  Snapshot { sheet: @sheet, fired: @fired, removed: @removed, doubts: @doubts }
+}
 
 // Before each send, `prepare` is shown the doubt that losing it would leave, and the entry that
 // will go into `fired`. It stops the run if it fails.

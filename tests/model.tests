@@ -367,7 +367,6 @@ fn fire_saving(edit alarms: Alarms, edit model: Model, now: Int, saving: Saving)
   if saving.restarts and kept.last() is some(saved) {
     alarms = resume(saved, model)
     model.doubts = store.kept[kept.size - 1].doubts
-    for edit alarm in model.alarms { alarm.is_removed = false }
   }
 }
 
@@ -375,8 +374,10 @@ fn expect_same_alarms(alarms: Alarms, model: Model) {
   for number, alarm in model.alarms {
     expected = if model.registered.has(number) { some(model.status(alarm)) } else { none }
     expect alarms.status("{number}") == expected
+    expect alarms.is_removed("{number}") == alarm.is_removed
   }
 
+  expect not alarms.is_removed("{model.alarms.size}")
   expect alarms.status("{model.alarms.size}") is none and alarms.doubts == model.doubts
   expect [0, 6].all(from => alarms.next_due(hour(from)) == model.next_due(from))
 }

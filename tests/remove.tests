@@ -126,7 +126,10 @@ test "a removed alarm stays away after a restart, and isn't in doubt" {
     expect World.sent == []
 
     alarms = restart()
-    register(edit alarms, "invoice", :cap)
+    for (name, trigger) in [("alert", Trigger.expiry), ("invoice", Trigger.cap)] {
+      if not alarms.is_removed(name) { register(edit alarms, name, trigger) }
+    }
+
     alarms.fire_due_saving(hour(132), save)
     expect World.sent == ["invoice 60000.00"] and alarms.doubts == [] and restart().doubts == []
   })
@@ -139,6 +142,7 @@ test "after a restart, a name that had fired only carries on for the same trigge
     expect register(edit alarms, "invoice", each(Trigger.all)) fails NameTaken { name: "invoice" }
 
     alarms = restart()
+    expect not alarms.is_removed("invoice")
     expect register(edit alarms, "invoice", :cap) fails AlreadyFired { name: "invoice" }
     register(edit alarms, "invoice", :expiry)
     alarms.fire_due(hour(81))
@@ -199,7 +203,7 @@ test "a settlement that went to the wrong party needs a new name, and the desk i
     alarms.remove("final")
     expect refusal(edit alarms, "final", trigger)
       == "the alarm named final has already fired, so a new name is needed"
-    expect alarms.status("final") is none
+    expect alarms.status("final") is none and alarms.is_removed("final")
 
     register(edit alarms, "final 2", :settlement)
     alarms.sheet.log_stoppage("rain", stopped(80, 95))
@@ -218,9 +222,11 @@ test "an account that's agreed by hand gets no correction after a restart" {
     alarms.fire_due_saving(hour(120), save)
 
     alarms = restart()
+    expect ["final", "invoice", "nobody"].map(name => alarms.is_removed(name))
+      == [true, true, false]
     expect register(edit alarms, "final", :settlement) fails AlreadyFired { name: "final" }
     register(edit alarms, "invoice", :cap)
-    expect alarms.status("invoice") == :pending(none)
+    expect alarms.status("invoice") == :pending(none) and not alarms.is_removed("invoice")
     alarms.fire_due(hour(121))
     expect World.sent == ["final 28000.00"]
   })

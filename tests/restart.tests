@@ -104,7 +104,11 @@ test "any snapshot reads back" (
       until: length.map(time => from + time.abs()),
     })
 
-    alarms.register("alert", :expiry, _ => {}, _ => {})
+    for name in ["alert", "mistake"] {
+      alarms.register(name, :expiry, _ => {}, _ => {})
+    }
+
+    alarms.remove("mistake")
     alarms.fire_due_saving(now, snapshot => {
       expect json.decode_saved<Snapshot>(json.encode(snapshot)) == snapshot
     })
@@ -141,6 +145,12 @@ test "an invoice that was saved with no time and no total is corrected once" {
     }
 
     expect World.sent == ["invoice corrected"]
+  })
+}
+
+test "no name in an older snapshot is removed" {
+  runs.keeping(() => {
+    expect not Alarms.resume(json.decode_saved<Snapshot>(on_disk)).is_removed("alert")
   })
 }
 
