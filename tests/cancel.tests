@@ -13,6 +13,7 @@ data Attempt { name: Text, is_hopeless: Bool }
 
 port World {
   note(attempt: Attempt)
+  count() -> Int
   lose(name: Text)
   save(text: Text)
   load() -> Text
@@ -22,6 +23,8 @@ shared type FakeWorld { attempts: List<Attempt> = [], lost: List<Text> = [], sav
 
 FakeWorld is World {
   fn note(edit self, attempt: Attempt) { @attempts.push(attempt) }
+
+  fn count(self) -> Int { @attempts.size }
 
   fn lose(edit self, name: Text) { @lost.push(name) }
 
@@ -142,5 +145,64 @@ test "a save that hangs holds up a canceled task for only 5 s, and nothing is se
       () => alarms.fire_due_saving(hour(200), _ => wait(1h)),
     ) fails error.Error { .. }
     expect Clock.now() - start == 6s and World.attempts == []
+  })
+}
+
+type Relays = Int where 0 <= it <= 4
+type Point = Int where 0 <= it <= 6
+
+// Whoever wakes this calls for a stop, as a signal does. That takes other tasks to become a cancel.
+const stop_signal = tasks.Notify.new()
+
+fn wait_for_stop(relays: Int) {
+  if relays == 0 {
+    _ = stop_signal.wait()
+  } else {
+    tasks.each_index(1, _ => wait_for_stop(relays - 1))
+  }
+}
+
+// Stands for a send or a save that never waits. The stop is called for during the one at `point`.
+fn work_without_waiting(name: Str, point: Point) {
+  if World.count() == point { stop_signal.wake_all() }
+  World.note(Attempt { name, is_hopeless: World.count() > point })
+}
+
+test "once a stop is called for, no send begins, even if nothing has waited since" (
+  point: Point,
+  relays: Relays,
+  is_saving: Bool,
+) {
+  runs.keeping(() => {
+    var alarms = Alarms.new(Terms { allowed: 72h, daily_rate: 24_000, cap: 60_000 })
+    alarms.sheet.notice = hour(10)
+    alarms.register("alert", :expiry, _ => {}, _ => work_without_waiting("alert", point))
+    alarms.fire_due(hour(85))
+    alarms.sheet.log_stoppage("rain", stopped(20, 30))
+    for name in ["invoice", "broker"] {
+      alarms.register(name, :cap, firing => work_without_waiting(firing.name, point), _ => {})
+    }
+
+    var is_canceled = false
+    tasks.cancel_when(
+      () => {
+        _ = tasks.sleep(1s)
+        if is_saving {
+          alarms.fire_due_saving(hour(200), _ => work_without_waiting("save", point))
+        } else {
+          alarms.fire_due(hour(200))
+        }
+      },
+      () => wait_for_stop(relays),
+    ) catch Canceled(_) {
+      is_canceled = true
+    }
+
+    sends = World.attempts.filter(attempt => attempt.name != "save")
+    expect not sends.any(attempt => attempt.is_hopeless)
+    expect is_canceled == (sends.size < 3) and alarms.doubts == []
+    for name in ["alert", "invoice", "broker"] {
+      expect (alarms.status(name) == :fired) == sends.any(attempt => attempt.name == name)
+    }
   })
 }
