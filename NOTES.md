@@ -9,7 +9,7 @@
 6. An action whose time has come isn't skipped.
 7. A correction isn't sent twice for the same change.
 8. With `fire_due_saving`, nothing is sent before it's saved, and each snapshot has the whole stoppage log. So a crash repeats nothing and fires nothing early, and what it may have lost is named.
-9. No action or correction begins in a task that's canceled or past its deadline. It stays due.
+9. No action or correction begins in a task that's canceled or past its deadline. It stays due. That includes a cancel, such as a signal's, that was called for while the send or the save before it was computing.
 10. Once demurrage has reached its final amount and a call to fire succeeds, the last amount given to each fired cap action's owner is what's owed. An older snapshot doesn't say what was given, so this starts with that alarm's next correction.
 11. No follow-up is sent early, or twice.
 12. Each send that may have been lost has its own entry, which stays listed until someone acknowledges it, even if its alarm is removed. One acknowledgment clears one entry. Nothing on the list is run again, and the list holds nothing up.

@@ -1,7 +1,7 @@
 # laytime
 A Stet package that runs your actions when a ship's laytime runs out, its demurrage reaches the cap, or its account is settled at completion. A stoppage that's logged late reschedules every pending action. One that has already fired doesn't fire again, and its correction is queued instead.
 
-Add it with `stet add DIR desk/laytime`, and put `may use tasks` below its entry in package.stet. It needs that only to see whether your task has been canceled.
+Add it with `stet add DIR desk/laytime`, and put `may use tasks` below its entry in package.stet. It needs that only to let a cancel arrive, and to see whether one has.
 
 ```stet
 import desk/laytime { Alarms, Stoppage, Terms }
@@ -58,6 +58,7 @@ Keep one `Alarms` for each port call. It reads no clock and starts no task, so c
 - If an action or a correction fails, `fire_due` stops with `ActionFailed`, and the next call runs the rest. The one that failed isn't run again, as it may have done its work, so put any retries inside it.
 - Each send that fails gets its own entry in `doubts`, which stays until you acknowledge it. That holds nothing up, so the correction of a lost invoice still goes out.
 - If the task is canceled or past its deadline, `fire_due` fails with `Canceled` before it begins another action or correction, and the rest stay due. One that's already running is cut short and isn't run again, and joins `doubts` if it fails. So put a send that has to finish inside `as_cleanup`.
+- Your other tasks get eight turns before each send, so a signal that cancels your work stops the next one even if nothing else waits. That's enough for `until_signal`, a `race`, or a few tasks that pass the word on. A signal in the last millisecond or so before a send can still be too late, and then cuts it short.
 
 ### Removing an alarm
 `remove` works whatever the alarm's trigger and status, and runs and saves nothing. From then on the alarm has no status, `next_due` leaves it out, and its action, corrections and follow-ups don't run, even if they're overdue. The other alarms keep their order.

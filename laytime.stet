@@ -542,6 +542,8 @@ pub fn Alarms.fire_due_saving<E>(edit self, now: Moment, save: fn(Snapshot) fail
   claim fails == (fire failed or correct failed or store failed or fail_if_canceled failed)
 
   @run_due(now, (alarms, doubt, heard) => {
+    // A send that's saved and then can't begin takes a second save to put right.
+    fail_if_canceled()
     var snapshot = alarms.snapshot()
     snapshot.unconfirmed = doubt.name
     snapshot.unconfirmed_send = doubt.send
@@ -563,7 +565,7 @@ fn Alarms.snapshot(self) -> Snapshot {
 
 // Before each send, `prepare` is shown the doubt that losing it would leave, and the entry that
 // will go into `fired`. It stops the run if it fails.
-fn Alarms.run_due<E>(edit self, now: Moment, prepare: fn(Alarms, Doubt, Fired) fails E)
+fn Alarms.run_due<E>(edit self, now: Moment, prepare: fn(Alarms, Doubt, Fired) fails E | Canceled)
     fails ActionFailed | Canceled | E {
   // No action fires early or twice.
   claim before fire(each, _, _) {
@@ -711,7 +713,8 @@ fn Alarms.run_due<E>(edit self, now: Moment, prepare: fn(Alarms, Doubt, Fired) f
       if @fired.get(name) is some(heard) {
         was_due = heard.due
         doubt = Doubt { name, send: :correction, given }
-        unless_canceled(() => prepare(self, doubt, told))
+        prepare(self, doubt, told)
+        fail_if_canceled()
         @fired[name] = told
         shift = Shift { name, trigger, was_due, due, now, demurrage, despatch, statement }
         correct(name, shift, alarm.correction) catch failure {
@@ -720,7 +723,8 @@ fn Alarms.run_due<E>(edit self, now: Moment, prepare: fn(Alarms, Doubt, Fired) f
         }
       } else if due is some(time) {
         doubt = Doubt { name, send: :action, given }
-        unless_canceled(() => prepare(self, doubt, told))
+        prepare(self, doubt, told)
+        fail_if_canceled()
         @fired[name] = told
         firing = Firing { name, trigger, due: time, now, demurrage, despatch, statement }
         fire(name, firing, alarm.action) catch failure {
@@ -736,16 +740,18 @@ fn Alarms.run_due<E>(edit self, now: Moment, prepare: fn(Alarms, Doubt, Fired) f
   proof stops_at_completion(@sheet, now)
 }
 
-// A canceled task can't send anything, so an action that began in one would be used up for nothing.
-// `prepare` may wait, so this looks again after it.
-fn unless_canceled<E>(prepare: fn() fails E) fails Canceled | E {
-  fail_if_canceled()
-  prepare()
-  fail_if_canceled()
-}
+// A signal only becomes a cancel while this task waits. That takes two turns of the other tasks, or
+// three in a `race`, and one more for each task that passes it on.
+const turns_for_a_cancel = 8
 
-// A claim can't name the calls of `tasks.is_canceled`, so when this fails is only tested.
+// A canceled task can't send anything, so an action that began in one would be used up for nothing.
+// `tasks.yield_now` won't do here, as most calls of it give no other task a turn. A claim can't
+// name the calls of `tasks.is_canceled`, so when this fails is only tested.
 fn fail_if_canceled() {
+  for _ in 0..turns_for_a_cancel {
+    if not tasks.is_canceled() { _ = tasks.sleep(0s) }
+  }
+
   if tasks.is_canceled() { fail Canceled {} }
 }
 

@@ -200,6 +200,9 @@ test "once a stop is called for, no send begins, even if nothing has waited sinc
 
     sends = World.attempts.filter(attempt => attempt.name != "save")
     expect not sends.any(attempt => attempt.is_hopeless)
+
+    // Only the save that ends the call comes after the stop.
+    expect World.attempts.count(attempt => attempt.is_hopeless) <= 1
     expect is_canceled == (sends.size < 3) and alarms.doubts == []
     for name in ["alert", "invoice", "broker"] {
       expect (alarms.status(name) == :fired) == sends.any(attempt => attempt.name == name)
