@@ -9,7 +9,7 @@
 6. An action whose time has come isn't skipped.
 7. A correction isn't sent twice for the same change.
 8. With `fire_due_saving`, nothing is sent before it's saved, and each snapshot has the whole stoppage log. So a crash repeats nothing and fires nothing early, and what it may have lost is named.
-9. No action or correction begins in a task that's canceled or past its deadline. It stays due. That includes a cancel, such as a signal's, that was called for while the send or the save before it was computing.
+9. No action or correction begins in a task that's canceled or past its deadline, even if the signal to cancel came while the send or the save before it was computing. It stays due. But with `fire_due_saving`, unless two saves fit in the 5 s allowed after that, it may be in doubt after a restart instead.
 10. Once demurrage has reached its final amount and a call to fire succeeds, the last amount given to each fired cap action's owner is what's owed. An older snapshot doesn't say what was given, so this starts with that alarm's next correction.
 11. No follow-up is sent early, or twice.
 12. Each send that may have been lost has its own entry, which stays listed until someone acknowledges it, even if its alarm is removed. One acknowledgment clears one entry. Nothing on the list is run again, and the list holds nothing up.
@@ -34,6 +34,7 @@
 - If the sheet is replaced by one whose terms reach another cap at the same time, a lower cap is corrected at once, and a higher one is followed up.
 - A settlement's follow-up waits for the completion, even if the amounts stop changing sooner. There's none if a correction has already given both.
 - Stoppages that start together are listed by the bytes of their references, so "10" comes before "9", and "Z" before "a".
+- A signal that comes in the last millisecond or so before a send, or takes more than eight turns of other tasks to become a cancel, counts as coming during that send.
 - A send that returns without failing isn't in doubt, even if a cancel overlapped it. So an action that hides its own failure is never listed.
 - A snapshot is saved before a send and not straight after it. So after a crash, the list may name a send that did go out, or one whose acknowledgment hadn't been saved yet.
 - An entry's time is the `now` of the call that fired, and not the time that was due. Two entries can be just alike.

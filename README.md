@@ -57,7 +57,7 @@ Keep one `Alarms` for each port call. It reads no clock and starts no task, so c
 - The action itself never runs again, and an expiry action has no follow-up. To act at a new time of expiry, register an alarm with a new name.
 - If an action or a correction fails, `fire_due` stops with `ActionFailed`, and the next call runs the rest. The one that failed isn't run again, as it may have done its work, so put any retries inside it.
 - Each send that fails gets its own entry in `doubts`, which stays until you acknowledge it. That holds nothing up, so the correction of a lost invoice still goes out.
-- If the task is canceled or past its deadline, `fire_due` fails with `Canceled` before it begins another action or correction, and the rest stay due. One that's already running is cut short and isn't run again, and joins `doubts` if it fails. So put a send that has to finish inside `as_cleanup`.
+- If the task is canceled or past its deadline, `fire_due` fails with `Canceled` before it begins another action or correction, and the rest stay due (for the limit with slow saves, see Restarts). One that's already running is cut short and isn't run again, and joins `doubts` if it fails. So put a send that has to finish inside `as_cleanup`.
 - Your other tasks get eight turns before each send, so a signal that cancels your work stops the next one even if nothing else waits. That's enough for `until_signal`, a `race`, or a few tasks that pass the word on. A signal in the last millisecond or so before a send can still be too late, and then cuts it short.
 
 ### Removing an alarm
@@ -110,7 +110,7 @@ A firing is saved before it runs, so a crash can't repeat it, but can lose it. T
 - Read with `decode_saved`. It refuses a field that it doesn't know, where `decode` would skip it and could lose the stoppage log.
 - Only one process should run a port call's alarms at a time.
 - Your save has to be durable when it returns, and one that failed mustn't land after a later one, or a restart could resume from an old snapshot.
-- A save gets up to 5 s past a cancel or a deadline, so that a shutdown loses nothing that hadn't begun.
+- Saving gets 5 s in all past a cancel or a deadline. **Unless two saves fit in those 5 s, a send that hadn't begun may be in doubt after the restart, instead of staying due.** The first save records the send, and the second takes that back. So saves of 2 s are safe, but saves of 3 s can lose an invoice.
 - Snapshots from before removals were saved still open. No name in them is removed, and their doubts have no time or amounts, so `given` is none.
 - Snapshots from before despatch still open, with a `despatch_rate` of 0.
 - Snapshots from before follow-ups and doubts still open. Their unconfirmed name joins `doubts` with a `send` of `:unknown`. They don't say what amount was last given. So a correction that was sent back then has no follow-up, and you should check those invoices against `sheet.demurrage`.
@@ -167,7 +167,7 @@ Saving, with `fire_due_saving`:
 - That a snapshot reads back from JSON as it was, and that whole runs repeat nothing, lose no stoppage and end with every lost send in doubt, with simulated crashes and lost replies.
 - That over a whole run of late reports and restarts, the final amount is billed once, as soon as it has accrued, and no settlement repeats the one before.
 - That a new stoppage never brings a time forward, raises the demurrage or lowers the despatch.
-- That `Canceled` comes only in a canceled task, that nothing begins in one, and that whatever hadn't begun isn't in doubt and is sent later, even after a restart.
+- That `Canceled` comes only in a canceled task, that nothing begins in one, and that whatever hadn't begun isn't in doubt and is sent later, even after a restart, as long as two saves fit in 5 s. Real SIGTERMs are tried too, during sends that never wait.
 - That the compiler refuses to copy an `Alarms` or to edit its doubts, and that `fire_due` handles 100,000 alarms and stoppages. `fire_due_saving` saves the whole port call for each alarm that it runs, so thousands take seconds. Each `remove` passes over all the alarms, so removing tens of thousands takes seconds too.
 
 Generated port calls, with failures, removals and restarts, are also compared with a model that counts hour by hour.

@@ -486,8 +486,8 @@ pub fn Alarms.fire_due(edit self, now: Moment) fails ActionFailed | Canceled use
 
 // Like `fire_due`, for alarms that have to survive a restart. It saves before each action or
 // correction, so that a crash can't repeat one, and again at the end. If a save fails, so does
-// this, and what hasn't run stays due. It saves even if the task is canceled, so that a shutdown
-// loses nothing that hadn't begun.
+// this, and what hasn't run stays due. It saves for up to 5 s after a cancel. Unless two saves fit
+// in that time, a send that hadn't begun may be in doubt after a restart, instead of staying due.
 pub fn Alarms.fire_due_saving<E>(edit self, now: Moment, save: fn(Snapshot) fails E)
     fails ActionFailed | Canceled | E uses tasks {
   claim before Alarms.run_due(alarms, at, _) { at == now and is_first_run(alarms, old self) }

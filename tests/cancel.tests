@@ -209,3 +209,33 @@ test "once a stop is called for, no send begins, even if nothing has waited sinc
     }
   })
 }
+
+fn register_invoice(edit alarms: Alarms) {
+  alarms.register("invoice", :cap, firing => send(firing.name, is_quiet: false), _ => {})
+}
+
+test "a send that a deadline stops during its save only stays due if two saves fit in 5 s" {
+  sim.set_max_delay(0ms)
+  (save_time, is_lost) = each((2s, false), (3s, true))
+  runs.keeping(() => {
+    var before = Alarms.new(Terms { allowed: 72h, daily_rate: 24_000, cap: 60_000 })
+    before.sheet.notice = hour(0)
+    register_invoice(edit before)
+    expect tasks.limit_waits(200ms, () => before.fire_due_saving(hour(132), snapshot => {
+      wait(save_time)
+      World.save(json.encode(snapshot))
+    })) fails _
+
+    expect World.attempts == []
+
+    var after = Alarms.resume(json.decode_saved<Snapshot>(World.load()))
+    register_invoice(edit after)
+    after.fire_due(hour(132))
+    if is_lost {
+      expect World.attempts == [] and after.doubts == [lost("invoice", :action, 132, 60_000)]
+    } else {
+      expect World.attempts == [Attempt { name: "invoice", is_hopeless: false }]
+        and after.doubts == []
+    }
+  })
+}
