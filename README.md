@@ -123,11 +123,11 @@ The times and amounts:
 - A statement has the sheet's figures. Its lines run from notice to its moment or the completion, with no gap or overlap. None is empty, neighbors differ in kind, and each moment is in a line of the right kind.
 - Its laytime lines add up to the laytime used, and its demurrage lines, priced and capped, to the demurrage. Which stoppages a line names is only tested.
 
-**The rules below say what an alarm was told, and not what reached anyone.** A *send* is one run of an action or a correction. An alarm counts as told even if the send failed or was lost in a crash, so watch `doubts`. And an alarm is known only by its name. If you register a name again for a new recipient, what went to the old one still counts, and the new one may never be told anything.
+**The rules below say what an alarm was told, and not what reached anyone.** A *send* is one run of an action or a correction. An alarm counts as told even if the send failed or was lost in a crash, so watch `doubts`. And an alarm is known only by its name. If you register a name for a new recipient after a restart, what went to the old one still counts, and the new one may never be told anything.
 
 Firing:
 - No action fires before its time, by the sheet as it stands and the `now` that you pass.
-- An `Alarms` never fires an action twice under one name, even if it failed, was removed and registered again, or had fired in the snapshot that was resumed.
+- An `Alarms` never fires an action twice under one name, even if it failed, was removed, or had fired in the snapshot that was resumed.
 - Each send is told its alarm's name and trigger, the right times, and the demurrage, the despatch and the statement as of `now`. For an action that waits for the cap, the demurrage is the cap exactly.
 - When `fire_due` succeeds, every send that's due for a registered alarm has run. It fails only if a send does, or with `Canceled`.
 - `next_due` is the first time at which there's more to do, and `status` agrees with the sheet.
@@ -141,20 +141,21 @@ Corrections:
 - Once the settlement time has come and `fire_due` succeeds, each registered settlement alarm has fired, and was last told exactly the demurrage and the despatch that are owed.
 
 Registering and removing:
-- `register` refuses a name only if it's registered, or has fired for another trigger. Nothing but `remove` drops or replaces an alarm.
+- `register` fails with `NameTaken` just when the name is registered. Otherwise it fails with `AlreadyFired` just when the name has fired, and is removed or had another trigger. A refusal changes nothing. Nothing but `remove` drops or replaces an alarm.
 - `remove` takes away just the alarm that's named, and keeps the others in their order of registration. It runs and saves nothing, and leaves the sheet, the doubts and the record of what was sent as they were. It fails only if the name isn't registered, and then changes nothing.
-- A removed alarm stays away until it's registered again. Meanwhile nothing runs for it, it has no status, and `next_due` leaves it out. A snapshot doesn't record a removal, so after a restart it's up to you to leave the alarm out.
+- A removed alarm stays away until it's registered again. Meanwhile nothing runs for it, it has no status, and `next_due` leaves it out.
+- A name `is_removed` from when it's removed until it's successfully registered again. If it had fired, that's for good.
 
 Doubts:
-- A send that fails goes on the end of `doubts`, as its alarm's action or correction, unless it's there already. Firing changes the list in no other way.
-- Only `acknowledge` takes a doubt off the list. It takes exactly that alarm's, changes nothing else, runs nothing, and fails only if there are none.
+- A send that fails goes on the end of `doubts`, as a new entry with the time and the amounts that it was given. Firing changes the list in no other way.
+- Only `acknowledge` takes a doubt off the list. It takes just that alarm's oldest, changes nothing else, runs nothing, and fails only if there are none.
 
 Saving, with `fire_due_saving`:
 - All of the above holds, except that it also fails if a save does.
-- Each snapshot has the whole sheet, the doubts, and what each alarm was last told.
-- No send runs until a snapshot has been saved that records it, and names its alarm as `unconfirmed`. Only an alarm that was due is named. If the send fails, that call saves nothing more.
+- Each snapshot has the whole sheet, the doubts, the removed names, and what each alarm was last told.
+- No send runs until a snapshot has been saved that records it, with its time and amounts, and names its alarm as `unconfirmed`. Only an alarm that was due is named. If the send fails, that call saves nothing more.
 - When the call succeeds, the last snapshot is up to date, and has no `unconfirmed`.
-- `resume` keeps a snapshot's doubts, and adds its `unconfirmed` to them.
+- `resume` keeps a snapshot's removed names and its doubts, and adds its unconfirmed send as one more.
 
 ### Where the proofs stop
 - A proof can't count the calls of a later function. So the rules in laytime.stet are about the helpers `fire`, `correct` and `store`, and proved.stet shows that each calls the function that it's handed exactly once. That they're handed the alarm's own function, or your `save`, and that nothing else calls those, is only tested.
@@ -162,13 +163,14 @@ Saving, with `fire_due_saving`:
 - They end at the `Snapshot` that your `save` is given, and begin again at the one that `resume` is given.
 
 ## What's only tested
-- The order of firing, which alarm an `ActionFailed` or a `NotRegistered` names, and the wording of failures.
+- The order of firing, which alarm a failure names, and the wording of failures.
 - The `causes` of a statement's lines, and their order.
 - That a snapshot reads back from JSON as it was, and that whole runs repeat nothing, lose no stoppage and end with every lost send in doubt, with simulated crashes and lost replies.
 - That over a whole run of late reports and restarts, the final amount is billed once, as soon as it has accrued, and no settlement repeats the one before.
+- That over a whole run of removals, whoever is registered is sent the action before any correction, and that a name removed after it fired stays silent through restarts.
 - That a new stoppage never brings a time forward, raises the demurrage or lowers the despatch.
 - That `Canceled` comes only in a canceled task, that nothing begins in one, and that whatever hadn't begun isn't in doubt and is sent later, even after a restart, as long as two saves fit in 5 s. Real SIGTERMs are tried too, during sends that never wait.
-- That the compiler refuses to copy an `Alarms` or to edit its doubts, and that `fire_due` handles 100,000 alarms and stoppages. `fire_due_saving` saves the whole port call for each alarm that it runs, so thousands take seconds. Each `remove` passes over all the alarms, so removing tens of thousands takes seconds too.
+- That the compiler refuses to copy an `Alarms` or to edit its doubts or removed names, and that `fire_due` handles 100,000 alarms and stoppages. `fire_due_saving` saves the whole port call for each alarm that it runs, so thousands take seconds. Each `remove` passes over all the alarms, so removing tens of thousands takes seconds too.
 
 Generated port calls, with failures, removals and restarts, are also compared with a model that counts hour by hour.
 

@@ -326,7 +326,7 @@ pub fn Alarms.register(
   }
 
   claim every other: Text {
-    @removed.has(other) == ((old @removed).has(other) and (fails or other != name))
+    @is_removed(other) == ((old self).is_removed(other) and (fails or other != name))
   }
 
   claim identical(@sheet, old @sheet) and identical(@fired, old @fired) and @doubts == old @doubts
@@ -346,7 +346,7 @@ pub fn Alarms.remove(edit self, name: Str) fails NotRegistered {
   claim succeeds == (old @alarms).has(name) and not @alarms.has(name)
   claim if fails { identical(self, old self) }
   claim every other: Text {
-    @removed.has(other) == ((old @removed).has(other) or (succeeds and other == name))
+    @is_removed(other) == ((old self).is_removed(other) or (succeeds and other == name))
   }
 
   // The other alarms keep their functions and their order, and nothing else changes.
@@ -362,11 +362,7 @@ pub fn Alarms.remove(edit self, name: Str) fails NotRegistered {
 }
 
 // Says whether a name was removed and hasn't been registered since. Each snapshot records that.
-pub fn Alarms.is_removed(self, name: Str) -> Bool {
-  claim result == @removed.has(name)
-
-  @removed.has(name)
-}
+pub fn Alarms.is_removed(self, name: Str) -> Bool { @removed.has(name) }
 
 // Takes an alarm's oldest entry off the list of doubts, once someone has looked into it. The next
 // snapshot records that.

@@ -1,6 +1,6 @@
 #!/bin/sh
 # Some rules rest on what the compiler refuses, so a test in Stet can't try them. Each line here
-# would let a caller fire an action twice, drop a doubt, or get round the checks on the stoppage log.
+# would let a caller fire an action twice, drop a doubt or a removal, or get round the checks on the stoppage log.
 set -eu
 mkdir -p tmp
 trap 'rm -f tmp/misuse.stet' EXIT
@@ -36,5 +36,6 @@ check 'alarms.sheet.notice = now'
 refused use-after-move 'var twin = alarms; twin.fire_due(now)'
 refused private-field 'alarms.fired.clear()'
 refused private-field 'alarms.doubts.clear()'
+refused private-field 'alarms.removed.clear()'
 refused private-field 'alarms.fire_due_saving(now, saved => { var kept = saved; kept.fired.clear() })'
 refused private-field 'alarms.sheet.stoppages["wind"] = Stoppage { from: now, until: now - 1h }'
