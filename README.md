@@ -170,7 +170,7 @@ Saving, with `fire_due_saving`:
 - That over a whole run of removals, whoever is registered is sent the action before any correction, and that a name removed after it fired stays silent through restarts.
 - That a new stoppage never brings a time forward, raises the demurrage or lowers the despatch.
 - That `Canceled` comes only in a canceled task, that nothing begins in one, and that whatever hadn't begun isn't in doubt and is sent later, even after a restart, as long as two saves fit in 5 s. Real SIGTERMs are tried too, during sends that never wait.
-- That the compiler refuses to copy an `Alarms` or to edit its doubts or removed names, and that `fire_due` handles 100,000 alarms and stoppages. `fire_due_saving` saves the whole port call for each alarm that it runs, so thousands take seconds. Each `remove` passes over all the alarms, so removing tens of thousands takes seconds too.
+- That the compiler refuses to copy an `Alarms` or to edit its doubts or removed names, and that `fire_due` handles 100,000 alarms and stoppages. `fire_due_saving` saves the whole port call for each alarm that it runs, so thousands take seconds. Each `remove` passes over all the alarms, and each `acknowledge` over all the doubts, so tens of thousands of either take seconds too.
 
 Generated port calls, with failures, removals and restarts, are also compared with a model that counts hour by hour.
 

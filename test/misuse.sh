@@ -1,6 +1,7 @@
 #!/bin/sh
 # Some rules rest on what the compiler refuses, so a test in Stet can't try them. Each line here
-# would let a caller fire an action twice, drop a doubt or a removal, or get round the checks on the stoppage log.
+# would let a caller fire an action twice, drop a doubt or a removal, or get round the checks on
+# the stoppage log.
 set -eu
 mkdir -p tmp
 trap 'rm -f tmp/misuse.stet' EXIT
