@@ -49,6 +49,7 @@ Keep one `Alarms` for each port call. It reads no clock and starts no task, so c
 | `sheet.expiry()`, `cap_time()`, `settlement_time()`, `laytime_used(at)`, `demurrage(at)`, `despatch(at)` | Work out the times and amounts. |
 | `sheet.statement(at)` | Gives the laytime statement as of any moment. |
 
+- New terms take a new sheet, so copy the notice, the completion and the stoppages to it. Otherwise the next call corrects by an empty sheet, and saves that over the stoppage log.
 - Demurrage is pro rata, rounded down to the cent. Stoppages pause it, unless the terms say `is_always_on_demurrage: true`.
 - Despatch is owed to the charterer for the allowed laytime that's unused at completion, at the terms' daily `despatch_rate`, which is 0 if left out. It's pro rata, rounded down to the cent, and the cap doesn't limit it. If it's too large to hold, it's the largest amount. It's 0 until the *settlement time*, which is the completion. There's no such time while notice or completion is missing, or if completion is before notice.
 - An action is corrected when its time moves. If that leaves the cap out of sight, as when the ship turns out to have finished first, a cap action is corrected again each time that the final demurrage changes. Both `was_due` and `due` are then none.
