@@ -1,4 +1,4 @@
-import ./hours { hour, stopped }
+import ./helpers { hour, stopped }
 
 test "overlapping stoppages are counted once, in any order" {
   stoppages = [stopped(6, 10), stopped(2, 8), stopped(3, 4), stopped(2, 8)]

@@ -1,6 +1,6 @@
 import runs
 import tasks
-import ./hours { hour, line, stopped }
+import ./helpers { hour, line, stopped, usual }
 
 // Stands for whatever a chartering system sends.
 port Outbox {
@@ -37,7 +37,7 @@ fn hours_or_never(time: Moment?) -> Text { time.map(known => "{hours(known)}") e
 
 // If nothing stops the clock, "alert" is due at hour 82 and "invoice" at hour 142.
 fn berthed() -> Alarms {
-  var alarms = Alarms.new(Terms { allowed: 72h, daily_rate: 24_000, cap: 60_000 })
+  var alarms = Alarms.new(usual)
   alarms.register("invoice", :cap, announce, retract)
   alarms.register("alert", :expiry, announce, retract)
   alarms.sheet.notice = hour(10)
@@ -256,7 +256,7 @@ test "a failure says what it's about" {
 
 test "a deadline that has passed doesn't use up an action that couldn't be sent" {
   runs.keeping(() => {
-    var alarms = Alarms.new(Terms { allowed: 72h, daily_rate: 24_000, cap: 60_000 })
+    var alarms = Alarms.new(usual)
     alarms.sheet.notice = hour(10)
     alarms.register("invoice", :cap, firing => {
       if tasks.sleep(1s) is not :woke { fail error.other("no answer") }
@@ -276,7 +276,7 @@ test "a deadline that has passed doesn't use up an action that couldn't be sent"
 test "a loop that sleeps until each time fires on time, with actions that wait" {
   runs.keeping(() => {
     start = Clock.now()
-    var alarms = Alarms.new(Terms { allowed: 72h, daily_rate: 24_000, cap: 60_000 })
+    var alarms = Alarms.new(usual)
     alarms.sheet.notice = start
     for trigger in Trigger.all {
       alarms.register(trigger.name, trigger, firing => {

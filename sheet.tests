@@ -1,9 +1,6 @@
-import ./hours { hour, stopped }
+// With notice at hour 10 and no stoppage, laytime runs out at 82 and the cap is reached at 142.
 
-const usual = Terms { allowed: 72h, daily_rate: 24_000, cap: 60_000 }
-
-// If nothing stops the clock, laytime runs out at hour 82 and the cap is reached at hour 142.
-fn berthed() -> TimeSheet { TimeSheet { terms: usual, notice: hour(10) } }
+import ./helpers { hour, sheet_with_notice, stopped, usual, with_despatch }
 
 test "nothing counts until notice is given" {
   var sheet = TimeSheet.new(usual)
@@ -15,13 +12,13 @@ test "nothing counts until notice is given" {
 }
 
 test "only the part of a stoppage that's after notice puts expiry off" {
-  var sheet = berthed()
+  var sheet = sheet_with_notice(hour(10))
   sheet.log_stoppage("fog", stopped(0, 13))
   expect sheet.expiry() == hour(85)
 }
 
 test "a stoppage can be left open, ended and withdrawn" {
-  var sheet = berthed()
+  var sheet = sheet_with_notice(hour(10))
   sheet.log_stoppage("strike", Stoppage { from: hour(20) })
   expect sheet.expiry() is none
   sheet.log_stoppage("strike", stopped(20, 44))
@@ -32,14 +29,14 @@ test "a stoppage can be left open, ended and withdrawn" {
 }
 
 test "a backward amendment is refused, and the stoppage stays as it was" {
-  var sheet = berthed()
+  var sheet = sheet_with_notice(hour(10))
   sheet.log_stoppage("rain", stopped(20, 22))
   expect sheet.log_stoppage("rain", stopped(22, 20)) fails :ends_before_it_starts("rain")
   expect sheet.expiry() == hour(84)
 }
 
 test "laytime doesn't run out if the work is completed in time" {
-  var sheet = berthed()
+  var sheet = sheet_with_notice(hour(10))
   sheet.completion = hour(81)
   expect sheet.expiry() is none and sheet.laytime_used(hour(500)) == 71h
   sheet.completion = hour(82)
@@ -47,20 +44,20 @@ test "laytime doesn't run out if the work is completed in time" {
 }
 
 test "laytime that outlasts the calendar never runs out" {
-  var sheet = berthed()
+  var sheet = sheet_with_notice(hour(10))
   sheet.terms.allowed = 20_000 * 366 * 24h
   expect sheet.expiry() is none
 }
 
 test "demurrage accrues from expiry to the cap" {
-  sheet = berthed()
+  sheet = sheet_with_notice(hour(10))
   expect sheet.demurrage(hour(82)) == 0 and sheet.demurrage(hour(106)) == 24_000
   expect sheet.cap_time() == hour(142)
   expect sheet.demurrage(hour(142) - 1us) == 59_999.99 and sheet.demurrage(hour(9999)) == 60_000
 }
 
 test "a stoppage pauses demurrage, unless the terms say otherwise" {
-  var sheet = berthed()
+  var sheet = sheet_with_notice(hour(10))
   sheet.log_stoppage("storm", stopped(90, 100))
   expect sheet.demurrage(hour(106)) == 14_000 and sheet.cap_time() == hour(152)
   sheet.terms.is_always_on_demurrage = true
@@ -72,15 +69,14 @@ test "a stoppage pauses demurrage, unless the terms say otherwise" {
 }
 
 test "demurrage ends when the work is completed" {
-  var sheet = berthed()
+  var sheet = sheet_with_notice(hour(10))
   sheet.terms.is_always_on_demurrage = each(false, true)
   sheet.completion = hour(94)
   expect sheet.demurrage(hour(9999)) == 12_000 and sheet.cap_time() is none
 }
 
 test "despatch is owed from completion, for the laytime that's left" {
-  var sheet = berthed()
-  sheet.terms.despatch_rate = 12_000
+  var sheet = sheet_with_notice(hour(10), with_despatch)
   expect sheet.settlement_time() is none and sheet.despatch(hour(20)) == 0
   sheet.completion = hour(70)
   expect sheet.settlement_time() == hour(70) and sheet.despatch(hour(70) - 1us) == 0
@@ -90,8 +86,7 @@ test "despatch is owed from completion, for the laytime that's left" {
 }
 
 test "there's no settlement or despatch without notice, or if completion is before it" {
-  var sheet = berthed()
-  sheet.terms.despatch_rate = 12_000
+  var sheet = sheet_with_notice(hour(10), with_despatch)
   sheet.notice = each(none, some(hour(10) + 1us))
   sheet.completion = hour(10)
   expect sheet.settlement_time() is none and sheet.despatch(hour(9999)) == 0

@@ -1,4 +1,4 @@
-const usual = Terms { allowed: 72h, daily_rate: 24_000, cap: 60_000 }
+import ./helpers { usual, with_despatch }
 
 test "demurrage is pro rata, up to the cap" {
   expect usual.cost(0s) == 0 and usual.cost(90m) == 1500 and usual.cost(1000h) == 60_000
@@ -24,8 +24,8 @@ test "the largest amounts don't overflow" {
 }
 
 test "despatch is pro rata, rounded down and not capped, and is nothing unless it's agreed" {
-  terms = Terms { ..usual, despatch_rate: 12_000 }
-  expect terms.reward(0s) == 0 and terms.reward(2m) == 16.66 and terms.reward(240h) == 120_000
+  expect with_despatch.reward(0s) == 0 and with_despatch.reward(2m) == 16.66
+  expect with_despatch.reward(240h) == 120_000
   expect usual.reward(72h) == 0
 }
 

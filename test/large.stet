@@ -5,6 +5,7 @@ import laytime { Alarms, Stoppage, Terms, Trigger }
 import runs
 
 const size = 100_000
+const usual = Terms { allowed: 72h, daily_rate: 24_000, cap: 60_000 }
 
 port Tally {
   add()
@@ -41,8 +42,7 @@ fn tally_if(is_right: Bool) {
 
 // The ship finishes 10 hours early, and then turns out to have saved 100,000 seconds more.
 fn settle(notice: Moment) {
-  var alarms =
-    Alarms.new(Terms { allowed: 72h, daily_rate: 24_000, cap: 60_000, despatch_rate: 8640 })
+  var alarms = Alarms.new(Terms { ..usual, despatch_rate: 8640 })
   alarms.sheet.notice = notice
   alarms.sheet.completion = notice + 62h
   for number in 0..size {
@@ -64,7 +64,7 @@ fn settle(notice: Moment) {
 
 // Each removal passes over all the alarms, to keep their order, so only one in a thousand goes.
 fn remove_some(notice: Moment) {
-  var alarms = Alarms.new(Terms { allowed: 72h, daily_rate: 24_000, cap: 60_000 })
+  var alarms = Alarms.new(usual)
   alarms.sheet.notice = notice
   for number in 0..size {
     alarms.register(
@@ -89,7 +89,7 @@ fn main() {
     runs.keeping(() => {
       notice = Moment.epoch()
       now = notice + 1000h
-      var alarms = Alarms.new(Terms { allowed: 72h, daily_rate: 24_000, cap: 60_000 })
+      var alarms = Alarms.new(usual)
       alarms.sheet.notice = notice
       for number in 0..size {
         alarms.register("{number}", Trigger.all[number % 2], _ => Tally.add(), _ => Tally.add())

@@ -6,7 +6,7 @@ import laytime { Alarms, Canceled, Doubt, Snapshot, Terms }
 import runs
 import sim
 import tasks
-import ../hours { hour, lost, stopped }
+import ../helpers { hour, lost, stopped, usual }
 
 // An action or a correction that began, and whether it was already too late for it to send.
 data Attempt { name: Text, is_hopeless: Bool }
@@ -71,7 +71,7 @@ fn register(edit alarms: Alarms, is_quiet: Bool) {
 
 // By hour 200, this has a correction to send and then two actions.
 fn behindhand(is_quiet: Bool) -> Alarms {
-  var alarms = Alarms.new(Terms { allowed: 72h, daily_rate: 24_000, cap: 60_000 })
+  var alarms = Alarms.new(usual)
   register(edit alarms, is_quiet)
   alarms.sheet.notice = hour(10)
   alarms.fire_due_saving(hour(85), save)
@@ -174,7 +174,7 @@ test "once a stop is called for, no send begins, even if nothing has waited sinc
   is_saving: Bool,
 ) {
   runs.keeping(() => {
-    var alarms = Alarms.new(Terms { allowed: 72h, daily_rate: 24_000, cap: 60_000 })
+    var alarms = Alarms.new(usual)
     alarms.sheet.notice = hour(10)
     alarms.register("alert", :expiry, _ => {}, _ => work_without_waiting("alert", point))
     alarms.fire_due(hour(85))
@@ -218,7 +218,7 @@ test "a send that a deadline stops during its save only stays due if two saves f
   sim.set_max_delay(0ms)
   (save_time, is_lost) = each((2s, false), (3s, true))
   runs.keeping(() => {
-    var before = Alarms.new(Terms { allowed: 72h, daily_rate: 24_000, cap: 60_000 })
+    var before = Alarms.new(usual)
     before.sheet.notice = hour(0)
     register_invoice(edit before)
     expect tasks.limit_waits(200ms, () => before.fire_due_saving(hour(132), snapshot => {

@@ -5,7 +5,7 @@ import json
 import laytime { ActionFailed, Alarms, Canceled, Doubt, NotInDoubt, Snapshot, Terms }
 import runs
 import tasks
-import ../hours { hour, lost, stopped }
+import ../helpers { hour, lost, stopped, usual }
 
 port World {
   note(line: Text)
@@ -49,7 +49,7 @@ fn register(edit alarms: Alarms, failing: Str = "") {
 
 // Both alarms are due at hour 132.
 fn berthed(failing: Str = "") -> Alarms {
-  var alarms = Alarms.new(Terms { allowed: 72h, daily_rate: 24_000, cap: 60_000 })
+  var alarms = Alarms.new(usual)
   register(edit alarms, failing)
   alarms.sheet.notice = hour(0)
   alarms
@@ -190,7 +190,7 @@ fn register_settlement(edit alarms: Alarms) {
 
 // The correction at hour 120 has failed, and swell has been logged since.
 fn twice_stopped() -> Alarms {
-  var alarms = Alarms.new(Terms { allowed: 72h, daily_rate: 24_000, cap: 60_000 })
+  var alarms = Alarms.new(usual)
   register_settlement(edit alarms)
   alarms.sheet.notice = hour(0)
   alarms.sheet.completion = hour(100)

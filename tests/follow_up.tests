@@ -5,7 +5,7 @@ import json
 import laytime { ActionFailed, Alarms, Canceled, Money, Shift, Snapshot, Terms, TimeSheet }
 import runs
 import tasks
-import ../hours { hour, lost, stopped }
+import ../helpers { hour, lost, stopped, usual }
 
 // What an alarm's owner was told. A correction has the old time and then the new one.
 type Letter = action(Money) | correction(Moment?, Moment?, Money)
@@ -40,8 +40,6 @@ fn register(edit alarms: Alarms) {
     correct,
   )
 }
-
-const usual = Terms { allowed: 72h, daily_rate: 24_000, cap: 60_000 }
 
 // Both alarms fire at hour 132, when the cap is reached. Ten hours of rain are then logged.
 fn rained_on() -> Alarms {

@@ -4,7 +4,7 @@
 import json
 import laytime { Alarms, Money, Snapshot, Stoppage, Terms }
 import runs
-import ../hours { hour }
+import ../helpers { hour }
 
 type Hour = Int where 0 <= it <= 12
 type Few = Int where 0 <= it <= 3

@@ -8,7 +8,7 @@ import laytime {
   Trigger,
 }
 import runs
-import ../hours { hour, lost }
+import ../helpers { hour, lost }
 
 // The ranges are small, so that steps often overlap and tie.
 type Hour = Int where 0 <= it <= 12

@@ -4,7 +4,7 @@
 import json
 import laytime { Alarms, Send, Snapshot, Terms, Trigger }
 import runs
-import ../hours { hour, stopped }
+import ../helpers { hour, stopped }
 
 type Name = Int where 0 <= it <= 1
 type Hours = Int where 0 <= it <= 3

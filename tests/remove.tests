@@ -6,7 +6,7 @@ import laytime {
   ActionFailed, Alarms, AlreadyFired, NameTaken, NotRegistered, Snapshot, Terms, Trigger,
 }
 import runs
-import ../hours { hour, lost, stopped }
+import ../helpers { hour, lost, stopped, usual }
 
 port World {
   send(line: Text)
@@ -42,7 +42,7 @@ fn register(edit alarms: Alarms, name: Str, trigger: Trigger, mark: Str = "") {
 
 // Laytime runs out at hour 72, and the cap is reached at hour 132.
 fn berthed(waiting: [(Text, Trigger)]) -> Alarms {
-  var alarms = Alarms.new(Terms { allowed: 72h, daily_rate: 24_000, cap: 60_000 })
+  var alarms = Alarms.new(usual)
   alarms.sheet.notice = hour(0)
   for (name, trigger) in waiting { register(edit alarms, name, trigger) }
   alarms

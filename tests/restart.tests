@@ -3,7 +3,7 @@ import json
 import laytime { Alarms, AlreadyFired, Doubt, Money, Send, Snapshot, Stoppage, Terms }
 import runs
 import sim
-import ../hours { hour, lost, stopped }
+import ../helpers { hour, lost, stopped, usual }
 
 // What outlives the process: the last snapshot, and what was sent.
 port World {
@@ -31,8 +31,6 @@ FakeWorld is World {
 with World = FakeWorld {}
 
 data NotSaved {}
-
-const usual = Terms { allowed: 72h, daily_rate: 24_000, cap: 60_000 }
 
 fn save(snapshot: Snapshot) {
   if World.save(json.encode(snapshot)) is not :saved { fail NotSaved {} }

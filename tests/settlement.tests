@@ -7,7 +7,7 @@ import laytime {
 }
 import runs
 import tasks
-import ../hours { hour, line, lost, stopped }
+import ../helpers { hour, line, lost, stopped, with_despatch }
 
 // What an alarm's owner was told: the time, or the old time and the new one, and then the demurrage
 // and the despatch.
@@ -48,9 +48,7 @@ fn register(edit alarms: Alarms, name: Str, trigger: Trigger, is_correction_lost
   )
 }
 
-const usual = Terms { allowed: 72h, daily_rate: 24_000, cap: 60_000, despatch_rate: 12_000 }
-
-fn completed(completion: Moment, terms: Terms = usual) -> Alarms {
+fn completed(completion: Moment, terms: Terms = with_despatch) -> Alarms {
   var alarms = Alarms.new(terms)
   register(edit alarms, "final", :settlement)
   alarms.sheet.notice = hour(0)
@@ -151,7 +149,7 @@ test "while completion is cleared, a change in the amounts sends nothing" {
 
 test "a settlement runs after the alarms for expiry and the cap" {
   runs.keeping(() => {
-    var alarms = completed(hour(150), Terms { ..usual, is_always_on_demurrage: true })
+    var alarms = completed(hour(150), Terms { ..with_despatch, is_always_on_demurrage: true })
     register(edit alarms, "invoice", :cap)
     register(edit alarms, "alert", :expiry)
     alarms.sheet.log_stoppage("rain", stopped(70, 75))

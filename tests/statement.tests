@@ -1,16 +1,8 @@
 import laytime { Cause, LineKind, Statement, Stoppage, Terms, TimeSheet }
-import ../hours { hour, line, stopped }
-
-const usual = Terms { allowed: 72h, daily_rate: 24_000, cap: 60_000, despatch_rate: 12_000 }
-
-fn berthed(terms: Terms = usual) -> TimeSheet {
-  var sheet = TimeSheet.new(terms)
-  sheet.notice = hour(0)
-  sheet
-}
+import ../helpers { hour, line, sheet_with_notice, stopped, with_despatch }
 
 test "stoppages that touch make one line, which starts no sooner than notice" {
-  var sheet = berthed()
+  var sheet = sheet_with_notice(hour(0), with_despatch)
   sheet.log_stoppage("fog", stopped(-5, 3))
   sheet.log_stoppage("rain", stopped(3, 6))
   sheet.log_stoppage("check", stopped(10, 10))
@@ -25,14 +17,14 @@ test "stoppages that touch make one line, which starts no sooner than notice" {
 }
 
 test "there are no lines without notice, or if the work was completed by then" {
-  var sheet = berthed()
+  var sheet = sheet_with_notice(hour(0), with_despatch)
   sheet.notice = each(none, some(hour(5)), some(hour(6)))
   sheet.completion = hour(5)
   expect sheet.statement(hour(80)).lines == []
 }
 
 test "a stopped line names just the stoppages that cover it, by their own starts and references" {
-  var sheet = berthed()
+  var sheet = sheet_with_notice(hour(0), with_despatch)
   sheet.log_stoppage("b", Stoppage { from: hour(-1), until: hour(2), reason: "swell" })
   sheet.log_stoppage("a", Stoppage { from: hour(-1), until: hour(1), reason: "fog" })
   sheet.log_stoppage("c", Stoppage { from: hour(-2), reason: "strike" })
@@ -50,7 +42,7 @@ test "a stopped line names just the stoppages that cover it, by their own starts
 
 test "demurrage lines go on past the cap, and the terms say whether a stoppage breaks them" {
   is_always_on_demurrage = each(false, true)
-  var sheet = berthed(Terms { ..usual, is_always_on_demurrage })
+  var sheet = sheet_with_notice(hour(0), Terms { ..with_despatch, is_always_on_demurrage })
   sheet.log_stoppage("rain", stopped(72, 80))
   statement = sheet.statement(hour(500))
   expect statement.demurrage == 60_000 and statement.lines[0] == line(:laytime, 0, 72)
