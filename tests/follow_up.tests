@@ -1,57 +1,28 @@
 // An invoice that's corrected while demurrage is still accruing is followed up with the rest.
 
-import error
-import json
-import laytime { ActionFailed, Alarms, Canceled, Money, Shift, Snapshot, Terms, TimeSheet }
+import laytime { ActionFailed, Alarms, Canceled, Money, Terms }
 import runs
 import tasks
-import ../helpers { hour, lost, stopped, usual }
-
-// What an alarm's owner was told. A correction has the old time and then the new one.
-type Letter = action(Money) | correction(Moment?, Moment?, Money)
-
-port Desk {
-  send(name: Text, letter: Letter)
+import ../helpers { hour, lost, sheet_with_notice, stopped, usual }
+import ./desk {
+  Desk, FakeDesk, FakeStore, Letter, Store, alert_and_invoice, berthed, letters, load, register,
+  restart, save,
 }
 
-shared type FakeDesk { letters: Map<Text, List<Letter>> = Map() }
-
-FakeDesk is Desk {
-  fn send(edit self, name: Text, letter: Letter) { @letters.get_or_insert(name, []).push(letter) }
-}
-
-with Desk = FakeDesk {}
-
-fn correct(shift: Shift) {
-  Desk.send(shift.name, :correction(shift.was_due, shift.due, shift.demurrage))
-}
-
-fn register(edit alarms: Alarms) {
-  alarms.register(
-    "alert",
-    :expiry,
-    firing => Desk.send("alert", :action(firing.demurrage)),
-    correct,
-  )
-  alarms.register(
-    "invoice",
-    :cap,
-    firing => Desk.send("invoice", :action(firing.demurrage)),
-    correct,
-  )
-}
+with Desk = FakeDesk {}, Store = FakeStore {}
 
 // Both alarms fire at hour 132, when the cap is reached. Ten hours of rain are then logged.
 fn rained_on() -> Alarms {
-  var alarms = Alarms.new(usual)
-  register(edit alarms)
-  alarms.sheet.notice = hour(0)
+  var alarms = berthed(alert_and_invoice)
   alarms.fire_due(hour(132))
   alarms.sheet.log_stoppage("rain", stopped(20, 30))
   alarms
 }
 
-const first_two: List<Letter> = [:action(60_000), :correction(hour(132), hour(142), 53_000)]
+const first_two: List<Letter> = [
+  :action(hour(132), 60_000, 0),
+  :correction(hour(132), hour(142), 53_000, 0),
+]
 
 test "the rest of a corrected invoice is billed when the cap is reached again" {
   runs.keeping(() => {
@@ -60,13 +31,14 @@ test "the rest of a corrected invoice is billed when the cap is reached again" {
     expect alarms.status("invoice") == :follow_up(hour(142)) and alarms.status("alert") == :fired
     expect alarms.next_due(hour(135)) == hour(142) and alarms.next_due(hour(143)) == hour(143)
     alarms.fire_due(hour(142) - 1us)
-    expect Desk.letters["invoice"] == first_two
+    expect letters("invoice") == first_two
 
     alarms.fire_due(hour(142))
     expect alarms.status("invoice") == :fired and alarms.next_due(hour(142)) is none
     alarms.fire_due(hour(500))
-    expect Desk.letters["invoice"] == first_two + [:correction(hour(142), hour(142), 60_000)]
-    expect Desk.letters["alert"] == [:action(60_000), :correction(hour(72), hour(82), 53_000)]
+    expect letters("invoice") == first_two + [:correction(hour(142), hour(142), 60_000, 0)]
+    expect letters("alert")
+      == [:action(hour(72), 60_000, 0), :correction(hour(72), hour(82), 53_000, 0)]
   })
 }
 
@@ -77,8 +49,8 @@ test "if the ship completes before the cap, the follow-up comes then" {
     alarms.fire_due(hour(135))
     expect alarms.next_due(hour(135)) == hour(140)
     alarms.fire_due(hour(140))
-    expect Desk.letters["invoice"][1..]
-      == [:correction(hour(132), none, 53_000), :correction(none, none, 58_000)]
+    expect letters("invoice")[1..]
+      == [:correction(hour(132), none, 53_000, 0), :correction(none, none, 58_000, 0)]
   })
 }
 
@@ -90,9 +62,9 @@ test "a follow-up moves with the sheet" {
     expect alarms.status("invoice") == :correction_queued
     alarms.fire_due(hour(140))
     alarms.fire_due(hour(142))
-    expect Desk.letters["invoice"][2..] == [:correction(hour(142), hour(145), 55_000)]
+    expect letters("invoice")[2..] == [:correction(hour(142), hour(145), 55_000, 0)]
     alarms.fire_due(hour(145))
-    expect Desk.letters["invoice"][3..] == [:correction(hour(145), hour(145), 60_000)]
+    expect letters("invoice")[3..] == [:correction(hour(145), hour(145), 60_000, 0)]
   })
 }
 
@@ -104,45 +76,30 @@ test "a correction that gives the final amount has no follow-up" {
     alarms.fire_due(hour(150))
     expect alarms.next_due(hour(150)) is none
     alarms.fire_due(hour(500))
-    expect Desk.letters["invoice"][2..] == [:correction(hour(142), hour(145), 60_000)]
+    expect letters("invoice")[2..] == [:correction(hour(142), hour(145), 60_000, 0)]
   })
-}
-
-fn restart(saved: Str) -> Alarms {
-  var alarms = Alarms.resume(json.decode_saved<Snapshot>(saved))
-  register(edit alarms)
-  alarms
 }
 
 test "a follow-up is sent once, whatever restarts come before and after it" {
   runs.keeping(() => {
-    var alarms = rained_on(), saved = ""
+    var alarms = rained_on()
     for now in [135, 138, 142, 143, 500] {
-      if now is 138 | 143 { alarms = restart(saved) }
-      alarms.fire_due_saving(hour(now), snapshot => saved = json.encode(snapshot))
-      expect Desk.letters["invoice"].size == if now < 142 { 2 } else { 3 }
-      expect json.decode_saved<Snapshot>(saved).unconfirmed is none and alarms.doubts == []
+      if now is 138 | 143 { alarms = restart(alert_and_invoice) }
+      alarms.fire_due_saving(hour(now), save)
+      expect letters("invoice").size == if now < 142 { 2 } else { 3 }
+      expect load().unconfirmed is none and alarms.doubts == []
     }
 
-    expect Desk.letters["invoice"] == first_two + [:correction(hour(142), hour(142), 60_000)]
+    expect letters("invoice") == first_two + [:correction(hour(142), hour(142), 60_000, 0)]
   })
 }
 
 test "a follow-up stays due in a canceled task, and one that fails isn't run again" {
   runs.keeping(() => {
-    var alarms = rained_on(), saved = ""
-    alarms.fire_due_saving(hour(135), snapshot => saved = json.encode(snapshot))
-    alarms = Alarms.resume(json.decode_saved<Snapshot>(saved))
-    alarms.register(
-      "invoice",
-      :cap,
-      _ => {},
-      shift => {
-        correct(shift)
-        fail error.other("the line dropped")
-      },
-    )
-
+    var alarms = rained_on()
+    alarms.fire_due_saving(hour(135), save)
+    alarms = restart([])
+    register(edit alarms, "invoice", :cap, failing: :correction)
     tasks.limit_waits(1ms, () => {
       _ = tasks.sleep(1s)
       expect alarms.fire_due(hour(142)) fails Canceled {}
@@ -156,7 +113,7 @@ test "a follow-up stays due in a canceled task, and one that fails isn't run aga
     }
 
     alarms.fire_due(hour(500))
-    expect Desk.letters["invoice"] == first_two + [:correction(hour(142), hour(142), 60_000)]
+    expect letters("invoice") == first_two + [:correction(hour(142), hour(142), 60_000, 0)]
     expect alarms.doubts == [lost("invoice", :correction, 142, 60_000)]
   })
 }
@@ -165,11 +122,10 @@ test "other terms that reach their cap at the same time still correct the amount
   (daily_rate, cap) = each((Money(12_000), Money(30_000)), (Money(48_000), Money(120_000)))
   runs.keeping(() => {
     var alarms = rained_on()
-    alarms.sheet = TimeSheet.new(Terms { ..usual, daily_rate, cap })
-    alarms.sheet.notice = hour(0)
+    alarms.sheet = sheet_with_notice(hour(0), Terms { ..usual, daily_rate, cap })
     alarms.fire_due(hour(135))
     alarms.fire_due(hour(500))
-    expect Desk.letters["invoice"][1..] == [:correction(hour(132), hour(132), cap)]
+    expect letters("invoice")[1..] == [:correction(hour(132), hour(132), cap, 0)]
   })
 }
 
@@ -183,15 +139,18 @@ const older = `{"sheet":{`
 
 test "a correction in an older snapshot has no follow-up, but the next one does" {
   runs.keeping(() => {
-    var alarms = restart(older)
+    _ = Store.save(older)
+    var alarms = restart(alert_and_invoice)
     expect alarms.status("invoice") == :fired and alarms.next_due(hour(135)) is none
     alarms.fire_due(hour(142))
-    expect Desk.letters.is_empty()
+    expect Desk.deliveries() == []
 
     alarms.sheet.log_stoppage("swell", stopped(136, 139))
     alarms.fire_due(hour(143))
     alarms.fire_due(hour(145))
-    expect Desk.letters["invoice"]
-      == [:correction(hour(142), hour(145), 58_000), :correction(hour(145), hour(145), 60_000)]
+    expect letters("invoice") == [
+      :correction(hour(142), hour(145), 58_000, 0),
+      :correction(hour(145), hour(145), 60_000, 0),
+    ]
   })
 }

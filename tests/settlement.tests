@@ -1,57 +1,17 @@
 // The account is settled at completion, and put right whenever a late report changes it.
 
-import error
-import json
-import laytime {
-  ActionFailed, Alarms, Canceled, Money, Snapshot, Statement, Stoppage, Terms, Trigger,
-}
+import laytime { ActionFailed, Alarms, Canceled, Money, Statement, Stoppage, Terms }
 import runs
 import tasks
 import ../helpers { hour, line, lost, stopped, with_despatch }
-
-// What an alarm's owner was told: the time, or the old time and the new one, and then the demurrage
-// and the despatch.
-type Letter = action(Moment, Money, Money) | correction(Moment?, Moment?, Money, Money)
-
-port Desk {
-  send(name: Text, letter: Letter, statement: Statement)
+import ./desk {
+  Desk, FakeDesk, FakeStore, Letter, Store, berthed, final_alone, letters, register, restart, save,
 }
 
-shared type FakeDesk { letters: List<(Text, Letter)> = [], statements: List<Statement> = [] }
-
-FakeDesk is Desk {
-  fn send(edit self, name: Text, letter: Letter, statement: Statement) {
-    @letters.push((name, letter))
-    @statements.push(statement)
-  }
-}
-
-with Desk = FakeDesk {}
-
-fn letters(owner: Str = "final") -> List<Letter> {
-  Desk.letters.filter(((name, _)) => name == owner).map(((_, letter)) => letter)
-}
-
-fn register(edit alarms: Alarms, name: Str, trigger: Trigger, is_correction_lost: Bool = false) {
-  alarms.register(
-    name,
-    trigger,
-    firing => {
-      letter = Letter.action(firing.due, firing.demurrage, firing.despatch)
-      Desk.send(firing.name, letter, firing.statement.value)
-    },
-    shift => {
-      letter = Letter.correction(shift.was_due, shift.due, shift.demurrage, shift.despatch)
-      Desk.send(shift.name, letter, shift.statement.value)
-      if is_correction_lost { fail error.other("the line dropped") }
-    },
-  )
-}
+with Desk = FakeDesk {}, Store = FakeStore {}
 
 fn completed(completion: Moment, terms: Terms = with_despatch) -> Alarms {
-  var alarms = Alarms.new(terms)
-  register(edit alarms, "final", :settlement)
-  alarms.sheet.notice = hour(0)
+  var alarms = berthed(final_alone, terms)
   alarms.sheet.completion = completion
   alarms
 }
@@ -62,15 +22,15 @@ test "a ship that finishes before the cap is invoiced, and late rain is credited
     register(edit alarms, "alert", :expiry)
     alarms.fire_due(hour(72))
     alarms.fire_due(hour(100) - 1us)
-    expect letters() == [] and alarms.status("final") == :pending(hour(100))
+    expect letters("final") == [] and alarms.status("final") == :pending(hour(100))
     alarms.fire_due(hour(100))
-    expect letters() == [:action(hour(100), 28_000, 0)]
+    expect letters("final") == [:action(hour(100), 28_000, 0)]
 
     alarms.sheet.log_stoppage("rain", stopped(80, 95))
     expect alarms.status("final") == :follow_up(hour(100))
     alarms.fire_due(hour(120))
-    expect letters()[1..] == [:correction(hour(100), hour(100), 13_000, 0)]
-    expect Desk.statements.last()?.lines == [
+    expect letters("final")[1..] == [:correction(hour(100), hour(100), 13_000, 0)]
+    expect Desk.deliveries().last()?.statement.lines == [
       line(:laytime, 0, 72),
       line(:demurrage, 72, 80),
       line(:stopped, 80, 95, ["rain"]),
@@ -78,7 +38,7 @@ test "a ship that finishes before the cap is invoiced, and late rain is credited
     ]
 
     alarms.fire_due(hour(130))
-    expect letters().size == 2 and letters("alert") == [:action(hour(72), 0, 0)]
+    expect letters("final").size == 2 and letters("alert") == [:action(hour(72), 0, 0)]
   })
 }
 
@@ -98,8 +58,8 @@ test "late stoppages turn demurrage into despatch, and one that adds no time sen
     alarms.fire_due(hour(80))
     log_rain_and_strike(edit alarms)
     alarms.fire_due(hour(90))
-    expect letters() == turned_to_despatch
-    expect Desk.statements.last() == Statement {
+    expect letters("final") == turned_to_despatch
+    expect Desk.deliveries().last()?.statement == Statement {
       laytime_used: 60h,
       demurrage: 0,
       despatch: 6000,
@@ -112,7 +72,7 @@ test "late stoppages turn demurrage into despatch, and one that adds no time sen
 
     alarms.sheet.log_stoppage("swell", stopped(12, 14))
     alarms.fire_due(hour(90))
-    expect letters() == turned_to_despatch
+    expect letters("final") == turned_to_despatch
     expect alarms.sheet.statement(hour(90)).lines[1]
       == line(:stopped, 10, 30, ["rain", "swell", "strike"])
   })
@@ -126,9 +86,9 @@ test "a completion that's put off is corrected at once, and followed up when it 
     alarms.fire_due(hour(62))
     expect alarms.next_due(hour(62)) == hour(66)
     alarms.fire_due(hour(65))
-    expect letters() == [:action(hour(60), 0, 6000), :correction(hour(60), hour(66), 0, 0)]
+    expect letters("final") == [:action(hour(60), 0, 6000), :correction(hour(60), hour(66), 0, 0)]
     alarms.fire_due(hour(66))
-    expect letters()[2..] == [:correction(hour(66), hour(66), 0, 3000)]
+    expect letters("final")[2..] == [:correction(hour(66), hour(66), 0, 3000)]
   })
 }
 
@@ -140,10 +100,11 @@ test "while completion is cleared, a change in the amounts sends nothing" {
     alarms.fire_due(hour(101))
     expect alarms.next_due(hour(101)) is none
     alarms.fire_due(hour(110))
-    expect letters() == [:action(hour(100), 28_000, 0), :correction(hour(100), none, 29_000, 0)]
+    expect letters("final")
+      == [:action(hour(100), 28_000, 0), :correction(hour(100), none, 29_000, 0)]
     alarms.sheet.completion = hour(112)
     alarms.fire_due(hour(115))
-    expect letters()[2..] == [:correction(none, hour(112), 40_000, 0)]
+    expect letters("final")[2..] == [:correction(none, hour(112), 40_000, 0)]
   })
 }
 
@@ -155,14 +116,14 @@ test "a settlement runs after the alarms for expiry and the cap" {
     alarms.sheet.log_stoppage("rain", stopped(70, 75))
     alarms.sheet.log_stoppage("swell", stopped(90, 100))
     alarms.fire_due(hour(150))
-    expect Desk.letters == [
+    expect Desk.deliveries().map(each => (each.name, each.letter)) == [
       ("alert", :action(hour(77), 60_000, 0)),
       ("invoice", :action(hour(137), 60_000, 0)),
       ("final", :action(hour(150), 60_000, 0)),
     ]
 
-    expect Desk.statements.all(
-      statement => statement.lines == [
+    expect Desk.deliveries().all(
+      each => each.statement.lines == [
         line(:laytime, 0, 70),
         line(:stopped, 70, 75, ["rain"]),
         line(:laytime, 75, 77),
@@ -178,8 +139,8 @@ test "a settlement fires whatever laytime is left, even if nothing is owed" {
   runs.keeping(() => {
     var alarms = completed(completion)
     alarms.fire_due(hour(80))
-    expect letters() == [:action(completion, 0, despatch)]
-    expect Desk.statements[0].lines.is_empty() == (completion == hour(0))
+    expect letters("final") == [:action(completion, 0, despatch)]
+    expect Desk.deliveries()[0].statement.lines.is_empty() == (completion == hour(0))
   })
 }
 
@@ -188,7 +149,7 @@ test "a stoppage with no end doesn't hold up a settlement" {
     var alarms = completed(hour(60))
     alarms.sheet.log_stoppage("strike", Stoppage { from: hour(50) })
     alarms.fire_due(hour(80))
-    expect letters() == [:action(hour(60), 0, 11_000)]
+    expect letters("final") == [:action(hour(60), 0, 11_000)]
   })
 }
 
@@ -196,37 +157,33 @@ test "nothing is settled if completion is before notice" {
   runs.keeping(() => {
     var alarms = completed(hour(-1))
     alarms.fire_due(hour(80))
-    expect letters() == [] and alarms.status("final") == :pending(none)
+    expect letters("final") == [] and alarms.status("final") == :pending(none)
   })
-}
-
-fn restart(saved: Str, is_correction_lost: Bool = false) -> Alarms {
-  var alarms = Alarms.resume(json.decode_saved<Snapshot>(saved))
-  register(edit alarms, "final", :settlement, is_correction_lost)
-  alarms
 }
 
 test "across restarts, a settlement and its correction each run once, and a failure is in doubt" {
   is_lost = each(false, true)
   runs.keeping(() => {
-    var alarms = completed(hour(80)), saved = ""
-    alarms.fire_due_saving(hour(80), snapshot => saved = json.encode(snapshot))
+    var alarms = completed(hour(80))
+    alarms.fire_due_saving(hour(80), save)
 
-    alarms = restart(saved, is_lost)
-    alarms.fire_due_saving(hour(85), snapshot => saved = json.encode(snapshot))
+    alarms = restart([])
+    register(edit alarms, "final", :settlement, failing: if is_lost { :correction } else { none })
+    alarms.fire_due_saving(hour(85), save)
     log_rain_and_strike(edit alarms)
     if is_lost {
-      expect alarms.fire_due_saving(
-        hour(90),
-        snapshot => saved = json.encode(snapshot),
-      ) fails ActionFailed { name: "final", is_correction: true, .. }
+      expect alarms.fire_due_saving(hour(90), save) fails ActionFailed {
+        name: "final",
+        is_correction: true,
+        ..,
+      }
     } else {
-      alarms.fire_due_saving(hour(90), snapshot => saved = json.encode(snapshot))
+      alarms.fire_due_saving(hour(90), save)
     }
 
-    alarms = restart(saved)
-    alarms.fire_due_saving(hour(95), snapshot => saved = json.encode(snapshot))
-    expect letters() == turned_to_despatch and alarms.next_due(hour(95)) is none
+    alarms = restart(final_alone)
+    alarms.fire_due_saving(hour(95), save)
+    expect letters("final") == turned_to_despatch and alarms.next_due(hour(95)) is none
     expect alarms.doubts == if is_lost { [lost("final", :correction, 90, 0, 6000)] } else { [] }
   })
 }
@@ -239,7 +196,9 @@ test "a settlement stays due in a canceled task" {
       expect alarms.fire_due(hour(80)) fails Canceled {}
     })
 
-    expect letters() == [] and alarms.doubts == [] and alarms.status("final") == :pending(hour(80))
+    expect letters("final") == []
+      and alarms.doubts == []
+      and alarms.status("final") == :pending(hour(80))
   })
 }
 
@@ -251,8 +210,9 @@ const older = `{"sheet":{`
 
 test "a port call in an older snapshot is settled with no despatch" {
   runs.keeping(() => {
-    var alarms = restart(older)
+    _ = Store.save(older)
+    var alarms = restart(final_alone)
     alarms.fire_due(hour(60))
-    expect letters() == [:action(hour(60), 0, 0)]
+    expect letters("final") == [:action(hour(60), 0, 0)]
   })
 }
