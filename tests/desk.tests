@@ -2,7 +2,7 @@
 
 import error
 import json
-import laytime { Alarms, Money, Send, Snapshot, Statement, Terms, Trigger }
+import laytime { Alarms, Money, Snapshot, Statement, Terms, Trigger }
 import ../helpers { hour, usual }
 
 // What an alarm's owner was told: the time, or the old time and the new one, and then the demurrage
@@ -28,6 +28,14 @@ pub FakeDesk is Desk {
 // Returns what one alarm's owner has been told.
 pub fn letters(name: Str) -> List<Letter> {
   Desk.deliveries().filter(each => each.name == name).map(each => each.letter)
+}
+
+// Returns each send's alarm and demurrage, in the order that they went out.
+pub fn sent() -> List<Text> {
+  Desk.deliveries().map(each => match each.letter {
+    :action(_, demurrage, _) => "{each.name} {demurrage}"
+    :correction(_, _, demurrage, _) => "{each.name} corrected to {demurrage}"
+  })
 }
 
 // Keeps the last snapshot. A simulation can lose a save, or its reply.
@@ -57,20 +65,22 @@ pub fn load() -> Snapshot {
   json.decode_saved<Snapshot>(Store.load() else panic("nothing has been saved"))
 }
 
-// Registers an alarm that writes to the desk. The function that's `failing` fails once it has.
-pub fn register(edit alarms: Alarms, name: Str, trigger: Trigger, failing: Send? = none) {
+// Which of an alarm's functions fail, after they've written to the desk.
+pub type Failing = neither | action | correction | both
+
+pub fn register(edit alarms: Alarms, name: Str, trigger: Trigger, failing: Failing = :neither) {
   alarms.register(
     name,
     trigger,
     firing => {
       letter = Letter.action(firing.due, firing.demurrage, firing.despatch)
       Desk.receive(Delivery { name: firing.name, letter, statement: firing.statement.value })
-      if failing == :action { fail error.other("the line dropped") }
+      if failing is :action | :both { fail error.other("the line dropped") }
     },
     shift => {
       letter = Letter.correction(shift.was_due, shift.due, shift.demurrage, shift.despatch)
       Desk.receive(Delivery { name: shift.name, letter, statement: shift.statement.value })
-      if failing == :correction { fail error.other("the line dropped") }
+      if failing is :correction | :both { fail error.other("the line dropped") }
     },
   )
 }

@@ -1,76 +1,32 @@
 // A send that may have been lost is remembered until the desk acknowledges it.
 
-import error
-import json
-import laytime { ActionFailed, Alarms, Canceled, Doubt, NotInDoubt, Snapshot, Terms }
+import laytime { ActionFailed, Alarms, Canceled, Doubt, NotInDoubt, Trigger }
 import runs
 import tasks
-import ../helpers { hour, lost, stopped, usual }
+import ../helpers { hour, lost, stopped }
+import ./desk { Desk, FakeDesk, FakeStore, Store, berthed, register, restart, save, sent }
 
-port World {
-  note(line: Text)
-  save(text: Text)
-  load() -> Text
-}
+with Desk = FakeDesk {}, Store = FakeStore {}
 
-shared type FakeWorld { lines: List<Text> = [], saved: Text = "" }
+const invoice_and_broker: List<(Text, Trigger)> = [("invoice", :cap), ("broker", :cap)]
 
-FakeWorld is World {
-  fn note(edit self, line: Text) { @lines.push(line) }
-
-  fn save(edit self, text: Text) { @saved = text }
-
-  fn load(self) -> Text { @saved }
-}
-
-with World = FakeWorld {}
-
-fn save(snapshot: Snapshot) { World.save(json.encode(snapshot)) }
-
-fn load() -> Snapshot { json.decode_saved<Snapshot>(World.load()) }
-
-fn send(line: Text, is_down: Bool) {
-  World.note(line)
-  if is_down { fail error.other("the mail is down") }
-}
-
-// `failing` names the alarm whose action fails.
-fn register(edit alarms: Alarms, failing: Str = "") {
-  for name in ["invoice", "broker"] {
-    is_down = name == failing
-    alarms.register(
-      name,
-      :cap,
-      firing => send(firing.name, is_down),
-      shift => World.note("{shift.name} corrected to {shift.demurrage}"),
-    )
-  }
-}
-
-// Both alarms are due at hour 132.
-fn berthed(failing: Str = "") -> Alarms {
-  var alarms = Alarms.new(usual)
-  register(edit alarms, failing)
-  alarms.sheet.notice = hour(0)
-  alarms
-}
-
-fn restart() -> Alarms {
-  var alarms = Alarms.resume(load())
-  register(edit alarms)
+fn with_failing_invoice() -> Alarms {
+  var alarms = berthed([])
+  register(edit alarms, "invoice", :cap, failing: :action)
+  register(edit alarms, "broker", :cap)
   alarms
 }
 
 test "an invoice that failed stays in doubt until it's acknowledged" {
   runs.keeping(() => {
     listed = [lost("invoice", :action, 132, 60_000)]
-    var alarms = berthed(failing: "invoice")
+    var alarms = with_failing_invoice()
     expect alarms.fire_due_saving(hour(132), save) fails ActionFailed { name: "invoice", .. }
-    expect alarms.doubts == listed and restart().doubts == listed
+    expect alarms.doubts == listed and restart(invoice_and_broker).doubts == listed
     alarms.fire_due_saving(hour(132), save)
-    expect World.lines == ["invoice", "broker"] and alarms.doubts == listed
+    expect sent() == ["invoice 60000.00", "broker 60000.00"] and alarms.doubts == listed
 
-    alarms = restart()
+    alarms = restart(invoice_and_broker)
     expect alarms.doubts == listed
     alarms.sheet.log_stoppage("rain", stopped(20, 30))
     alarms.fire_due_saving(hour(150), save)
@@ -79,24 +35,33 @@ test "an invoice that failed stays in doubt until it's acknowledged" {
 
     alarms.acknowledge("invoice")
     alarms.fire_due_saving(hour(150), save)
-    alarms = restart()
+    alarms = restart(invoice_and_broker)
     expect alarms.doubts == []
     expect alarms.acknowledge("invoice") fails NotInDoubt { name: "invoice" }
-    expect World.lines
-      == ["invoice", "broker", "invoice corrected to 60000.00", "broker corrected to 60000.00"]
+    expect sent() == [
+      "invoice 60000.00",
+      "broker 60000.00",
+      "invoice corrected to 60000.00",
+      "broker corrected to 60000.00",
+    ]
   })
 }
 
 test "without saving, each lost send is listed, and an acknowledgment clears its alarm's oldest" {
   runs.keeping(() => {
-    var alarms = berthed(failing: "invoice")
-    alarms.register("fax", :expiry, _ => send("fax", true), _ => send("fax corrected", true))
+    var alarms = with_failing_invoice()
+    register(edit alarms, "fax", :expiry, failing: :both)
     for until in [20, 20, 25, 30] {
       alarms.sheet.log_stoppage("rain", stopped(20, until))
       expect alarms.fire_due(hour(200)) fails ActionFailed { .. }
     }
 
-    expect World.lines == ["fax", "invoice", "fax corrected", "fax corrected"]
+    expect sent() == [
+      "fax 60000.00",
+      "invoice 60000.00",
+      "fax corrected to 60000.00",
+      "fax corrected to 60000.00",
+    ]
     invoice = lost("invoice", :action, 200, 60_000)
     correction = lost("fax", :correction, 200, 60_000)
     expect alarms.doubts == [lost("fax", :action, 200, 60_000), invoice, correction, correction]
@@ -113,7 +78,7 @@ data Crashed {}
 test "a correction that a crash may have lost stays in doubt, and is still followed up" {
   runs.keeping(() => {
     listed = [lost("invoice", :correction, 135, 53_000)]
-    var alarms = berthed()
+    var alarms = berthed(invoice_and_broker)
     alarms.fire_due_saving(hour(132), save)
     alarms.sheet.log_stoppage("rain", stopped(20, 30))
     expect alarms.fire_due_saving(hour(135), snapshot => {
@@ -121,21 +86,21 @@ test "a correction that a crash may have lost stays in doubt, and is still follo
       fail Crashed {}
     }) fails Crashed {}
 
-    alarms = restart()
+    alarms = restart(invoice_and_broker)
     expect alarms.doubts == listed
     for now in [136, 137] { alarms.fire_due_saving(hour(now), save) }
-    alarms = restart()
+    alarms = restart(invoice_and_broker)
     expect alarms.doubts == listed and alarms.next_due(hour(137)) == hour(142)
     alarms.fire_due_saving(hour(142), save)
-    expect World.lines.filter(line => line.starts_with("invoice"))
-      == ["invoice", "invoice corrected to 60000.00"]
+    expect sent().filter(line => line.starts_with("invoice"))
+      == ["invoice 60000.00", "invoice corrected to 60000.00"]
     expect alarms.doubts == listed
   })
 }
 
 test "an invoice that a cancel stops during its save isn't in doubt, and is still due" {
   runs.keeping(() => {
-    var alarms = berthed()
+    var alarms = berthed(invoice_and_broker)
     expect tasks.cancel_when(
       () => alarms.fire_due_saving(hour(132), snapshot => {
         save(snapshot)
@@ -144,9 +109,9 @@ test "an invoice that a cancel stops during its save isn't in doubt, and is stil
       () => _ = tasks.sleep(1s),
     ) fails Canceled {}
 
-    expect World.lines == [] and alarms.doubts == []
+    expect sent() == [] and alarms.doubts == []
     expect alarms.status("invoice") == :pending(hour(132))
-    alarms = restart()
+    alarms = restart(invoice_and_broker)
     expect alarms.doubts == [] and alarms.status("invoice") == :pending(hour(132))
   })
 }
@@ -159,20 +124,20 @@ const older = `{"sheet":{`
 
 test "an older snapshot's unconfirmed name is in doubt, even before it's registered again" {
   runs.keeping(() => {
-    World.save(older)
-    var bare = Alarms.resume(load())
+    _ = Store.save(older)
+    var bare = restart([])
     bare.fire_due_saving(hour(133), save)
-    expect restart().doubts == [Doubt { name: "invoice", send: :unknown }]
+    expect restart(invoice_and_broker).doubts == [Doubt { name: "invoice", send: :unknown }]
 
     bare.acknowledge("invoice")
     bare.fire_due_saving(hour(133), save)
-    expect restart().doubts == [] and World.lines == []
+    expect restart(invoice_and_broker).doubts == [] and sent() == []
   })
 }
 
 test "an older snapshot's doubts have no time or amounts, and its unconfirmed send is one more" {
   runs.keeping(() => {
-    World.save(
+    _ = Store.save(
       older.replace(
         `"unconfirmed":`,
         `"doubts":[{"name":"invoice","send":"correction"}],"unconfirmed_send":"correction","unconfirmed":`,
@@ -180,19 +145,14 @@ test "an older snapshot's doubts have no time or amounts, and its unconfirmed se
     )
 
     doubt = Doubt { name: "invoice", send: :correction, given: none }
-    expect restart().doubts == [doubt, doubt]
+    expect restart(invoice_and_broker).doubts == [doubt, doubt]
   })
-}
-
-fn register_settlement(edit alarms: Alarms) {
-  alarms.register("final", :settlement, _ => {}, shift => send("{shift.demurrage}", is_down: true))
 }
 
 // The correction at hour 120 has failed, and swell has been logged since.
 fn twice_stopped() -> Alarms {
-  var alarms = Alarms.new(usual)
-  register_settlement(edit alarms)
-  alarms.sheet.notice = hour(0)
+  var alarms = berthed([])
+  register(edit alarms, "final", :settlement, failing: :correction)
   alarms.sheet.completion = hour(100)
   alarms.fire_due_saving(hour(100), save)
   alarms.sheet.log_stoppage("rain", stopped(80, 95))
@@ -209,12 +169,13 @@ test "a second failed correction is still listed once the first is acknowledged"
   runs.keeping(() => {
     var alarms = twice_stopped()
     expect alarms.fire_due(hour(121)) fails ActionFailed { .. }
-    expect World.lines == ["13000.00", "8000.00"] and alarms.doubts == both_lost()
+    expect sent() == ["final 28000.00", "final corrected to 13000.00", "final corrected to 8000.00"]
+    expect alarms.doubts == both_lost()
 
     alarms.acknowledge("final")
     expect alarms.doubts == both_lost()[1..]
     alarms.fire_due_saving(hour(122), save)
-    alarms = Alarms.resume(load())
+    alarms = restart([])
     expect alarms.doubts == both_lost()[1..]
 
     alarms.acknowledge("final")
@@ -231,10 +192,11 @@ test "a second correction that a crash may have lost has its own entry, with its
       fail Crashed {}
     }) fails Crashed {}
 
-    alarms = Alarms.resume(load())
+    alarms = restart([])
     expect alarms.doubts == both_lost()
-    register_settlement(edit alarms)
+    register(edit alarms, "final", :settlement, failing: :correction)
     alarms.fire_due_saving(hour(122), save)
-    expect Alarms.resume(load()).doubts == both_lost() and World.lines == ["13000.00"]
+    expect restart([]).doubts == both_lost()
+    expect sent() == ["final 28000.00", "final corrected to 13000.00"]
   })
 }

@@ -1,76 +1,39 @@
 // The desk can take an alarm back, but not what it has already sent.
 
-import error
-import json
-import laytime {
-  ActionFailed, Alarms, AlreadyFired, NameTaken, NotRegistered, Snapshot, Terms, Trigger,
-}
+import laytime { ActionFailed, Alarms, AlreadyFired, NameTaken, NotRegistered, Trigger }
 import runs
-import ../helpers { hour, lost, stopped, usual }
-
-port World {
-  send(line: Text)
-  save(text: Text)
-  load() -> Text
+import ../helpers { hour, lost, stopped }
+import ./desk {
+  Desk, FakeDesk, FakeStore, Store, alert_and_invoice, berthed, final_alone, register, restart,
+  save, sent,
 }
 
-shared type FakeWorld { sent: List<Text> = [], saved: Text = "" }
-
-FakeWorld is World {
-  fn send(edit self, line: Text) { @sent.push(line) }
-
-  fn save(edit self, text: Text) { @saved = text }
-
-  fn load(self) -> Text { @saved }
-}
-
-with World = FakeWorld {}
-
-fn save(snapshot: Snapshot) { World.save(json.encode(snapshot)) }
-
-fn restart() -> Alarms { Alarms.resume(json.decode_saved<Snapshot>(World.load())) }
-
-// `mark` tells these functions from others that had the same name.
-fn register(edit alarms: Alarms, name: Str, trigger: Trigger, mark: Str = "") {
-  alarms.register(
-    name,
-    trigger,
-    firing => World.send("{mark}{firing.name} {firing.demurrage}"),
-    shift => World.send("{mark}{shift.name} corrected to {shift.demurrage}"),
-  )
-}
-
-// Laytime runs out at hour 72, and the cap is reached at hour 132.
-fn berthed(waiting: [(Text, Trigger)]) -> Alarms {
-  var alarms = Alarms.new(usual)
-  alarms.sheet.notice = hour(0)
-  for (name, trigger) in waiting { register(edit alarms, name, trigger) }
-  alarms
-}
+with Desk = FakeDesk {}, Store = FakeStore {}
 
 test "a removed alarm has no status and doesn't fire, and the other still does" {
   runs.keeping(() => {
-    var alarms = berthed([("alert", :expiry), ("invoice", :cap)])
+    var alarms = berthed(alert_and_invoice)
     alarms.remove("alert")
     expect alarms.status("alert") is none and alarms.next_due(hour(10)) == hour(132)
     alarms.fire_due(hour(72))
-    expect World.sent == []
+    expect sent() == []
     alarms.fire_due(hour(132))
-    expect World.sent == ["invoice 60000.00"]
+    expect sent() == ["invoice 60000.00"]
   })
 }
 
 test "a wrong trigger is put right by registering the name again" {
   runs.keeping(() => {
-    var alarms = berthed([("invoice", :expiry)])
+    var alarms = berthed([])
+    alarms.register("invoice", :expiry, _ => panic("it was removed"), _ => panic("it was removed"))
     alarms.fire_due(hour(10))
     alarms.remove("invoice")
-    register(edit alarms, "invoice", :cap, mark: "new ")
+    register(edit alarms, "invoice", :cap)
     expect alarms.status("invoice") == :pending(hour(132))
     alarms.fire_due(hour(72))
-    expect World.sent == []
+    expect sent() == []
     alarms.fire_due(hour(132))
-    expect World.sent == ["new invoice 60000.00"]
+    expect sent() == ["invoice 60000.00"]
   })
 }
 
@@ -80,7 +43,7 @@ test "a name that's registered again fires last, and the others keep their order
     alarms.remove("a")
     register(edit alarms, "a", :expiry)
     alarms.fire_due(hour(80))
-    expect World.sent == ["b 8000.00", "c 8000.00", "d 8000.00", "a 8000.00"]
+    expect sent() == ["b 8000.00", "c 8000.00", "d 8000.00", "a 8000.00"]
   })
 }
 
@@ -91,7 +54,7 @@ test "an overdue action doesn't run once it's removed" {
     alarms.remove("alert")
     expect alarms.next_due(hour(80)) is none
     alarms.fire_due(hour(80))
-    expect World.sent == []
+    expect sent() == []
   })
 }
 
@@ -113,25 +76,25 @@ test "an account that's agreed by hand gets no more corrections" {
     alarms.sheet.log_stoppage("rain", stopped(80, 95))
     alarms.remove("final")
     alarms.fire_due(hour(120))
-    expect World.sent == ["final 28000.00", "copy 28000.00", "copy corrected to 13000.00"]
+    expect sent() == ["final 28000.00", "copy 28000.00", "copy corrected to 13000.00"]
     expect alarms.next_due(hour(120)) is none
   })
 }
 
 test "a removed alarm stays away after a restart, and isn't in doubt" {
   runs.keeping(() => {
-    var alarms = berthed([("alert", :expiry), ("invoice", :cap)])
+    var alarms = berthed(alert_and_invoice)
     alarms.remove("alert")
     alarms.fire_due_saving(hour(80), save)
-    expect World.sent == []
+    expect sent() == []
 
-    alarms = restart()
-    for (name, trigger) in [("alert", Trigger.expiry), ("invoice", Trigger.cap)] {
+    alarms = restart([])
+    for (name, trigger) in alert_and_invoice {
       if not alarms.is_removed(name) { register(edit alarms, name, trigger) }
     }
 
     alarms.fire_due_saving(hour(132), save)
-    expect World.sent == ["invoice 60000.00"] and alarms.doubts == [] and restart().doubts == []
+    expect sent() == ["invoice 60000.00"] and alarms.doubts == [] and restart([]).doubts == []
   })
 }
 
@@ -141,12 +104,12 @@ test "after a restart, a name that had fired only carries on for the same trigge
     alarms.fire_due_saving(hour(80), save)
     expect register(edit alarms, "invoice", each(Trigger.all)) fails NameTaken { name: "invoice" }
 
-    alarms = restart()
+    alarms = restart([])
     expect not alarms.is_removed("invoice")
     expect register(edit alarms, "invoice", :cap) fails AlreadyFired { name: "invoice" }
     register(edit alarms, "invoice", :expiry)
     alarms.fire_due(hour(81))
-    expect World.sent == ["invoice 8000.00"]
+    expect sent() == ["invoice 8000.00"]
   })
 }
 
@@ -159,7 +122,7 @@ test "an invoice that has gone out on the wrong trigger needs a new name" {
     expect alarms.status("invoice") is none
     register(edit alarms, "second invoice", :cap)
     alarms.fire_due(hour(132))
-    expect World.sent == ["invoice 0.00", "second invoice 60000.00"]
+    expect sent() == ["invoice 0.00", "second invoice 60000.00"]
   })
 }
 
@@ -167,11 +130,11 @@ test "a removed alarm's send stays in doubt until it's acknowledged" {
   runs.keeping(() => {
     listed = [lost("fax", :action, 72, 0)]
     var alarms = berthed([])
-    alarms.register("fax", :expiry, _ => fail error.other("the line dropped"), _ => {})
+    register(edit alarms, "fax", :expiry, failing: :action)
     expect alarms.fire_due(hour(72)) fails ActionFailed { name: "fax", .. }
     alarms.remove("fax")
     alarms.fire_due_saving(hour(73), save)
-    expect alarms.doubts == listed and restart().doubts == listed
+    expect alarms.doubts == listed and restart([]).doubts == listed
     alarms.acknowledge("fax")
     expect alarms.doubts == []
   })
@@ -180,7 +143,7 @@ test "a removed alarm's send stays in doubt until it's acknowledged" {
 test "an invoice that failed can't be sent again under its name, and is listed with its amount" {
   runs.keeping(() => {
     var alarms = berthed([])
-    alarms.register("invoice", :cap, _ => fail error.other("no such mailbox"), _ => {})
+    register(edit alarms, "invoice", :cap, failing: :action)
     expect alarms.fire_due(hour(132)) fails ActionFailed { name: "invoice", .. }
     alarms.remove("invoice")
     expect register(edit alarms, "invoice", :cap) fails AlreadyFired { name: "invoice" }
@@ -197,7 +160,7 @@ fn refusal(edit alarms: Alarms, name: Str, trigger: Trigger) -> Text? {
 test "a settlement that went to the wrong party needs a new name, and the desk is told so" {
   trigger = each(Trigger.all)
   runs.keeping(() => {
-    var alarms = berthed([("final", :settlement)])
+    var alarms = berthed(final_alone)
     alarms.sheet.completion = hour(100)
     alarms.fire_due(hour(100))
     alarms.remove("final")
@@ -208,7 +171,7 @@ test "a settlement that went to the wrong party needs a new name, and the desk i
     register(edit alarms, "final 2", :settlement)
     alarms.sheet.log_stoppage("rain", stopped(80, 95))
     alarms.fire_due(hour(120))
-    expect World.sent == ["final 28000.00", "final 2 13000.00"]
+    expect sent() == ["final 28000.00", "final 2 13000.00"]
   })
 }
 
@@ -221,13 +184,13 @@ test "an account that's agreed by hand gets no correction after a restart" {
     alarms.sheet.log_stoppage("rain", stopped(80, 95))
     alarms.fire_due_saving(hour(120), save)
 
-    alarms = restart()
+    alarms = restart([])
     expect ["final", "invoice", "nobody"].map(name => alarms.is_removed(name))
       == [true, true, false]
     expect register(edit alarms, "final", :settlement) fails AlreadyFired { name: "final" }
     register(edit alarms, "invoice", :cap)
     expect alarms.status("invoice") == :pending(none) and not alarms.is_removed("invoice")
     alarms.fire_due(hour(121))
-    expect World.sent == ["final 28000.00"]
+    expect sent() == ["final 28000.00"]
   })
 }

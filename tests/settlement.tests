@@ -168,7 +168,12 @@ test "across restarts, a settlement and its correction each run once, and a fail
     alarms.fire_due_saving(hour(80), save)
 
     alarms = restart([])
-    register(edit alarms, "final", :settlement, failing: if is_lost { :correction } else { none })
+    register(
+      edit alarms,
+      "final",
+      :settlement,
+      failing: if is_lost { :correction } else { :neither },
+    )
     alarms.fire_due_saving(hour(85), save)
     log_rain_and_strike(edit alarms)
     if is_lost {
