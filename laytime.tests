@@ -36,7 +36,7 @@ fn retract_and_fail(shift: Shift) {
 fn hours_or_never(time: Moment?) -> Text { time.map(known => "{hours(known)}") else "never" }
 
 // If nothing stops the clock, "alert" is due at hour 82 and "invoice" at hour 142.
-fn berthed() -> Alarms {
+fn with_notice_at_ten() -> Alarms {
   var alarms = Alarms.new(usual)
   alarms.register("invoice", :cap, announce, retract)
   alarms.register("alert", :expiry, announce, retract)
@@ -46,7 +46,7 @@ fn berthed() -> Alarms {
 
 test "each action fires once, when its time comes" {
   runs.keeping(() => {
-    var alarms = berthed()
+    var alarms = with_notice_at_ten()
     alarms.fire_due(hour(82) - 1us)
     expect Outbox.lines == [] and alarms.next_due(hour(10)) == hour(82)
     alarms.fire_due(hour(82))
@@ -60,7 +60,7 @@ test "each action fires once, when its time comes" {
 
 test "a stoppage that's logged late reschedules every pending action" {
   runs.keeping(() => {
-    var alarms = berthed()
+    var alarms = with_notice_at_ten()
     alarms.sheet.log_stoppage("rain", stopped(20, 30))
     alarms.fire_due(hour(91))
     expect Outbox.lines == [] and alarms.next_due(hour(91)) == hour(92)
@@ -72,7 +72,7 @@ test "a stoppage that's logged late reschedules every pending action" {
 
 test "an action that's registered late fires, and is told the demurrage so far" {
   runs.keeping(() => {
-    var alarms = berthed()
+    var alarms = with_notice_at_ten()
     alarms.fire_due(hour(100))
     alarms.register("broker", :expiry, firing => Outbox.send("{firing.demurrage} so far"), retract)
     alarms.fire_due(hour(100))
@@ -82,7 +82,7 @@ test "an action that's registered late fires, and is told the demurrage so far" 
 
 test "an invoice and its credit note are told the trigger, the times, the amounts and the statement" {
   runs.keeping(() => {
-    var alarms = berthed()
+    var alarms = with_notice_at_ten()
     alarms.register(
       "bill",
       :cap,
@@ -139,7 +139,7 @@ test "an invoice and its credit note are told the trigger, the times, the amount
 
 test "a name can't be registered twice" {
   runs.keeping(() => {
-    var alarms = berthed()
+    var alarms = with_notice_at_ten()
     expect alarms.register("alert", :cap, announce, retract) fails NameTaken { name: "alert" }
     expect alarms.next_due(hour(0)) == hour(82)
   })
@@ -147,7 +147,7 @@ test "a name can't be registered twice" {
 
 test "an action that fails is reported, isn't run again, and doesn't lose the others" {
   runs.keeping(() => {
-    var alarms = berthed()
+    var alarms = with_notice_at_ten()
     alarms.register("fax", :expiry, announce_and_fail, retract)
     expect alarms.fire_due(hour(200)) fails ActionFailed { name: "fax", is_correction: false, .. }
     expect alarms.next_due(hour(200)) == hour(200)
@@ -158,7 +158,7 @@ test "an action that fails is reported, isn't run again, and doesn't lose the ot
 
 test "an action that has fired is corrected, and doesn't fire again at its new time" {
   runs.keeping(() => {
-    var alarms = berthed()
+    var alarms = with_notice_at_ten()
     alarms.fire_due(hour(85))
     alarms.sheet.log_stoppage("rain", stopped(20, 30))
     expect alarms.status("alert") == :correction_queued and alarms.next_due(hour(86)) == hour(86)
@@ -171,7 +171,7 @@ test "an action that has fired is corrected, and doesn't fire again at its new t
 
 test "only an action whose time has moved is corrected" {
   runs.keeping(() => {
-    var alarms = berthed()
+    var alarms = with_notice_at_ten()
     alarms.fire_due(hour(200))
     alarms.sheet.log_stoppage("before notice", stopped(0, 10))
     alarms.sheet.log_stoppage("after expiry", stopped(100, 105))
@@ -182,7 +182,7 @@ test "only an action whose time has moved is corrected" {
 
 test "shifts that are queued together make one correction, or none if they cancel out" {
   runs.keeping(() => {
-    var alarms = berthed()
+    var alarms = with_notice_at_ten()
     alarms.fire_due(hour(85))
     alarms.sheet.log_stoppage("rain", stopped(20, 30))
     alarms.sheet.withdraw_stoppage("rain")
@@ -196,7 +196,7 @@ test "shifts that are queued together make one correction, or none if they cance
 
 test "a time can go out of sight, and come back" {
   runs.keeping(() => {
-    var alarms = berthed()
+    var alarms = with_notice_at_ten()
     alarms.fire_due(hour(85))
     alarms.sheet.log_stoppage("strike", Stoppage { from: hour(80) })
     alarms.fire_due(hour(86))
@@ -208,7 +208,7 @@ test "a time can go out of sight, and come back" {
 
 test "an invoice is corrected for each late stoppage, even once the cap is out of sight" {
   runs.keeping(() => {
-    var alarms = berthed()
+    var alarms = with_notice_at_ten()
     alarms.register(
       "bill",
       :cap,
@@ -229,7 +229,7 @@ test "an invoice is corrected for each late stoppage, even once the cap is out o
 
 test "a correction that fails is reported, and isn't run again" {
   runs.keeping(() => {
-    var alarms = berthed()
+    var alarms = with_notice_at_ten()
     alarms.register("fax", :expiry, announce, retract_and_fail)
     alarms.fire_due(hour(85))
     alarms.sheet.log_stoppage("rain", stopped(20, 30))

@@ -1,57 +1,51 @@
 // Cancels a call to fire the alarms at each point of its work, which no proof covers.
 
 import error
-import json
-import laytime { Alarms, Canceled, Doubt, Snapshot, Terms }
+import laytime { Alarms, Canceled, Doubt, Snapshot }
 import runs
 import sim
 import tasks
 import ../helpers { hour, lost, stopped, usual }
+import ./desk { Desk, FakeDesk, FakeStore, Store, berthed, restart, save, sent }
 
 // An action or a correction that began, and whether it was already too late for it to send.
 data Attempt { name: Text, is_hopeless: Bool }
 
-port World {
+port Attempts {
   note(attempt: Attempt)
   count() -> Int
   lose(name: Text)
-  save(text: Text)
-  load() -> Text
 }
 
-shared type FakeWorld { attempts: List<Attempt> = [], lost: List<Text> = [], saved: Text = "" }
+shared type FakeAttempts { made: List<Attempt> = [], lost: List<Text> = [] }
 
-FakeWorld is World {
-  fn note(edit self, attempt: Attempt) { @attempts.push(attempt) }
+FakeAttempts is Attempts {
+  fn note(edit self, attempt: Attempt) { @made.push(attempt) }
 
-  fn count(self) -> Int { @attempts.size }
+  fn count(self) -> Int { @made.size }
 
   fn lose(edit self, name: Text) { @lost.push(name) }
-
-  fn save(edit self, text: Text) { @saved = text }
-
-  fn load(self) -> Text { @saved }
 }
 
-with World = FakeWorld {}
+with Attempts = FakeAttempts {}, Desk = FakeDesk {}, Store = FakeStore {}
 
 fn wait(time: Duration) {
   if tasks.sleep(time) is not :woke { fail error.other("no answer") }
 }
 
 // Takes 4 ms, and lands halfway.
-fn save(snapshot: Snapshot) {
+fn save_slowly(snapshot: Snapshot) {
   wait(2ms)
-  World.save(json.encode(snapshot))
+  save(snapshot)
   wait(2ms)
 }
 
 // Takes 4 ms too. A quiet one keeps its failure to itself.
 fn send(name: Text, is_quiet: Bool) {
-  World.note(Attempt { name, is_hopeless: tasks.is_canceled() })
+  Attempts.note(Attempt { name, is_hopeless: tasks.is_canceled() })
   wait(4ms) catch cause {
     if not is_quiet {
-      World.lose(name)
+      Attempts.lose(name)
       fail cause
     }
   }
@@ -62,7 +56,7 @@ fn doubt_about(line: Str) -> Doubt {
   lost(line, :action, 200, 60_000)
 }
 
-fn register(edit alarms: Alarms, is_quiet: Bool) {
+fn register_slow(edit alarms: Alarms, is_quiet: Bool) {
   alarms.register("alert", :expiry, _ => {}, _ => send("alert corrected", is_quiet))
   for name in ["invoice", "broker"] {
     alarms.register(name, :cap, firing => send(firing.name, is_quiet), _ => {})
@@ -72,9 +66,9 @@ fn register(edit alarms: Alarms, is_quiet: Bool) {
 // By hour 200, this has a correction to send and then two actions.
 fn behindhand(is_quiet: Bool) -> Alarms {
   var alarms = Alarms.new(usual)
-  register(edit alarms, is_quiet)
+  register_slow(edit alarms, is_quiet)
   alarms.sheet.notice = hour(10)
-  alarms.fire_due_saving(hour(85), save)
+  alarms.fire_due_saving(hour(85), save_slowly)
   alarms.sheet.log_stoppage("rain", stopped(20, 30))
   alarms
 }
@@ -99,7 +93,7 @@ test "wherever fire_due is stopped, everything gets one real chance to be sent" 
     var alarms = behindhand(is_quiet)
     stop_after(ms * 1ms, stop, () => alarms.fire_due(hour(200)) catch _ {})
     alarms.fire_due(hour(200))
-    expect World.attempts == once_each and alarms.doubts == World.lost.map(doubt_about)
+    expect Attempts.made == once_each and alarms.doubts == Attempts.lost.map(doubt_about)
   })
 }
 
@@ -108,13 +102,13 @@ test "wherever a shutdown stops fire_due_saving, the restart sends the rest" {
   (ms, stop, is_quiet) = (each(0..30), each(Stop.all), each(false, true))
   runs.keeping(() => {
     var before = behindhand(is_quiet)
-    stop_after(ms * 1ms, stop, () => before.fire_due_saving(hour(200), save) catch _ {})
+    stop_after(ms * 1ms, stop, () => before.fire_due_saving(hour(200), save_slowly) catch _ {})
 
-    var after = Alarms.resume(json.decode_saved<Snapshot>(World.load()))
+    var after = restart([])
     expect after.sheet == before.sheet
-    register(edit after, is_quiet)
-    after.fire_due_saving(hour(200), save)
-    expect World.attempts == once_each and after.doubts == World.lost.map(doubt_about)
+    register_slow(edit after, is_quiet)
+    after.fire_due_saving(hour(200), save_slowly)
+    expect Attempts.made == once_each and after.doubts == Attempts.lost.map(doubt_about)
   })
 }
 
@@ -130,7 +124,7 @@ test "a call in a canceled task says so, and leaves nothing in doubt" {
       ) fails Canceled {}
     })
 
-    expect doubts == [none] and alarms.doubts == [] and World.attempts == []
+    expect doubts == [none] and alarms.doubts == [] and Attempts.made == []
     expect alarms.status("alert") == :correction_queued
   })
 }
@@ -144,7 +138,7 @@ test "a save that hangs holds up a canceled task for only 5 s, and nothing is se
       1s,
       () => alarms.fire_due_saving(hour(200), _ => wait(1h)),
     ) fails error.Error { .. }
-    expect Clock.now() - start == 6s and World.attempts == []
+    expect Clock.now() - start == 6s and Attempts.made == []
   })
 }
 
@@ -164,8 +158,8 @@ fn wait_for_stop(relays: Int) {
 
 // Stands for a send or a save that never waits. The stop is called for during the one at `point`.
 fn work_without_waiting(name: Str, point: Point) {
-  if World.count() == point { stop_signal.wake_all() }
-  World.note(Attempt { name, is_hopeless: World.count() > point })
+  if Attempts.count() == point { stop_signal.wake_all() }
+  Attempts.note(Attempt { name, is_hopeless: Attempts.count() > point })
 }
 
 test "once a stop is called for, no send begins, even if nothing has waited since" (
@@ -198,11 +192,11 @@ test "once a stop is called for, no send begins, even if nothing has waited sinc
       is_canceled = true
     }
 
-    sends = World.attempts.filter(attempt => attempt.name != "save")
+    sends = Attempts.made.filter(attempt => attempt.name != "save")
     expect not sends.any(attempt => attempt.is_hopeless)
 
     // Only the save that ends the call comes after the stop.
-    expect World.attempts.count(attempt => attempt.is_hopeless) <= 1
+    expect Attempts.made.count(attempt => attempt.is_hopeless) <= 1
     expect is_canceled == (sends.size < 3) and alarms.doubts == []
     for name in ["alert", "invoice", "broker"] {
       expect (alarms.status(name) == :fired) == sends.any(attempt => attempt.name == name)
@@ -210,32 +204,24 @@ test "once a stop is called for, no send begins, even if nothing has waited sinc
   })
 }
 
-fn register_invoice(edit alarms: Alarms) {
-  alarms.register("invoice", :cap, firing => send(firing.name, is_quiet: false), _ => {})
-}
-
 test "a send that a deadline stops during its save only stays due if two saves fit in 5 s" {
   sim.set_max_delay(0ms)
   (save_time, is_lost) = each((2s, false), (3s, true))
   runs.keeping(() => {
-    var before = Alarms.new(usual)
-    before.sheet.notice = hour(0)
-    register_invoice(edit before)
+    var before = berthed([("invoice", :cap)])
     expect tasks.limit_waits(200ms, () => before.fire_due_saving(hour(132), snapshot => {
       wait(save_time)
-      World.save(json.encode(snapshot))
+      save(snapshot)
     })) fails _
 
-    expect World.attempts == []
+    expect sent() == []
 
-    var after = Alarms.resume(json.decode_saved<Snapshot>(World.load()))
-    register_invoice(edit after)
+    var after = restart([("invoice", :cap)])
     after.fire_due(hour(132))
     if is_lost {
-      expect World.attempts == [] and after.doubts == [lost("invoice", :action, 132, 60_000)]
+      expect sent() == [] and after.doubts == [lost("invoice", :action, 132, 60_000)]
     } else {
-      expect World.attempts == [Attempt { name: "invoice", is_hopeless: false }]
-        and after.doubts == []
+      expect sent() == ["invoice 60000.00"] and after.doubts == []
     }
   })
 }

@@ -1,10 +1,10 @@
 // Looks at a port call from the side of whoever pays the invoice. It knows nothing of when the
 // package thinks that a correction is needed.
 
-import json
-import laytime { Alarms, Money, Snapshot, Stoppage, Terms }
+import laytime { Alarms, Money, Stoppage, Terms }
 import runs
 import ../helpers { hour }
+import ./desk { FakeStore, Store, load, save }
 
 type Hour = Int where 0 <= it <= 12
 type Few = Int where 0 <= it <= 3
@@ -27,7 +27,7 @@ FakeCharterer is Charterer {
   fn settle(edit self, account: Account) { @accounts.push(account) }
 }
 
-with Charterer = FakeCharterer {}
+with Charterer = FakeCharterer {}, Store = FakeStore {}
 
 fn register_invoice(edit alarms: Alarms) {
   alarms.register(
@@ -38,8 +38,7 @@ fn register_invoice(edit alarms: Alarms) {
   )
 }
 
-// A restart resumes from the snapshot in `saved`.
-fn take_in(edit alarms: Alarms, report: Report, saved: Str) {
+fn take_in(edit alarms: Alarms, report: Report) {
   match report {
     :notice(at) => alarms.sheet.notice = at.map(n => hour(n))
     :complete(at) => alarms.sheet.completion = at.map(n => hour(n))
@@ -48,7 +47,7 @@ fn take_in(edit alarms: Alarms, report: Report, saved: Str) {
       alarms.sheet.log_stoppage("{reference}", Stoppage { from: hour(from), until })
     }
     :restart => {
-      alarms = Alarms.resume(json.decode_saved<Snapshot>(saved))
+      alarms = Alarms.resume(load())
       register_invoice(edit alarms)
     }
   }
@@ -60,15 +59,15 @@ test "whatever is reported late, the last bill is for what's owed, and none repe
   reports: List<Report>,
 ) {
   runs.keeping(() => {
-    var now = hour(100), saved = ""
+    var now = hour(100)
     var alarms = Alarms.new(Terms { allowed: 3h, daily_rate: 24, cap: 5, is_always_on_demurrage })
     register_invoice(edit alarms)
 
     opening: List<Report> = [:notice(0)]
     for report in opening + reports {
-      take_in(edit alarms, report, saved)
+      take_in(edit alarms, report)
       now += 1h
-      alarms.fire_due_saving(now, snapshot => saved = json.encode(snapshot))
+      alarms.fire_due_saving(now, save)
       expect Charterer.bills.last()?.amount == alarms.sheet.demurrage(now)
     }
 
@@ -84,7 +83,7 @@ test "whenever reports come in, what's owed in the end is billed once, as soon a
   reports: List<(Report, Few)>,
 ) {
   runs.keeping(() => {
-    var now = hour(8), saved = ""
+    var now = hour(8)
     daily_rate: Money = if is_odd_rate { 25 } else { 24 }
     var alarms = Alarms.new(Terms { allowed: 3h, daily_rate, cap: 5, is_always_on_demurrage })
     register_invoice(edit alarms)
@@ -94,8 +93,8 @@ test "whenever reports come in, what's owed in the end is billed once, as soon a
     for (report, hours) in reports { waits.push((report, hours * 1h)) }
     waits.push((:restart, 100h))
     for (report, wait) in waits {
-      take_in(edit alarms, report, saved)
-      alarms.fire_due_saving(now, snapshot => saved = json.encode(snapshot))
+      take_in(edit alarms, report)
+      alarms.fire_due_saving(now, save)
       owed = alarms.sheet.demurrage(hour(1000))
       now += wait
 
@@ -106,7 +105,7 @@ test "whenever reports come in, what's owed in the end is billed once, as soon a
         alarms.fire_due(due - 1us)
         expect Charterer.bills.size == bills
 
-        alarms.fire_due_saving(due, snapshot => saved = json.encode(snapshot))
+        alarms.fire_due_saving(due, save)
         expect Charterer.bills[bills..]
           == [Bill { amount: owed, cap_time: alarms.sheet.cap_time() }]
       }
@@ -142,7 +141,7 @@ test "whenever reports come in, the account ends up settled for what's owed, wit
   reports: List<(Report, Few)>,
 ) {
   runs.keeping(() => {
-    var now = hour(4), saved = ""
+    var now = hour(4)
     var alarms = Alarms.new(Terms {
       allowed: 3h,
       daily_rate: 25,
@@ -155,12 +154,12 @@ test "whenever reports come in, the account ends up settled for what's owed, wit
 
     opening: List<(Report, Few)> = [(:notice(0), 0), (:complete(completion), 3)]
     for (report, hours) in opening + reports {
-      take_in(edit alarms, report, saved)
+      take_in(edit alarms, report)
       if report == :restart { register_settlement(edit alarms) }
       var next: Moment? = now
       now += hours * 1h
       while next is some(due) and due <= now {
-        alarms.fire_due_saving(due, snapshot => saved = json.encode(snapshot))
+        alarms.fire_due_saving(due, save)
         next = alarms.next_due(due)
       }
 

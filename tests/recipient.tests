@@ -1,10 +1,10 @@
 // Looks at a port call from the side of those who are sent things. Each registration is for a new
 // recipient, who knows nothing of what went to anyone else under the same name.
 
-import json
-import laytime { Alarms, Send, Snapshot, Terms, Trigger }
+import laytime { Alarms, Send, Terms, Trigger }
 import runs
 import ../helpers { hour, stopped }
+import ./desk { FakeStore, Store, load, save }
 
 type Name = Int where 0 <= it <= 1
 type Hours = Int where 0 <= it <= 3
@@ -23,7 +23,7 @@ FakePost is Post {
   }
 }
 
-with Post = FakePost {}
+with Post = FakePost {}, Store = FakeStore {}
 
 // Returns false if it's refused.
 fn register(edit alarms: Alarms, name: Name, trigger: Trigger, recipient: Int) -> Bool {
@@ -70,12 +70,6 @@ test "whoever is registered is sent the action, before any correction" (steps: L
   })
 }
 
-fn restart(edit alarms: Alarms) {
-  var saved = ""
-  alarms.fire_due_saving(hour(100), snapshot => saved = json.encode(snapshot))
-  alarms = Alarms.resume(json.decode_saved<Snapshot>(saved))
-}
-
 // After a restart, this desk may register anything, and it keeps no record of what it removed.
 test "nothing more is sent under a name that's removed after it fired, whatever restarts follow" (
   steps: List<(Step, Bool)>,
@@ -93,7 +87,11 @@ test "nothing more is sent under a name that's removed after it fired, whatever 
         :fire => alarms.fire_due(hour(100))
       }
 
-      if restarts { restart(edit alarms) }
+      if restarts {
+        alarms.fire_due_saving(hour(100), save)
+        alarms = Alarms.resume(load())
+      }
+
       for name, letters in closed {
         expect Post.letters[name] == letters and alarms.status("{name}") is none
       }

@@ -4,47 +4,31 @@ import laytime { Alarms, AlreadyFired, Doubt, Money, Send, Snapshot, Stoppage, T
 import runs
 import sim
 import ../helpers { hour, lost, stopped, usual }
+import ./desk { FakeStore, NotSaved, Store, load, save }
 
-// What outlives the process: the last snapshot, and what was sent.
-port World {
-  save(text: Text) keeps within 5s -> saved | full
-  load() -> Text?
+// Unlike the desk's, these sends wait, so a simulation can lose them or crash during them.
+port Mail {
   send(line: Text) within 5s -> sent
 }
 
-shared type FakeWorld { saved: Text? = none, sent: List<Text> = [] }
+shared type FakeMail { sent: List<Text> = [] }
 
-FakeWorld is World {
-  fn save(edit self, text: Text) -> World.save {
-    @saved = text
-    :saved
-  }
-
-  fn load(self) -> Text? { @saved }
-
-  fn send(edit self, line: Text) -> World.send {
+FakeMail is Mail {
+  fn send(edit self, line: Text) -> Mail.send {
     @sent.push(line)
     :sent
   }
 }
 
-with World = FakeWorld {}
-
-data NotSaved {}
-
-fn save(snapshot: Snapshot) {
-  if World.save(json.encode(snapshot)) is not :saved { fail NotSaved {} }
-}
-
-fn load() -> Snapshot? { json.decode_saved<Snapshot>(try World.load()) }
+with Mail = FakeMail {}, Store = FakeStore {}
 
 fn send(line: Text) {
-  if World.send(line) is not :sent { fail error.other("no answer") }
+  if Mail.send(line) is not :sent { fail error.other("no answer") }
 }
 
 // Starts as a program would. "alert" is due at hour 82 and "invoice" at hour 142.
 fn start() -> Alarms {
-  var alarms = if load() is some(snapshot) { Alarms.resume(snapshot) } else { Alarms.new(usual) }
+  var alarms = if Store.load() is none { Alarms.new(usual) } else { Alarms.resume(load()) }
   alarms.sheet.notice = hour(10)
   alarms.register("alert", :expiry, _ => send("alert"), _ => send("alert corrected"))
   alarms.register("invoice", :cap, _ => send("invoice"), _ => send("invoice corrected"))
@@ -57,24 +41,24 @@ test "after a restart, what had fired is corrected and the rest is rescheduled" 
     before.fire_due_saving(hour(85), save)
     before.sheet.log_stoppage("wind", stopped(100, 101))
     before.fire_due_saving(hour(101), save)
-    expect load() is some(snapshot) and snapshot.unconfirmed is none
+    expect load().unconfirmed is none
 
     var after = start()
     after.sheet.log_stoppage("rain", stopped(20, 30))
     expect after.status("invoice") == :pending(hour(153))
     after.fire_due_saving(hour(200), save)
-    expect World.sent == ["alert", "alert corrected", "invoice"]
+    expect Mail.sent == ["alert", "alert corrected", "invoice"]
   })
 }
 
 test "an action doesn't run until its firing is saved" {
   runs.keeping(() => {
     var alarms = start()
-    World.save.answer_next(:full)
+    Store.save.answer_next(:full)
     expect alarms.fire_due_saving(hour(85), save) fails NotSaved {}
-    expect World.sent == [] and alarms.status("alert") == :pending(hour(82))
+    expect Mail.sent == [] and alarms.status("alert") == :pending(hour(82))
     alarms.fire_due_saving(hour(85), save)
-    expect World.sent == ["alert"]
+    expect Mail.sent == ["alert"]
   })
 }
 
@@ -82,7 +66,7 @@ test "a name that had fired can't be taken for the other trigger" {
   runs.keeping(() => {
     var before = start()
     before.fire_due_saving(hour(85), save)
-    var after = Alarms.resume(load() else panic("it was saved"))
+    var after = Alarms.resume(load())
     expect after.register("alert", :cap, _ => {}, _ => {}) fails AlreadyFired { name: "alert" }
   })
 }
@@ -129,20 +113,20 @@ test "a correction waits until its alarm is registered again, however often it's
 
     var after = start()
     after.fire_due_saving(hour(97), save)
-    expect World.sent == ["alert corrected"]
+    expect Mail.sent == ["alert corrected"]
   })
 }
 
 test "an invoice that was saved with no time and no total is corrected once" {
   runs.keeping(() => {
-    _ = World.save(on_disk.replace(`"fired":{`, `"fired":{"invoice":{"trigger":"cap"},`))
+    _ = Store.save(on_disk.replace(`"fired":{`, `"fired":{"invoice":{"trigger":"cap"},`))
     for now in [200, 201] {
       var alarms = start()
       alarms.sheet.completion = hour(150)
       alarms.fire_due_saving(hour(now), save)
     }
 
-    expect World.sent == ["invoice corrected"]
+    expect Mail.sent == ["invoice corrected"]
   })
 }
 
@@ -176,14 +160,12 @@ test "a snapshot that breaks a rule, or doesn't say what has fired, is refused" 
 
 test "a snapshot with a damaged name isn't read as if that part were missing" {
   name = each("stoppages", "notice", "until", "is_always_on_demurrage", "due")
-  _ = World.save(on_disk.replace(name, "{name}x"))
+  _ = Store.save(on_disk.replace(name, "{name}x"))
   expect load() fails json.Error { .. }
 }
 
 // Says whether a desk that restarts now would be warned of a send.
-fn is_in_doubt(doubt: Doubt) -> Bool {
-  load() is some(snapshot) and Alarms.resume(snapshot).doubts.has(doubt)
-}
+fn is_in_doubt(doubt: Doubt) -> Bool { Alarms.resume(load()).doubts.has(doubt) }
 
 // Carries on from the last snapshot.
 fn work() {
@@ -200,7 +182,7 @@ test "whatever crashes, nothing is sent twice, and what may be lost is named" {
 
   work()
   for name in ["alert", "invoice"] {
-    times = World.sent.count(line => line == name)
+    times = Mail.sent.count(line => line == name)
     expect times == 1 or (times == 0 and is_in_doubt(lost(name, :action, 200, 60_000)))
   }
 }
@@ -228,13 +210,13 @@ test "whatever crashes, no correction is sent twice, and no stoppage is forgotte
   }))
 
   report_wind()
-  expect World.sent[0] == "alert"
-  expect World.sent[1..].all(line => line == "alert corrected" or line == "broker")
+  expect Mail.sent[0] == "alert"
+  expect Mail.sent[1..].all(line => line == "alert corrected" or line == "broker")
   for (name, send, news) in [
     ("alert", Send.correction, "alert corrected"),
     ("broker", Send.action, "broker"),
   ] {
-    times = World.sent.count(line => line == news)
+    times = Mail.sent.count(line => line == news)
     expect times == 1 or (times == 0 and is_in_doubt(lost(name, send, 150, 56_000)))
   }
 }
