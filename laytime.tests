@@ -254,25 +254,6 @@ test "a failure says what it's about" {
   expect "{NotInDoubt { name: "fax" }}" == "nothing is in doubt for an alarm named fax"
 }
 
-test "a deadline that has passed doesn't use up an action that couldn't be sent" {
-  runs.keeping(() => {
-    var alarms = Alarms.new(usual)
-    alarms.sheet.notice = hour(10)
-    alarms.register("invoice", :cap, firing => {
-      if tasks.sleep(1s) is not :woke { fail error.other("no answer") }
-      announce(firing)
-    }, retract)
-
-    tasks.limit_waits(1s, () => {
-      _ = tasks.sleep(2s)
-      alarms.fire_due(hour(200)) catch _ {}
-    })
-
-    alarms.fire_due(hour(200))
-    expect Outbox.lines == ["invoice at 142"]
-  })
-}
-
 test "a loop that sleeps until each time fires on time, with actions that wait" {
   runs.keeping(() => {
     start = Clock.now()

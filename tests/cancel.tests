@@ -1,12 +1,14 @@
 // Cancels a call to fire the alarms at each point of its work, which no proof covers.
 
 import error
-import laytime { Alarms, Canceled, Doubt, Snapshot }
+import laytime { Alarms, Canceled, Doubt, Snapshot, Trigger }
 import runs
 import sim
 import tasks
 import ../helpers { hour, lost, stopped, usual }
-import ./desk { Desk, FakeDesk, FakeStore, Store, berthed, restart, save, sent }
+import ./desk {
+  Desk, FakeDesk, FakeStore, Store, berthed, final_alone, letters, restart, save, sent,
+}
 
 // An action or a correction that began, and whether it was already too late for it to send.
 data Attempt { name: Text, is_hopeless: Bool }
@@ -112,11 +114,17 @@ test "wherever a shutdown stops fire_due_saving, the restart sends the rest" {
   })
 }
 
+fn past_deadline(work: fn()) {
+  tasks.limit_waits(1ms, () => {
+    _ = tasks.sleep(1s)
+    work()
+  })
+}
+
 test "a call in a canceled task says so, and leaves nothing in doubt" {
   runs.keeping(() => {
     var alarms = behindhand(is_quiet: false), doubts = List<Text?>()
-    tasks.limit_waits(1ms, () => {
-      _ = tasks.sleep(1s)
+    past_deadline(() => {
       expect alarms.fire_due(hour(200)) fails Canceled {}
       expect alarms.fire_due_saving(
         hour(200),
@@ -126,6 +134,58 @@ test "a call in a canceled task says so, and leaves nothing in doubt" {
 
     expect doubts == [none] and alarms.doubts == [] and Attempts.made == []
     expect alarms.status("alert") == :correction_queued
+  })
+}
+
+test "a deadline that has passed doesn't use up an action that couldn't be sent" {
+  runs.keeping(() => {
+    var alarms = berthed([("invoice", :cap)])
+    past_deadline(() => alarms.fire_due(hour(200)) catch _ {})
+    expect sent() == []
+    alarms.fire_due(hour(200))
+    expect letters("invoice") == [:action(hour(132), 60_000, 0)]
+  })
+}
+
+test "a follow-up stays due in a canceled task" {
+  runs.keeping(() => {
+    var alarms = berthed([("invoice", :cap)])
+    alarms.fire_due(hour(132))
+    alarms.sheet.log_stoppage("rain", stopped(20, 30))
+    alarms.fire_due_saving(hour(135), save)
+    alarms = restart([("invoice", :cap)])
+    past_deadline(() => { expect alarms.fire_due(hour(142)) fails Canceled {} })
+    expect alarms.status("invoice") == :follow_up(hour(142)) and alarms.doubts == []
+    alarms.fire_due(hour(142))
+    expect letters("invoice")[2..] == [:correction(hour(142), hour(142), 60_000, 0)]
+  })
+}
+
+test "a settlement stays due in a canceled task" {
+  runs.keeping(() => {
+    var alarms = berthed(final_alone)
+    alarms.sheet.completion = hour(80)
+    past_deadline(() => { expect alarms.fire_due(hour(80)) fails Canceled {} })
+    expect sent() == [] and alarms.doubts == [] and alarms.status("final") == :pending(hour(80))
+  })
+}
+
+test "an invoice that a cancel stops during its save isn't in doubt, and is still due" {
+  runs.keeping(() => {
+    waiting: List<(Text, Trigger)> = [("invoice", :cap), ("broker", :cap)]
+    var alarms = berthed(waiting)
+    expect tasks.cancel_when(
+      () => alarms.fire_due_saving(hour(132), snapshot => {
+        save(snapshot)
+        _ = tasks.sleep(2s)
+      }),
+      () => _ = tasks.sleep(1s),
+    ) fails Canceled {}
+
+    expect sent() == [] and alarms.doubts == []
+    expect alarms.status("invoice") == :pending(hour(132))
+    alarms = restart(waiting)
+    expect alarms.doubts == [] and alarms.status("invoice") == :pending(hour(132))
   })
 }
 

@@ -1,8 +1,7 @@
 // A send that may have been lost is remembered until the desk acknowledges it.
 
-import laytime { ActionFailed, Alarms, Canceled, Doubt, NotInDoubt, Trigger }
+import laytime { ActionFailed, Alarms, Doubt, NotInDoubt, Trigger }
 import runs
-import tasks
 import ../helpers { hour, lost, stopped }
 import ./desk { Desk, FakeDesk, FakeStore, Store, berthed, register, restart, save, sent }
 
@@ -95,24 +94,6 @@ test "a correction that a crash may have lost stays in doubt, and is still follo
     expect sent().filter(line => line.starts_with("invoice"))
       == ["invoice 60000.00", "invoice corrected to 60000.00"]
     expect alarms.doubts == listed
-  })
-}
-
-test "an invoice that a cancel stops during its save isn't in doubt, and is still due" {
-  runs.keeping(() => {
-    var alarms = berthed(invoice_and_broker)
-    expect tasks.cancel_when(
-      () => alarms.fire_due_saving(hour(132), snapshot => {
-        save(snapshot)
-        _ = tasks.sleep(2s)
-      }),
-      () => _ = tasks.sleep(1s),
-    ) fails Canceled {}
-
-    expect sent() == [] and alarms.doubts == []
-    expect alarms.status("invoice") == :pending(hour(132))
-    alarms = restart(invoice_and_broker)
-    expect alarms.doubts == [] and alarms.status("invoice") == :pending(hour(132))
   })
 }
 

@@ -1,8 +1,7 @@
 // An invoice that's corrected while demurrage is still accruing is followed up with the rest.
 
-import laytime { ActionFailed, Alarms, Canceled, Money, Terms }
+import laytime { ActionFailed, Alarms, Money, Terms }
 import runs
-import tasks
 import ../helpers { hour, lost, sheet_with_notice, stopped, usual }
 import ./desk {
   Desk, FakeDesk, FakeStore, Letter, Store, alert_and_invoice, berthed, letters, load, register,
@@ -94,17 +93,12 @@ test "a follow-up is sent once, whatever restarts come before and after it" {
   })
 }
 
-test "a follow-up stays due in a canceled task, and one that fails isn't run again" {
+test "a follow-up that fails isn't run again" {
   runs.keeping(() => {
     var alarms = rained_on()
     alarms.fire_due_saving(hour(135), save)
     alarms = restart([])
     register(edit alarms, "invoice", :cap, failing: :correction)
-    tasks.limit_waits(1ms, () => {
-      _ = tasks.sleep(1s)
-      expect alarms.fire_due(hour(142)) fails Canceled {}
-    })
-
     expect alarms.status("invoice") == :follow_up(hour(142))
     expect alarms.fire_due(hour(142)) fails ActionFailed {
       name: "invoice",

@@ -1,8 +1,7 @@
 // The account is settled at completion, and put right whenever a late report changes it.
 
-import laytime { ActionFailed, Alarms, Canceled, Money, Statement, Stoppage, Terms }
+import laytime { ActionFailed, Alarms, Money, Statement, Stoppage, Terms }
 import runs
-import tasks
 import ../helpers { hour, line, lost, stopped, with_despatch }
 import ./desk {
   Desk, FakeDesk, FakeStore, Letter, Store, berthed, final_alone, letters, register, restart, save,
@@ -190,20 +189,6 @@ test "across restarts, a settlement and its correction each run once, and a fail
     alarms.fire_due_saving(hour(95), save)
     expect letters("final") == turned_to_despatch and alarms.next_due(hour(95)) is none
     expect alarms.doubts == if is_lost { [lost("final", :correction, 90, 0, 6000)] } else { [] }
-  })
-}
-
-test "a settlement stays due in a canceled task" {
-  runs.keeping(() => {
-    var alarms = completed(hour(80))
-    tasks.limit_waits(1ms, () => {
-      _ = tasks.sleep(1s)
-      expect alarms.fire_due(hour(80)) fails Canceled {}
-    })
-
-    expect letters("final") == []
-      and alarms.doubts == []
-      and alarms.status("final") == :pending(hour(80))
   })
 }
 
