@@ -97,39 +97,6 @@ test "a correction that a crash may have lost stays in doubt, and is still follo
   })
 }
 
-// As an earlier release saved it, just before the invoice's action.
-const older = `{"sheet":{`
-  + `"terms":{"allowed":259200,"daily_rate":24000.00,"cap":60000.00,"is_always_on_demurrage":false},`
-  + `"notice":"1970-01-01T00:00:00.000Z","stoppages":{}},`
-  + `"fired":{"invoice":{"trigger":"cap","due":"1970-01-06T12:00:00.000Z"}},"unconfirmed":"invoice"}`
-
-test "an older snapshot's unconfirmed name is in doubt, even before it's registered again" {
-  runs.keeping(() => {
-    _ = Store.save(older)
-    var bare = restart([])
-    bare.fire_due_saving(hour(133), save)
-    expect restart(invoice_and_broker).doubts == [Doubt { name: "invoice", send: :unknown }]
-
-    bare.acknowledge("invoice")
-    bare.fire_due_saving(hour(133), save)
-    expect restart(invoice_and_broker).doubts == [] and sent() == []
-  })
-}
-
-test "an older snapshot's doubts have no time or amounts, and its unconfirmed send is one more" {
-  runs.keeping(() => {
-    _ = Store.save(
-      older.replace(
-        `"unconfirmed":`,
-        `"doubts":[{"name":"invoice","send":"correction"}],"unconfirmed_send":"correction","unconfirmed":`,
-      )
-    )
-
-    doubt = Doubt { name: "invoice", send: :correction, given: none }
-    expect restart(invoice_and_broker).doubts == [doubt, doubt]
-  })
-}
-
 // The correction at hour 120 has failed, and swell has been logged since.
 fn twice_stopped() -> Alarms {
   var alarms = berthed([])

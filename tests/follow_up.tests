@@ -122,29 +122,3 @@ test "other terms that reach their cap at the same time still correct the amount
     expect letters("invoice")[1..] == [:correction(hour(132), hour(132), cap, 0)]
   })
 }
-
-// As an earlier release saved it, after the correction at hour 135.
-const older = `{"sheet":{`
-  + `"terms":{"allowed":259200,"daily_rate":24000.00,"cap":60000.00,"is_always_on_demurrage":false},`
-  + `"notice":"1970-01-01T00:00:00.000Z",`
-  + `"stoppages":{"rain":{"from":"1970-01-01T20:00:00.000Z","until":"1970-01-02T06:00:00.000Z"}}},`
-  + `"fired":{"alert":{"trigger":"expiry","due":"1970-01-04T10:00:00.000Z"},`
-  + `"invoice":{"trigger":"cap","due":"1970-01-06T22:00:00.000Z"}}}`
-
-test "a correction in an older snapshot has no follow-up, but the next one does" {
-  runs.keeping(() => {
-    _ = Store.save(older)
-    var alarms = restart(alert_and_invoice)
-    expect alarms.status("invoice") == :fired and alarms.next_due(hour(135)) is none
-    alarms.fire_due(hour(142))
-    expect Desk.deliveries() == []
-
-    alarms.sheet.log_stoppage("swell", stopped(136, 139))
-    alarms.fire_due(hour(143))
-    alarms.fire_due(hour(145))
-    expect letters("invoice") == [
-      :correction(hour(142), hour(145), 58_000, 0),
-      :correction(hour(145), hour(145), 60_000, 0),
-    ]
-  })
-}

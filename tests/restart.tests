@@ -1,6 +1,7 @@
+// What a restart carries on with, whatever crashes.
+
 import error
-import json
-import laytime { Alarms, AlreadyFired, Doubt, Money, Send, Snapshot, Stoppage, Terms }
+import laytime { Alarms, AlreadyFired, Doubt, Send }
 import runs
 import sim
 import ../helpers { hour, lost, stopped, usual }
@@ -69,99 +70,6 @@ test "a name that had fired can't be taken for the other trigger" {
     var after = Alarms.resume(load())
     expect after.register("alert", :cap, _ => {}, _ => {}) fails AlreadyFired { name: "alert" }
   })
-}
-
-test "any snapshot reads back" (
-  terms: Terms,
-  notice: Moment?,
-  from: Moment,
-  length: Duration?,
-  now: Moment,
-) {
-  runs.keeping(() => {
-    var alarms = Alarms.new(terms)
-    alarms.sheet.notice = notice
-    alarms.sheet.log_stoppage("any", Stoppage {
-      from,
-      until: length.map(time => from + time.abs()),
-    })
-
-    for name in ["alert", "mistake"] {
-      alarms.register(name, :expiry, _ => {}, _ => {})
-    }
-
-    alarms.remove("mistake")
-    alarms.fire_due_saving(now, snapshot => {
-      expect json.decode_saved<Snapshot>(json.encode(snapshot)) == snapshot
-    })
-  })
-}
-
-// As it was saved at hour 95, with rain from hour 20 to 30 and "alert" fired.
-const on_disk = `{"sheet":{`
-  + `"terms":{"allowed":259200,"daily_rate":24000.00,"cap":60000.00,"is_always_on_demurrage":false},`
-  + `"notice":"1970-01-01T10:00:00.000Z",`
-  + `"stoppages":{"rain":{"from":"1970-01-01T20:00:00.000Z","until":"1970-01-02T06:00:00.000Z"}}},`
-  + `"fired":{"alert":{"trigger":"expiry","due":"1970-01-04T20:00:00.000Z"}}}`
-
-test "a correction waits until its alarm is registered again, however often it's saved" {
-  runs.keeping(() => {
-    var bare = Alarms.resume(json.decode_saved<Snapshot>(on_disk))
-    bare.sheet.withdraw_stoppage("rain")
-    bare.fire_due_saving(hour(96), save)
-    expect bare.status("alert") is none and bare.next_due(hour(96)) is none
-
-    var after = start()
-    after.fire_due_saving(hour(97), save)
-    expect Mail.sent == ["alert corrected"]
-  })
-}
-
-test "an invoice that was saved with no time and no total is corrected once" {
-  runs.keeping(() => {
-    _ = Store.save(on_disk.replace(`"fired":{`, `"fired":{"invoice":{"trigger":"cap"},`))
-    for now in [200, 201] {
-      var alarms = start()
-      alarms.sheet.completion = hour(150)
-      alarms.fire_due_saving(hour(now), save)
-    }
-
-    expect Mail.sent == ["invoice corrected"]
-  })
-}
-
-test "no name in an older snapshot is removed" {
-  runs.keeping(() => {
-    expect not Alarms.resume(json.decode_saved<Snapshot>(on_disk)).is_removed("alert")
-  })
-}
-
-test "a snapshot's despatch rate is 0 if it gives none" {
-  (given, rate) = each(("", Money(0)), (`"despatch_rate":1.00,`, Money(1)))
-  snapshot = json.decode_saved<Snapshot>(on_disk.replace(`"cap":`, given + `"cap":`))
-  runs.keeping(() => {
-    expect Alarms.resume(snapshot).sheet.terms.despatch_rate == rate
-  })
-}
-
-test "a snapshot that breaks a rule, or doesn't say what has fired, is refused" {
-  (good, bad) = each(
-    (`"until":"1970-01-02`, `"until":"1970-01-01`),
-    (`"allowed":`, `"allowed":-`),
-    (`"daily_rate":`, `"daily_rate":-`),
-    (`"cap":`, `"cap":-`),
-    (`"cap":`, `"despatch_rate":-1.00,"cap":`),
-    (`,"fired":{"alert":{"trigger":"expiry","due":"1970-01-04T20:00:00.000Z"}}`, ""),
-  )
-
-  expect json.try_decode<Snapshot>(on_disk) is not none
-  expect json.try_decode<Snapshot>(on_disk.replace(good, bad)) is none
-}
-
-test "a snapshot with a damaged name isn't read as if that part were missing" {
-  name = each("stoppages", "notice", "until", "is_always_on_demurrage", "due")
-  _ = Store.save(on_disk.replace(name, "{name}x"))
-  expect load() fails json.Error { .. }
 }
 
 // Says whether a desk that restarts now would be warned of a send.

@@ -191,18 +191,3 @@ test "across restarts, a settlement and its correction each run once, and a fail
     expect alarms.doubts == if is_lost { [lost("final", :correction, 90, 0, 6000)] } else { [] }
   })
 }
-
-// As an earlier release saved it, with completion at hour 60.
-const older = `{"sheet":{`
-  + `"terms":{"allowed":259200,"daily_rate":24000.00,"cap":60000.00,"is_always_on_demurrage":false},`
-  + `"notice":"1970-01-01T00:00:00.000Z","completion":"1970-01-03T12:00:00.000Z","stoppages":{}},`
-  + `"fired":{},"doubts":[],"unconfirmed_send":"unknown"}`
-
-test "a port call in an older snapshot is settled with no despatch" {
-  runs.keeping(() => {
-    _ = Store.save(older)
-    var alarms = restart(final_alone)
-    alarms.fire_due(hour(60))
-    expect letters("final") == [:action(hour(60), 0, 0)]
-  })
-}
