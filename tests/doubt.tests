@@ -3,7 +3,7 @@
 import laytime { ActionFailed, Alarms, Doubt, NotInDoubt, Trigger }
 import runs
 import ../helpers { hour, lost, stopped }
-import ./desk { Desk, FakeDesk, FakeStore, Store, berthed, register, restart, save, sent }
+import ./desk { Desk, FakeDesk, FakeStore, NotSaved, Store, berthed, register, restart, save, sent }
 
 with Desk = FakeDesk {}, Store = FakeStore {}
 
@@ -69,6 +69,22 @@ test "without saving, each lost send is listed, and an acknowledgment clears its
     expect alarms.doubts == [invoice, correction, correction]
     alarms.acknowledge("fax")
     expect alarms.doubts == [invoice, correction]
+  })
+}
+
+test "an invoice that went out is only in doubt after a restart, if the last save fails" {
+  runs.keeping(() => {
+    var alarms = berthed([("invoice", :cap)])
+    expect alarms.fire_due_saving(hour(132), snapshot => {
+      if not sent().is_empty() { fail NotSaved {} }
+      save(snapshot)
+    }) fails NotSaved {}
+
+    expect alarms.status("invoice") == :fired and alarms.doubts == []
+    alarms = restart([("invoice", :cap)])
+    expect alarms.doubts == [lost("invoice", :action, 132, 60_000)]
+    alarms.fire_due(hour(133))
+    expect sent() == ["invoice 60000.00"]
   })
 }
 

@@ -53,6 +53,24 @@ test "if the ship completes before the cap, the follow-up comes then" {
   })
 }
 
+test "a follow-up comes with the last cent, which may be before the completion" {
+  runs.keeping(() => {
+    var alarms = berthed([("invoice", :cap)], Terms { ..usual, daily_rate: 0.24, cap: 0.60 })
+    alarms.fire_due(hour(132))
+    alarms.sheet.log_stoppage("rain", stopped(20, 30))
+    alarms.sheet.completion = hour(140) + 30m
+    alarms.fire_due(hour(135))
+    expect letters("invoice")
+      == [:action(hour(132), 0.60, 0), :correction(hour(132), none, 0.53, 0)]
+    expect alarms.status("invoice") == :follow_up(hour(140))
+
+    alarms.fire_due(hour(140))
+    expect letters("invoice")[2..] == [:correction(none, none, 0.58, 0)]
+    alarms.fire_due(hour(141))
+    expect letters("invoice").size == 3
+  })
+}
+
 test "a follow-up moves with the sheet" {
   runs.keeping(() => {
     var alarms = rained_on()

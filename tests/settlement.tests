@@ -2,7 +2,7 @@
 
 import laytime { ActionFailed, Alarms, Money, Statement, Stoppage, Terms }
 import runs
-import ../helpers { hour, line, lost, stopped, with_despatch }
+import ../helpers { hour, line, lost, stopped, usual, with_despatch }
 import ./desk {
   Desk, FakeDesk, FakeStore, Letter, Store, berthed, final_alone, letters, register, restart, save,
 }
@@ -129,6 +129,21 @@ test "a settlement runs after the alarms for expiry and the cap" {
         line(:demurrage, 77, 150),
       ]
     )
+  })
+}
+
+test "with no laytime and no cap, the others fire at notice, and the settlement is for nothing" {
+  runs.keeping(() => {
+    var alarms = completed(hour(10), Terms { ..usual, allowed: 0s, cap: 0 })
+    register(edit alarms, "invoice", :cap)
+    register(edit alarms, "alert", :expiry)
+    alarms.fire_due(hour(0))
+    expect Desk.deliveries().map(each => (each.name, each.letter, each.statement.lines))
+      == [("alert", :action(hour(0), 0, 0), []), ("invoice", :action(hour(0), 0, 0), [])]
+
+    alarms.fire_due(hour(10))
+    expect Desk.deliveries()[2..].map(each => (each.name, each.letter, each.statement.lines))
+      == [("final", :action(hour(10), 0, 0), [line(:demurrage, 0, 10)])]
   })
 }
 

@@ -1,12 +1,12 @@
 // A snapshot's JSON: what's written today, what earlier releases wrote, and what's refused.
 
 import json
-import laytime { Alarms, Doubt, Money, Snapshot, Stoppage, Terms }
+import laytime { ActionFailed, Alarms, Doubt, Money, Snapshot, Stoppage, Terms }
 import runs
-import ../helpers { hour, stopped }
+import ../helpers { hour, lost, stopped }
 import ./desk {
-  Desk, FakeDesk, FakeStore, Store, alert_and_invoice, final_alone, letters, load, restart, save,
-  sent,
+  Desk, FakeDesk, FakeStore, Store, alert_and_invoice, berthed, final_alone, letters, load,
+  register, restart, save, sent,
 }
 
 with Desk = FakeDesk {}, Store = FakeStore {}
@@ -34,6 +34,39 @@ test "any snapshot reads back" (
     alarms.fire_due_saving(now, snapshot => {
       expect json.decode_saved<Snapshot>(json.encode(snapshot)) == snapshot
     })
+  })
+}
+
+const before_a_correction = `{"sheet":{`
+  + `"terms":{"allowed":259200,"daily_rate":24000.00,"cap":60000.00,`
+  + `"is_always_on_demurrage":false,"despatch_rate":0.00},`
+  + `"notice":"1970-01-01T00:00:00.000Z","completion":"1970-01-05T04:00:00.000Z",`
+  + `"stoppages":{"rain":{"from":"1970-01-04T08:00:00.000Z","until":"1970-01-04T23:00:00.000Z",`
+  + `"reason":"showers"}}},`
+  + `"fired":{"final":{"trigger":"settlement","due":"1970-01-05T04:00:00.000Z",`
+  + `"amount":13000.00,"despatch":0.00}},`
+  + `"removed":["alert"],`
+  + `"doubts":[{"name":"final","send":"action",`
+  + `"given":{"at":"1970-01-05T04:00:00.000Z","demurrage":28000.00,"despatch":0.00}}],`
+  + `"unconfirmed":"final","unconfirmed_send":"correction",`
+  + `"unconfirmed_given":{"at":"1970-01-06T00:00:00.000Z","demurrage":13000.00,"despatch":0.00}}`
+
+test "the snapshot before a correction has this text, and a restart from it lists both sends" {
+  runs.keeping(() => {
+    var alarms = berthed([("alert", :expiry)]), saved = List<Text>()
+    alarms.remove("alert")
+    register(edit alarms, "final", :settlement, failing: :action)
+    alarms.sheet.completion = hour(100)
+    expect alarms.fire_due(hour(100)) fails ActionFailed { name: "final", .. }
+    alarms.sheet.log_stoppage("rain", Stoppage { ..stopped(80, 95), reason: "showers" })
+    alarms.fire_due_saving(hour(120), snapshot => saved.push(json.encode(snapshot)))
+    expect saved[0] == before_a_correction
+
+    _ = Store.save(saved[0])
+    alarms = restart([])
+    expect alarms.is_removed("alert")
+    expect alarms.doubts
+      == [lost("final", :action, 100, 28_000), lost("final", :correction, 120, 13_000)]
   })
 }
 

@@ -40,6 +40,16 @@ test "a stopped line names just the stoppages that cover it, by their own starts
   ]
 }
 
+test "stoppages that start together are named in the order of their references' bytes" {
+  var sheet = sheet_with_notice(hour(0))
+  for (reference, until) in [("a", 11), ("9", 12), ("Z", 13), ("10", 14)] {
+    sheet.log_stoppage(reference, stopped(10, until))
+  }
+
+  expect sheet.statement(hour(20)).lines.filter(each => each.kind == :stopped)
+    == [line(:stopped, 10, 14, ["10", "9", "Z", "a"])]
+}
+
 test "demurrage lines go on past the cap, and the terms say whether a stoppage breaks them" {
   is_always_on_demurrage = each(false, true)
   var sheet = sheet_with_notice(hour(0), Terms { ..with_despatch, is_always_on_demurrage })
