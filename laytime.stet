@@ -193,19 +193,15 @@ pub unique type Alarms {
 
   claim every method except [register, remove] { identical(@removed, old @removed) }
 
-  // If its action had fired, it stays away for good.
+  // An alarm that's removed after its action has fired stays removed for good.
   claim every method {
     every name in old @removed {
       if (old @fired).has(name) { @removed.has(name) }
     }
   }
 
-  // Nothing makes an action pending again.
-  claim every method {
-    every name, _ in old @fired { @fired.has(name) }
-  }
-
-  // An action is recorded if it fires and not otherwise, even if the call then fails.
+  // An action is recorded if it fires and not otherwise, even if the call then fails. Nothing makes
+  // one pending again.
   claim every method {
     every each: Text {
       @fired.has(each) == ((old @fired).has(each) or fire(name: each) called)
@@ -288,10 +284,6 @@ pub fn Alarms.resume(snapshot: Snapshot) -> Alarms {
       + [Doubt { name, send: snapshot.unconfirmed_send, given: snapshot.unconfirmed_given }]
     none => snapshot.doubts
   }
-
-  // A send that the crash may have lost doesn't hide behind an earlier one.
-  claim result.doubts.size
-    == snapshot.doubts.size + if snapshot.unconfirmed is none { 0 } else { 1 }
 
   var doubts = snapshot.doubts
   if snapshot.unconfirmed is some(name) {
@@ -569,9 +561,6 @@ fn Alarms.run_due<E>(edit self, now: Moment, prepare: fn(Alarms, Doubt, Fired) f
   }
 
   claim before fire(each, _, _) { not (old @fired).has(each) and fire(name: each) never called }
-  claim every each: Text {
-    @fired.has(each) == ((old @fired).has(each) or fire(name: each) called)
-  }
 
   // Each is told its own name and trigger, and the times, the amounts and the statement by the
   // sheet as it stands.

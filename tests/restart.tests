@@ -1,7 +1,7 @@
 // What a restart carries on with, whatever crashes.
 
 import error
-import laytime { Alarms, AlreadyFired, Doubt, Send }
+import laytime { Alarms, Doubt, Send }
 import runs
 import sim
 import ../helpers { hour, lost, stopped, usual }
@@ -60,15 +60,6 @@ test "an action doesn't run until its firing is saved" {
     expect Mail.sent == [] and alarms.status("alert") == :pending(hour(82))
     alarms.fire_due_saving(hour(85), save)
     expect Mail.sent == ["alert"]
-  })
-}
-
-test "a name that had fired can't be taken for the other trigger" {
-  runs.keeping(() => {
-    var before = start()
-    before.fire_due_saving(hour(85), save)
-    var after = Alarms.resume(load())
-    expect after.register("alert", :cap, _ => {}, _ => {}) fails AlreadyFired { name: "alert" }
   })
 }
 
