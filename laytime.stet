@@ -71,30 +71,33 @@ type Alarm { trigger: Trigger, action: Action, correction: Correction }
 data Fired {
   trigger: Trigger,
   due: Moment?,
-  // What the demurrage comes to, if the alarm is for the cap and that's out of sight. There's then
-  // no time to move, but a stoppage still changes what an invoice should have said.
-  total: Money? = none,
+  // The final demurrage, if the alarm is for the cap and that's out of sight. There's then no
+  // time to move, but a stoppage still changes what an invoice should have said.
+  final_demurrage: Money? = none,
   // The demurrage that was last given, unless the alarm is for expiry. Older snapshots don't say.
   amount: Amount? = none,
   // The despatch that was last given, if the alarm is for settlement.
   despatch: Amount? = none,
 }
 
+// Snapshots keep the name that they were first saved with.
+Fired is Json { final_demurrage as "total" }
+
 // What the sheet says of a trigger. For the cap, that includes what the demurrage comes to in the
 // end, and when it gets there. For a settlement that has a time, it includes both amounts then.
 data News {
   trigger: Trigger,
   due: Moment?,
-  total: Money? = none,
-  total_time: Moment? = none,
+  final_demurrage: Money? = none,
+  accrued_at: Moment? = none,
   despatch: Money? = none,
 }
 
 fn news(sheet: TimeSheet, trigger: Trigger) -> News {
   claim result.trigger == trigger and result.due == sheet.due(trigger)
-  claim result.total == match trigger {
+  claim result.final_demurrage == match trigger {
     :expiry => none
-    :cap => some(sheet.total_demurrage())
+    :cap => some(sheet.final_demurrage())
     :settlement => result.due.map(time => sheet.demurrage(time))
   }
 
@@ -102,9 +105,9 @@ fn news(sheet: TimeSheet, trigger: Trigger) -> News {
     result.despatch == sheet.despatch(time)
   }
 
-  claim if trigger == :cap and result.total is some(total) and total > 0 {
+  claim if trigger == :cap and result.final_demurrage is some(final) and final > 0 {
     every at: Moment {
-      (result.total_time is some(time) and time <= at) == (sheet.demurrage(at) == total)
+      (result.accrued_at is some(time) and time <= at) == (sheet.demurrage(at) == final)
     }
   }
 
@@ -112,15 +115,20 @@ fn news(sheet: TimeSheet, trigger: Trigger) -> News {
   if trigger == :expiry { return News { trigger, due } }
   if trigger == :settlement {
     time = due else return News { trigger, due }
-    return News { trigger, due, total: sheet.demurrage(time), despatch: sheet.despatch(time) }
+    return News {
+      trigger,
+      due,
+      final_demurrage: sheet.demurrage(time),
+      despatch: sheet.despatch(time),
+    }
   }
 
   if due is not none {
-    return News { trigger, due, total: sheet.terms.cap, total_time: due }
+    return News { trigger, due, final_demurrage: sheet.terms.cap, accrued_at: due }
   }
 
-  total = sheet.total_demurrage()
-  News { trigger, due, total, total_time: sheet.time_owing(total) }
+  final = sheet.final_demurrage()
+  News { trigger, due, final_demurrage: final, accrued_at: sheet.time_owing(final) }
 }
 
 // Returns what an owner has heard, once they're told this news and the amounts so far.
@@ -128,7 +136,11 @@ fn News.told(self, demurrage: Amount, despatch: Amount) -> Fired {
   heard = Fired { trigger: @trigger, due: @due }
   match @trigger {
     :expiry => heard
-    :cap => Fired { ..heard, total: if @due is none { @total } else { none }, amount: demurrage }
+    :cap => Fired {
+      ..heard,
+      final_demurrage: if @due is none { @final_demurrage } else { none },
+      amount: demurrage,
+    }
     :settlement => Fired { ..heard, amount: demurrage, despatch }
   }
 }
@@ -401,17 +413,17 @@ fn status_of(fired: read Fired?, latest: News) -> Status {
   if heard.due != latest.due { return :correction_queued }
   if latest.trigger == :settlement {
     time = latest.due else return :fired
-    is_right = heard.amount == latest.total and heard.despatch == latest.despatch
+    is_right = heard.amount == latest.final_demurrage and heard.despatch == latest.despatch
     return if is_right { :fired } else { :follow_up(time) }
   }
 
-  total = latest.total else return :fired
-  if heard.due is none and heard.total != total { return :correction_queued }
+  final = latest.final_demurrage else return :fired
+  if heard.due is none and heard.final_demurrage != final { return :correction_queued }
   given = heard.amount else return :fired
 
   // A sheet with other terms can lower the cap without moving its time.
-  if given > total { return :correction_queued }
-  if given < total and latest.total_time is some(time) { :follow_up(time) } else { :fired }
+  if given > final { return :correction_queued }
+  if given < final and latest.accrued_at is some(time) { :follow_up(time) } else { :fired }
 }
 
 // Returns when an alarm with this status next runs, which is `now` if that's overdue.
@@ -431,7 +443,7 @@ pub fn Alarms.next_due(self, now: Moment) -> Moment? {
   claim every at: Moment {
     if at >= now {
       (result is some(time) and time <= at)
-        == any name, alarm in @alarms { not @is_settled(name, alarm.trigger, at) }
+        == any name, alarm in @alarms { not @is_up_to_date(name, alarm.trigger, at) }
     }
   }
 
@@ -463,7 +475,7 @@ pub fn Alarms.fire_due(edit self, now: Moment) fails ActionFailed | Canceled use
 
   claim identical(@sheet, old @sheet) and identical(@alarms, old @alarms)
   claim if succeeds {
-    every name, alarm in @alarms { @is_settled(name, alarm.trigger, now) }
+    every name, alarm in @alarms { @is_up_to_date(name, alarm.trigger, now) }
   }
 
   claim adds_only_what_failed(old @doubts, @doubts)
@@ -485,7 +497,7 @@ pub fn Alarms.fire_due_saving<E>(edit self, now: Moment, save: fn(Snapshot) fail
 
   claim identical(@sheet, old @sheet) and identical(@alarms, old @alarms)
   claim if succeeds {
-    every name, alarm in @alarms { @is_settled(name, alarm.trigger, now) }
+    every name, alarm in @alarms { @is_up_to_date(name, alarm.trigger, now) }
   }
 
   // Nothing is sent until the latest snapshot says that it has been.
@@ -512,7 +524,8 @@ pub fn Alarms.fire_due_saving<E>(edit self, now: Moment, save: fn(Snapshot) fail
   // A crash can only lose what was due, and never an action whose time is still to come.
   claim before store(snapshot, _) {
     if snapshot.unconfirmed is some(name) {
-      (old @alarms).get(name) is some(alarm) and not (old self).is_settled(name, alarm.trigger, now)
+      (old @alarms).get(name) is some(alarm)
+        and not (old self).is_up_to_date(name, alarm.trigger, now)
     }
   }
 
@@ -604,7 +617,7 @@ fn Alarms.run_due<E>(edit self, now: Moment, prepare: fn(Alarms, Doubt, Fired) f
   claim before correct(each, shift, _) {
     if (old @fired).get(each) is some(heard) and not heard.is_stale(old @sheet) {
       shift.was_due == shift.due
-        and shift.demurrage == (old @sheet).total_demurrage()
+        and shift.demurrage == (old @sheet).final_demurrage()
         and match shift.trigger {
           :expiry => false
           :cap => heard.amount is some(given) and given < shift.demurrage
@@ -637,7 +650,7 @@ fn Alarms.run_due<E>(edit self, now: Moment, prepare: fn(Alarms, Doubt, Fired) f
   // What an owner last heard changes only when they're told, and nobody is skipped.
   claim every each, heard in old @fired { @fired.get(each) == heard or correct(name: each) called }
   claim if succeeds {
-    every name, alarm in @alarms { @is_settled(name, alarm.trigger, now) }
+    every name, alarm in @alarms { @is_up_to_date(name, alarm.trigger, now) }
   }
 
   claim adds_only_what_failed(old @doubts, @doubts)
@@ -654,7 +667,7 @@ fn Alarms.run_due<E>(edit self, now: Moment, prepare: fn(Alarms, Doubt, Fired) f
     }
 
     invariant every name, alarm in @alarms {
-      if Int(alarm.trigger) < at { @is_settled(name, alarm.trigger, now) }
+      if Int(alarm.trigger) < at { @is_up_to_date(name, alarm.trigger, now) }
     }
 
     invariant every name, alarm in @alarms {
@@ -680,20 +693,20 @@ fn Alarms.run_due<E>(edit self, now: Moment, prepare: fn(Alarms, Doubt, Fired) f
 
       invariant every other, each in @alarms {
         if Int(each.trigger) < at or (each.trigger == trigger and not _rest.has(other)) {
-          @is_settled(other, each.trigger, now)
+          @is_up_to_date(other, each.trigger, now)
         }
       }
 
       if alarm.trigger != trigger { continue }
       prove (status_of(@fired.get(name), latest).next_run(now) == now)
-        == not @is_settled(name, trigger, now)
+        == not @is_up_to_date(name, trigger, now)
       if status_of(@fired.get(name), latest).next_run(now) != now { continue }
       statement = drawn_up else Frozen.of(@sheet.statement(now))
       drawn_up = statement
       (demurrage, despatch) = (statement.demurrage, statement.despatch)
       told = latest.told(demurrage, despatch)
       prove told == told_at(@sheet, trigger, now)
-      proof telling_settles(@sheet, trigger, now)
+      proof telling_is_enough(@sheet, trigger, now)
       given = Given { at: now, demurrage, despatch }
       if @fired.get(name) is some(heard) {
         was_due = heard.due
@@ -721,7 +734,7 @@ fn Alarms.run_due<E>(edit self, now: Moment, prepare: fn(Alarms, Doubt, Fired) f
   }
 
   prove every _, alarm in @alarms { Int(alarm.trigger) < Trigger.all.size }
-  prove every name, alarm in @alarms { @is_settled(name, alarm.trigger, now) }
+  prove every name, alarm in @alarms { @is_up_to_date(name, alarm.trigger, now) }
   proof stops_at_completion(@sheet, now)
 }
 
@@ -779,7 +792,11 @@ spec fn told_at(sheet: TimeSheet, trigger: Trigger, now: Moment) -> Fired {
   Fired {
     trigger,
     due,
-    total: if trigger == :cap and due is none { some(sheet.total_demurrage()) } else { none },
+    final_demurrage: if trigger == :cap and due is none {
+      some(sheet.final_demurrage())
+    } else {
+      none
+    },
     amount: if trigger != :expiry { some(sheet.demurrage(now)) } else { none },
     despatch: if trigger == :settlement { some(sheet.despatch(now)) } else { none },
   }
@@ -815,9 +832,10 @@ spec fn adds_only_what_failed(earlier: [Doubt], doubts: [Doubt]) -> Bool {
 
 // The time has moved since the owner heard it or, for the cap, the final demurrage has.
 spec fn Fired.is_stale(self, sheet: TimeSheet) -> Bool {
-  total = sheet.total_demurrage()
-  is_total_stale = (@due is none and @total != total) or (@amount is some(given) and given > total)
-  @due != sheet.due(@trigger) or (@trigger == :cap and is_total_stale)
+  final = sheet.final_demurrage()
+  is_final_stale =
+    (@due is none and @final_demurrage != final) or (@amount is some(given) and given > final)
+  @due != sheet.due(@trigger) or (@trigger == :cap and is_final_stale)
 }
 
 // The owner of a cap action was last given less than the final demurrage, or a settlement's owner
@@ -825,7 +843,7 @@ spec fn Fired.is_stale(self, sheet: TimeSheet) -> Bool {
 spec fn Fired.needs_follow_up(self, sheet: TimeSheet) -> Bool {
   match @trigger {
     :expiry => false
-    :cap => @amount is some(given) and given < sheet.total_demurrage()
+    :cap => @amount is some(given) and given < sheet.final_demurrage()
     :settlement => sheet.settlement_time() is some(time)
       and (@amount != sheet.demurrage(time) or @despatch != sheet.despatch(time))
   }
@@ -840,7 +858,7 @@ spec fn Fired.needs_correction(self, sheet: TimeSheet, now: Moment) -> Bool {
 }
 
 // Either the alarm's owner has nothing more to hear yet, or it's pending and its time hasn't come.
-spec fn Alarms.is_settled(self, name: Str, trigger: Trigger, now: Moment) -> Bool {
+spec fn Alarms.is_up_to_date(self, name: Str, trigger: Trigger, now: Moment) -> Bool {
   match @fired.get(name) {
     some(heard) => not heard.needs_correction(@sheet, now)
     none => not @sheet.has_reached(trigger, now)
@@ -848,7 +866,7 @@ spec fn Alarms.is_settled(self, name: Str, trigger: Trigger, now: Moment) -> Boo
 }
 
 // An owner who has just been told has nothing more to hear yet.
-proof fn telling_settles(sheet: TimeSheet, trigger: Trigger, now: Moment) {
+proof fn telling_is_enough(sheet: TimeSheet, trigger: Trigger, now: Moment) {
   claim not told_at(sheet, trigger, now).needs_correction(sheet, now)
 }
 

@@ -94,8 +94,8 @@ pub fn TimeSheet.demurrage(self, at: Moment) -> Money {
   @terms.cost(clock.time_run(notice, until, @stoppages.values()) - @terms.allowed)
 }
 
-// Returns what the demurrage comes to in the end, by the sheet as it stands.
-internal fn TimeSheet.total_demurrage(self) -> Amount {
+// Returns the final demurrage, which is what it comes to in the end, by the sheet as it stands.
+internal fn TimeSheet.final_demurrage(self) -> Amount {
   claim every at: Moment { @demurrage(at) <= result } by { overrun_is_longest_at_end(self, at) }
   claim every at: Moment {
     if at >= (@completion else end_of_time) { result == @demurrage(at) }
@@ -255,7 +255,7 @@ pub spec fn TimeSheet.time_saved(self, at: Moment) -> Duration {
 
 // Demurrage has reached what it comes to in the end.
 internal spec fn TimeSheet.is_final(self, at: Moment) -> Bool {
-  @demurrage(at) == @total_demurrage()
+  @demurrage(at) == @final_demurrage()
 }
 
 pub spec fn TimeSheet.has_reached(self, trigger: Trigger, at: Moment) -> Bool {

@@ -70,6 +70,18 @@ test "the snapshot before a correction has this text, and a restart from it list
   })
 }
 
+test "the final demurrage is saved as total, so a restart doesn't correct it again" {
+  runs.keeping(() => {
+    var alarms = berthed([("invoice", :cap)])
+    alarms.fire_due(hour(132))
+    alarms.sheet.completion = hour(130)
+    alarms.fire_due_saving(hour(133), save)
+    expect Store.load() is some(text)
+      and text.contains(`"invoice":{"trigger":"cap","total":58000.00,"amount":58000.00}`)
+    expect restart([("invoice", :cap)]).status("invoice") == :fired
+  })
+}
+
 // Each of the snapshots below is as an earlier release saved it, on the usual terms.
 const older_start = `{"sheet":{`
   + `"terms":{"allowed":259200,"daily_rate":24000.00,"cap":60000.00,"is_always_on_demurrage":false},`
