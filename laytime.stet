@@ -9,6 +9,8 @@ pub module
 
 must only panic explicitly
 
+part corrections
+
 import error
 import json { Json }
 import tasks
@@ -65,85 +67,6 @@ pub type Correction = later fn(Shift) fails error.Error
 pub type Status = pending(Moment?) | fired | correction_queued | follow_up(Moment)
 
 type Alarm { trigger: Trigger, action: Action, correction: Correction }
-
-// An action that has fired, with what its owner last heard. A correction or a follow-up is worked
-// out from how that differs from what the sheet says, so one that's run is never out of date.
-data Fired {
-  trigger: Trigger,
-  due: Moment?,
-  // The final demurrage, if the alarm is for the cap and that's out of sight. There's then no
-  // time to move, but a stoppage still changes what an invoice should have said.
-  final_demurrage: Money? = none,
-  // The demurrage that was last given, unless the alarm is for expiry. Older snapshots don't say.
-  amount: Amount? = none,
-  // The despatch that was last given, if the alarm is for settlement.
-  despatch: Amount? = none,
-}
-
-// Snapshots keep the name that they were first saved with.
-Fired is Json { final_demurrage as "total" }
-
-// What the sheet says of a trigger. For the cap, that includes what the demurrage comes to in the
-// end, and when it gets there. For a settlement that has a time, it includes both amounts then.
-data News {
-  trigger: Trigger,
-  due: Moment?,
-  final_demurrage: Money? = none,
-  accrued_at: Moment? = none,
-  despatch: Money? = none,
-}
-
-fn news(sheet: TimeSheet, trigger: Trigger) -> News {
-  claim result.trigger == trigger and result.due == sheet.due(trigger)
-  claim result.final_demurrage == match trigger {
-    :expiry => none
-    :cap => some(sheet.final_demurrage())
-    :settlement => result.due.map(time => sheet.demurrage(time))
-  }
-
-  claim if trigger == :settlement and result.due is some(time) {
-    result.despatch == sheet.despatch(time)
-  }
-
-  claim if trigger == :cap and result.final_demurrage is some(final) and final > 0 {
-    every at: Moment {
-      (result.accrued_at is some(time) and time <= at) == (sheet.demurrage(at) == final)
-    }
-  }
-
-  due = sheet.due(trigger)
-  if trigger == :expiry { return News { trigger, due } }
-  if trigger == :settlement {
-    time = due else return News { trigger, due }
-    return News {
-      trigger,
-      due,
-      final_demurrage: sheet.demurrage(time),
-      despatch: sheet.despatch(time),
-    }
-  }
-
-  if due is not none {
-    return News { trigger, due, final_demurrage: sheet.terms.cap, accrued_at: due }
-  }
-
-  final = sheet.final_demurrage()
-  News { trigger, due, final_demurrage: final, accrued_at: sheet.time_owing(final) }
-}
-
-// Returns what an owner has heard, once they're told this news and the amounts so far.
-fn News.told(self, demurrage: Amount, despatch: Amount) -> Fired {
-  heard = Fired { trigger: @trigger, due: @due }
-  match @trigger {
-    :expiry => heard
-    :cap => Fired {
-      ..heard,
-      final_demurrage: if @due is none { @final_demurrage } else { none },
-      amount: demurrage,
-    }
-    :settlement => Fired { ..heard, amount: demurrage, despatch }
-  }
-}
 
 // Which of an alarm's functions is meant. Older snapshots don't say.
 pub type Send = action | correction | unknown
@@ -405,35 +328,7 @@ pub fn Alarms.status(self, name: Str) -> Status? {
   }
 
   alarm = try @alarms.get(name)
-  status_of(@fired.get(name), news(@sheet, alarm.trigger))
-}
-
-fn status_of(fired: read Fired?, latest: News) -> Status {
-  heard = fired else return :pending(latest.due)
-  if heard.due != latest.due { return :correction_queued }
-  if latest.trigger == :settlement {
-    time = latest.due else return :fired
-    is_right = heard.amount == latest.final_demurrage and heard.despatch == latest.despatch
-    return if is_right { :fired } else { :follow_up(time) }
-  }
-
-  final = latest.final_demurrage else return :fired
-  if heard.due is none and heard.final_demurrage != final { return :correction_queued }
-  given = heard.amount else return :fired
-
-  // A sheet with other terms can lower the cap without moving its time.
-  if given > final { return :correction_queued }
-  if given < final and latest.accrued_at is some(time) { :follow_up(time) } else { :fired }
-}
-
-// Returns when an alarm with this status next runs, which is `now` if that's overdue.
-fn Status.next_run(self, now: Moment) -> Moment? {
-  match self {
-    :pending(due) => due.map(time => max(time, now))
-    :follow_up(due) => max(due, now)
-    :correction_queued => now
-    :fired => none
-  }
+  news(@sheet, alarm.trigger).status(@fired.get(name))
 }
 
 // Returns when `fire_due` next has something to do, which is `now` if it's overdue or a correction
@@ -452,7 +347,7 @@ pub fn Alarms.next_due(self, now: Moment) -> Moment? {
   latest = Trigger.all.map(trigger => @awaited_news(trigger))
   @alarms
     .filter_map(
-      (name, alarm) => status_of(@fired.get(name), try latest[Int(alarm.trigger)]).next_run(now)
+      (name, alarm) => (try latest[Int(alarm.trigger)]).status(@fired.get(name)).next_run(now)
     )
     .min()
 }
@@ -677,7 +572,7 @@ fn Alarms.run_due<E>(edit self, now: Moment, prepare: fn(Alarms, Doubt, Fired) f
     }
 
     latest = @awaited_news(trigger) else continue
-    due = latest.due
+    due = latest.due()
     for name, alarm in @alarms {
       invariant if drawn_up is some(kept) { @sheet.is_statement(kept.value, now) }
       invariant identical(@doubts, old @doubts) and not (fire failed or correct failed)
@@ -698,9 +593,9 @@ fn Alarms.run_due<E>(edit self, now: Moment, prepare: fn(Alarms, Doubt, Fired) f
       }
 
       if alarm.trigger != trigger { continue }
-      prove (status_of(@fired.get(name), latest).next_run(now) == now)
+      prove (latest.status(@fired.get(name)).next_run(now) == now)
         == not @is_up_to_date(name, trigger, now)
-      if status_of(@fired.get(name), latest).next_run(now) != now { continue }
+      if latest.status(@fired.get(name)).next_run(now) != now { continue }
       statement = drawn_up else Frozen.of(@sheet.statement(now))
       drawn_up = statement
       (demurrage, despatch) = (statement.demurrage, statement.despatch)
@@ -787,21 +682,6 @@ spec fn Alarms.heard_by(self, name: Str, is_just_told: Bool, now: Moment) -> Fir
   @fired.get(name)
 }
 
-spec fn told_at(sheet: TimeSheet, trigger: Trigger, now: Moment) -> Fired {
-  due = sheet.due(trigger)
-  Fired {
-    trigger,
-    due,
-    final_demurrage: if trigger == :cap and due is none {
-      some(sheet.final_demurrage())
-    } else {
-      none
-    },
-    amount: if trigger != :expiry { some(sheet.demurrage(now)) } else { none },
-    despatch: if trigger == :settlement { some(sheet.despatch(now)) } else { none },
-  }
-}
-
 spec fn is_saved_as_told(doubt: Doubt, told: Fired) -> Bool {
   last store(snapshot, _) returned _
     and snapshot.unconfirmed == doubt.name
@@ -830,51 +710,10 @@ spec fn adds_only_what_failed(earlier: [Doubt], doubts: [Doubt]) -> Bool {
     })
 }
 
-// The time has moved since the owner heard it or, for the cap, the final demurrage has.
-spec fn Fired.is_stale(self, sheet: TimeSheet) -> Bool {
-  final = sheet.final_demurrage()
-  is_final_stale =
-    (@due is none and @final_demurrage != final) or (@amount is some(given) and given > final)
-  @due != sheet.due(@trigger) or (@trigger == :cap and is_final_stale)
-}
-
-// The owner of a cap action was last given less than the final demurrage, or a settlement's owner
-// was given something other than the amounts at completion.
-spec fn Fired.needs_follow_up(self, sheet: TimeSheet) -> Bool {
-  match @trigger {
-    :expiry => false
-    :cap => @amount is some(given) and given < sheet.final_demurrage()
-    :settlement => sheet.settlement_time() is some(time)
-      and (@amount != sheet.demurrage(time) or @despatch != sheet.despatch(time))
-  }
-}
-
-spec fn Fired.can_follow_up(self, sheet: TimeSheet, now: Moment) -> Bool {
-  if @trigger == :settlement { sheet.is_complete(now) } else { sheet.is_final(now) }
-}
-
-spec fn Fired.needs_correction(self, sheet: TimeSheet, now: Moment) -> Bool {
-  @is_stale(sheet) or (@needs_follow_up(sheet) and @can_follow_up(sheet, now))
-}
-
 // Either the alarm's owner has nothing more to hear yet, or it's pending and its time hasn't come.
 spec fn Alarms.is_up_to_date(self, name: Str, trigger: Trigger, now: Moment) -> Bool {
   match @fired.get(name) {
     some(heard) => not heard.needs_correction(@sheet, now)
     none => not @sheet.has_reached(trigger, now)
-  }
-}
-
-// An owner who has just been told has nothing more to hear yet.
-proof fn telling_is_enough(sheet: TimeSheet, trigger: Trigger, now: Moment) {
-  claim not told_at(sheet, trigger, now).needs_correction(sheet, now)
-}
-
-proof fn stops_at_completion(sheet: TimeSheet, now: Moment) {
-  claim if sheet.is_complete(now) {
-    sheet.settlement_time() is some(time)
-      and sheet.demurrage(time) == sheet.demurrage(now)
-      and sheet.despatch(time) == sheet.despatch(now)
-      and sheet.is_final(now)
   }
 }
