@@ -9,7 +9,7 @@ pub module
 
 must only panic explicitly
 
-part corrections
+part corrections, snapshot
 
 import error
 import json { Json }
@@ -77,22 +77,6 @@ pub data Given { at: Moment, demurrage: Money, despatch: Money }
 // One run of an action or a correction that may or may not have done its work, and won't be
 // repeated. Older snapshots don't say what it gave.
 pub data Doubt { name: Text, send: Send, given: Given? = none }
-
-// All that has to outlive the process. It has no actions, since those can't be saved.
-pub type Snapshot {
-  sheet: TimeSheet,
-  fired: Map<Text, Fired>,
-  removed: Set<Text> = Set(),
-  doubts: List<Doubt> = [],
-  // The alarm whose action or correction was about to run when this was saved, which of the two it
-  // was, and what it would give. If this snapshot is resumed, that joins the doubts.
-  pub readonly unconfirmed: Text? = none,
-  unconfirmed_send: Send = :unknown,
-  unconfirmed_given: Given? = none,
-}
-
-pub Snapshot is Json { is_saved = true }
-pub Snapshot is Equal
 
 // The alarms of one port call. It's unique because a copy would fire the same actions again.
 pub unique type Alarms {
@@ -214,17 +198,13 @@ pub fn Alarms.new(terms: Terms) -> Alarms {
 pub fn Alarms.resume(snapshot: Snapshot) -> Alarms {
   claim identical(result.sheet, snapshot.sheet) and identical(result.fired, snapshot.fired)
   claim identical(result.removed, snapshot.removed) and result.alarms.is_empty()
-  claim result.doubts == match snapshot.unconfirmed {
-    some(name) => snapshot.doubts
-      + [Doubt { name, send: snapshot.unconfirmed_send, given: snapshot.unconfirmed_given }]
+  claim result.doubts == match snapshot.unconfirmed_doubt() {
+    some(doubt) => snapshot.doubts + [doubt]
     none => snapshot.doubts
   }
 
   var doubts = snapshot.doubts
-  if snapshot.unconfirmed is some(name) {
-    doubts.push(Doubt { name, send: snapshot.unconfirmed_send, given: snapshot.unconfirmed_given })
-  }
-
+  if snapshot.unconfirmed_doubt() is some(doubt) { doubts.push(doubt) }
   Alarms { sheet: snapshot.sheet, fired: snapshot.fired, removed: snapshot.removed, doubts }
 }
 
@@ -437,14 +417,11 @@ pub fn Alarms.fire_due_saving<E>(edit self, now: Moment, save: fn(Snapshot) fail
 
   claim fails == (fire failed or correct failed or store failed or fail_if_canceled failed)
 
-  @run_due(now, (alarms, doubt, heard) => {
+  @run_due(now, (alarms, doubt, told) => {
     // A send that's saved and then can't begin takes a second save to put right.
     fail_if_canceled()
     var snapshot = alarms.snapshot()
-    snapshot.unconfirmed = doubt.name
-    snapshot.unconfirmed_send = doubt.send
-    snapshot.unconfirmed_given = doubt.given
-    snapshot.fired[doubt.name] = heard
+    snapshot.record_send(doubt, told)
     store(snapshot, save)
   }) catch Canceled(canceled) {
     // The last snapshot may record something that now won't run.
@@ -684,9 +661,7 @@ spec fn Alarms.heard_by(self, name: Str, is_just_told: Bool, now: Moment) -> Fir
 
 spec fn is_saved_as_told(doubt: Doubt, told: Fired) -> Bool {
   last store(snapshot, _) returned _
-    and snapshot.unconfirmed == doubt.name
-    and snapshot.unconfirmed_send == doubt.send
-    and snapshot.unconfirmed_given == doubt.given
+    and snapshot.unconfirmed_doubt() == doubt
     and snapshot.fired.get(doubt.name) == told
 }
 
