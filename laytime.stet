@@ -9,7 +9,7 @@ pub module
 
 must only panic explicitly
 
-part corrections, snapshot
+part corrections, firing, snapshot
 
 import error
 import json { Json }
@@ -135,10 +135,6 @@ pub unique type Alarms {
   claim every method except [acknowledge] {
     every doubt in old @doubts { @doubts.has(doubt) }
   }
-
-// The rules on `run_due` cover every action and correction.
-claim never uses fire except [Alarms.run_due]
-claim never uses correct except [Alarms.run_due]
 
 pub data NameTaken { name: Text }
 
@@ -434,261 +430,4 @@ pub fn Alarms.fire_due_saving<E>(edit self, now: Moment, save: fn(Snapshot) fail
 
 fn Alarms.snapshot(self) -> Snapshot {
   Snapshot { sheet: @sheet, fired: @fired, removed: @removed, doubts: @doubts }
-}
-
-// Before each send, `prepare` is shown the doubt that losing it would leave, and the entry that
-// will go into `fired`. It stops the run if it fails.
-fn Alarms.run_due<E>(edit self, now: Moment, prepare: fn(Alarms, Doubt, Fired) fails E | Canceled)
-    fails ActionFailed | Canceled | E {
-  // No action fires early or twice.
-  claim before fire(each, _, _) {
-    (old @alarms).get(each) is some(alarm) and (old @sheet).has_reached(alarm.trigger, now)
-  }
-
-  claim before fire(each, _, _) { not (old @fired).has(each) and fire(name: each) never called }
-
-  // Each is told its own name and trigger, and the times, the amounts and the statement by the
-  // sheet as it stands.
-  claim before fire(each, firing, _) {
-    (old @alarms).get(each) is some(alarm)
-      and (firing.name, firing.trigger, firing.now) == (each, alarm.trigger, now)
-      and firing.due == (old @sheet).due(alarm.trigger)
-      and firing.demurrage == (old @sheet).demurrage(now)
-      and firing.despatch == (old @sheet).despatch(now)
-      and (old @sheet).is_statement(firing.statement.value, now)
-  }
-
-  claim before correct(each, shift, _) {
-    (old @alarms).get(each) is some(alarm)
-      and (shift.name, shift.trigger, shift.now) == (each, alarm.trigger, now)
-      and shift.demurrage == (old @sheet).demurrage(now)
-      and shift.despatch == (old @sheet).despatch(now)
-      and (old @sheet).is_statement(shift.statement.value, now)
-  }
-
-  // An invoice that waits for the cap is for the cap exactly, and nobody is quoted more.
-  claim before fire(_, firing, _) {
-    cap = (old @sheet).terms.cap
-    0 <= firing.demurrage <= cap and (firing.trigger != :cap or firing.demurrage == cap)
-  }
-
-  claim before correct(_, shift, _) { 0 <= shift.demurrage <= (old @sheet).terms.cap }
-
-  // Only an action that had fired is corrected, and only if there's news for its owner or the rest
-  // of their bill has accrued.
-  claim before correct(each, shift, _) {
-    (old @fired).get(each) is some(heard)
-      and (old @alarms).get(each) is some(alarm)
-      and shift.was_due == heard.due
-      and heard.needs_correction(old @sheet, now)
-      and shift.due == (old @sheet).due(alarm.trigger)
-      and correct(name: each) never called
-  }
-
-  // A follow-up gives the final amounts, so it's never early, and never repeats what was given.
-  claim before correct(each, shift, _) {
-    if (old @fired).get(each) is some(heard) and not heard.is_stale(old @sheet) {
-      shift.was_due == shift.due
-        and shift.demurrage == (old @sheet).final_demurrage()
-        and match shift.trigger {
-          :expiry => false
-          :cap => heard.amount is some(given) and given < shift.demurrage
-          :settlement => (old @sheet).is_complete(now)
-            and (heard.amount != shift.demurrage or heard.despatch != shift.despatch)
-        }
-    }
-  }
-
-  // Once demurrage has stopped accruing, no invoice is left at any other amount.
-  claim if succeeds and @sheet.is_final(now) {
-    every name, alarm in @alarms {
-      if alarm.trigger == :cap and @fired.get(name) is some(heard) and heard.amount is some(given) {
-        given == @sheet.demurrage(now)
-      }
-    }
-  }
-
-  // Once the work is complete, every settlement has been sent, and none is left at other amounts.
-  claim if succeeds and @sheet.is_complete(now) {
-    every name, alarm in @alarms {
-      if alarm.trigger == :settlement {
-        @fired.get(name) is some(heard)
-          and heard.amount == @sheet.demurrage(now)
-          and heard.despatch == @sheet.despatch(now)
-      }
-    }
-  }
-
-  // What an owner last heard changes only when they're told, and nobody is skipped.
-  claim every each, heard in old @fired { @fired.get(each) == heard or correct(name: each) called }
-  claim if succeeds {
-    every name, alarm in @alarms { @is_up_to_date(name, alarm.trigger, now) }
-  }
-
-  claim adds_only_what_failed(old @doubts, @doubts)
-  claim (fails ActionFailed) == (fire failed or correct failed)
-  claim identical(@sheet, old @sheet) and identical(@alarms, old @alarms)
-
-  // Most calls have nothing to run, so the statement is only drawn up for the first that does.
-  var drawn_up: Frozen<Statement>? = none
-  for at, trigger in Trigger.all {
-    invariant if drawn_up is some(kept) { @sheet.is_statement(kept.value, now) }
-    invariant identical(@doubts, old @doubts) and not (fire failed or correct failed)
-    invariant every each: Text {
-      @fired.get(each) == (old self).heard_by(each, is_told(each), now)
-    }
-
-    invariant every name, alarm in @alarms {
-      if Int(alarm.trigger) < at { @is_up_to_date(name, alarm.trigger, now) }
-    }
-
-    invariant every name, alarm in @alarms {
-      if Int(alarm.trigger) >= at {
-        @fired.get(name) == (old @fired).get(name) and correct(name: name) never called
-      }
-    }
-
-    latest = @awaited_news(trigger) else continue
-    due = latest.due()
-    for name, alarm in @alarms {
-      invariant if drawn_up is some(kept) { @sheet.is_statement(kept.value, now) }
-      invariant identical(@doubts, old @doubts) and not (fire failed or correct failed)
-      invariant every each: Text {
-        @fired.get(each) == (old self).heard_by(each, is_told(each), now)
-      }
-
-      invariant every other, each in @alarms {
-        if Int(each.trigger) > at or (each.trigger == trigger and _rest.has(other)) {
-          @fired.get(other) == (old @fired).get(other) and correct(name: other) never called
-        }
-      }
-
-      invariant every other, each in @alarms {
-        if Int(each.trigger) < at or (each.trigger == trigger and not _rest.has(other)) {
-          @is_up_to_date(other, each.trigger, now)
-        }
-      }
-
-      if alarm.trigger != trigger { continue }
-      prove (latest.status(@fired.get(name)).next_run(now) == now)
-        == not @is_up_to_date(name, trigger, now)
-      if latest.status(@fired.get(name)).next_run(now) != now { continue }
-      statement = drawn_up else Frozen.of(@sheet.statement(now))
-      drawn_up = statement
-      (demurrage, despatch) = (statement.demurrage, statement.despatch)
-      told = latest.told(demurrage, despatch)
-      prove told == told_at(@sheet, trigger, now)
-      proof telling_is_enough(@sheet, trigger, now)
-      given = Given { at: now, demurrage, despatch }
-      if @fired.get(name) is some(heard) {
-        was_due = heard.due
-        doubt = Doubt { name, send: :correction, given }
-        prepare(self, doubt, told)
-        fail_if_canceled()
-        @fired[name] = told
-        shift = Shift { name, trigger, was_due, due, now, demurrage, despatch, statement }
-        correct(name, shift, alarm.correction) catch failure {
-          @doubts.push(doubt)
-          fail failure
-        }
-      } else if due is some(time) {
-        doubt = Doubt { name, send: :action, given }
-        prepare(self, doubt, told)
-        fail_if_canceled()
-        @fired[name] = told
-        firing = Firing { name, trigger, due: time, now, demurrage, despatch, statement }
-        fire(name, firing, alarm.action) catch failure {
-          @doubts.push(doubt)
-          fail failure
-        }
-      }
-    }
-  }
-
-  prove every _, alarm in @alarms { Int(alarm.trigger) < Trigger.all.size }
-  prove every name, alarm in @alarms { @is_up_to_date(name, alarm.trigger, now) }
-  proof stops_at_completion(@sheet, now)
-}
-
-// A signal only becomes a cancel while this task waits. That takes two turns of the other tasks, or
-// three in a `race`, and one more for each task that passes it on.
-const turns_for_a_cancel = 8
-
-// A canceled task can't send anything, so an action that began in one would be used up for nothing.
-// `tasks.yield_now` won't do here, as most calls of it give no other task a turn. A claim can't
-// name the calls of `tasks.is_canceled`, so when this fails is only tested.
-fn fail_if_canceled() {
-  for _ in 0..turns_for_a_cancel {
-    if not tasks.is_canceled() { _ = tasks.sleep(0s) }
-  }
-
-  if tasks.is_canceled() { fail Canceled {} }
-}
-
-// A proof can't count the calls of a later function, but it can count a closure's. So this and
-// `correct` take the alarm's function as a closure, and proved.stet shows that they call it once.
-internal fn fire(name: Str, firing: Firing, action: fn(Firing) fails error.Error) {
-  action(firing) catch cause { fail ActionFailed { name, is_correction: false, cause } }
-}
-
-internal fn correct(name: Str, shift: Shift, correction: fn(Shift) fails error.Error) {
-  correction(shift) catch cause { fail ActionFailed { name, is_correction: true, cause } }
-}
-
-// A claim can't name a parameter's calls, so every save goes through this. It's a cleanup because
-// a save that a cancel cut short might still land, and record an action that never began.
-internal fn store<E>(snapshot: Snapshot, save: fn(Snapshot) fails E) fails E {
-  as_cleanup(() => save(snapshot))
-}
-
-// The rest is only for proofs.
-
-// `run_due` hasn't been called yet, and the alarms are still as the caller gave them.
-spec fn is_first_run(alarms: Alarms, given: Alarms) -> Bool {
-  Alarms.run_due never called and identical(alarms, given)
-}
-
-spec fn is_told(owner: Str) -> Bool { fire(name: owner) called or correct(name: owner) called }
-
-// What an alarm's owner has last heard: the latest news, if they've just been told it.
-spec fn Alarms.heard_by(self, name: Str, is_just_told: Bool, now: Moment) -> Fired? {
-  if is_just_told and @alarms.get(name) is some(alarm) {
-    return told_at(@sheet, alarm.trigger, now)
-  }
-
-  @fired.get(name)
-}
-
-spec fn is_saved_as_told(doubt: Doubt, told: Fired) -> Bool {
-  last store(snapshot, _) returned _
-    and snapshot.unconfirmed_doubt() == doubt
-    and snapshot.fired.get(doubt.name) == told
-}
-
-spec fn doubt_of_action(name: Str, firing: Firing) -> Doubt {
-  given = Given { at: firing.now, demurrage: firing.demurrage, despatch: firing.despatch }
-  Doubt { name, send: :action, given }
-}
-
-spec fn doubt_of_correction(name: Str, shift: Shift) -> Doubt {
-  given = Given { at: shift.now, demurrage: shift.demurrage, despatch: shift.despatch }
-  Doubt { name, send: :correction, given }
-}
-
-spec fn adds_only_what_failed(earlier: [Doubt], doubts: [Doubt]) -> Bool {
-  (fire failed or correct failed or doubts == earlier)
-    and (every fire(name, firing, _) failed _ {
-      doubts == earlier + [doubt_of_action(name, firing)]
-    })
-    and (every correct(name, shift, _) failed _ {
-      doubts == earlier + [doubt_of_correction(name, shift)]
-    })
-}
-
-// Either the alarm's owner has nothing more to hear yet, or it's pending and its time hasn't come.
-spec fn Alarms.is_up_to_date(self, name: Str, trigger: Trigger, now: Moment) -> Bool {
-  match @fired.get(name) {
-    some(heard) => not heard.needs_correction(@sheet, now)
-    none => not @sheet.has_reached(trigger, now)
-  }
 }

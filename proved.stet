@@ -1,4 +1,4 @@
-// The claims in laytime.stet are about the calls of `fire`, `correct` and `store`. These laws carry
+// The claims on firing are about the calls of `fire`, `correct` and `store`. These laws carry
 // them on to the function that each is given: it's called once, with what was meant for it, and its
 // failure is passed on. `outcome` stands for however that call ends.
 
