@@ -103,6 +103,18 @@ fn Status.next_run(self, now: Moment) -> Moment? {
   }
 }
 
+// A send whose time has come. A follow-up is sent as a correction.
+type Owed = action(due: Moment) | correction(was_due: Moment?)
+
+// Returns the send that an alarm is owed by `now`, if any.
+fn News.owed(self, fired: read Fired?, now: Moment) -> Owed? {
+  if fired is some(heard) {
+    if @status(heard).next_run(now) == now { :correction(heard.due) } else { none }
+  } else {
+    if @due() is some(due) and due <= now { :action(due) } else { none }
+  }
+}
+
 // Returns what an owner has heard, once they're told this news and the amounts so far.
 fn News.told(self, demurrage: Amount, despatch: Amount) -> Fired {
   match self {

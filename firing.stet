@@ -6,8 +6,11 @@ part of laytime
 claim never uses fire except [Alarms.run_due]
 claim never uses correct except [Alarms.run_due]
 
-// Before each send, `prepare` is shown the doubt that losing it would leave, and the entry that
-// will go into `fired`. It stops the run if it fails.
+// What each send for one trigger is made from.
+data Bulletin { latest: News, now: Moment, statement: Frozen<Statement> }
+
+// Makes each send that's owed, by trigger and then in the order of registration. See `send` for
+// `prepare`.
 fn Alarms.run_due<E>(edit self, now: Moment, prepare: fn(Alarms, Doubt, Fired) fails E | Canceled)
     fails ActionFailed | Canceled | E {
   // No action fires early or twice.
@@ -101,83 +104,72 @@ fn Alarms.run_due<E>(edit self, now: Moment, prepare: fn(Alarms, Doubt, Fired) f
 
   // Most calls have nothing to run, so the statement is only drawn up for the first that does.
   var drawn_up: Frozen<Statement>? = none
-  for at, trigger in Trigger.all {
-    invariant if drawn_up is some(kept) { @sheet.is_statement(kept.value, now) }
-    invariant identical(@doubts, old @doubts) and not (fire failed or correct failed)
-    invariant every each: Text {
-      @fired.get(each) == (old self).heard_by(each, is_told(each), now)
-    }
-
-    invariant every name, alarm in @alarms {
-      if Int(alarm.trigger) < at { @is_up_to_date(name, alarm.trigger, now) }
-    }
-
-    invariant every name, alarm in @alarms {
-      if Int(alarm.trigger) >= at {
-        @fired.get(name) == (old @fired).get(name) and correct(name: name) never called
-      }
-    }
+  for round, trigger in Trigger.all {
+    invariant @has_run_up_to(round, 0, old self, now, drawn_up)
 
     latest = @awaited_news(trigger) else continue
-    due = latest.due()
-    for name, alarm in @alarms {
-      invariant if drawn_up is some(kept) { @sheet.is_statement(kept.value, now) }
-      invariant identical(@doubts, old @doubts) and not (fire failed or correct failed)
-      invariant every each: Text {
-        @fired.get(each) == (old self).heard_by(each, is_told(each), now)
-      }
+    for place in 0..@alarms.size {
+      invariant @has_run_up_to(round, place, old self, now, drawn_up)
 
-      invariant every other, each in @alarms {
-        if Int(each.trigger) > at or (each.trigger == trigger and _rest.has(other)) {
-          @fired.get(other) == (old @fired).get(other) and correct(name: other) never called
-        }
-      }
-
-      invariant every other, each in @alarms {
-        if Int(each.trigger) < at or (each.trigger == trigger and not _rest.has(other)) {
-          @is_up_to_date(other, each.trigger, now)
-        }
-      }
-
-      if alarm.trigger != trigger { continue }
-      prove (latest.status(@fired.get(name)).next_run(now) == now)
-        == not @is_up_to_date(name, trigger, now)
-      if latest.status(@fired.get(name)).next_run(now) != now { continue }
+      if @alarms.value_at(place).trigger != trigger { continue }
+      owed = latest.owed(@fired.get(@alarms.key_at(place)), now) else continue
       statement = drawn_up else Frozen.of(@sheet.statement(now))
       drawn_up = statement
-      (demurrage, despatch) = (statement.demurrage, statement.despatch)
-      told = latest.told(demurrage, despatch)
-      prove told == told_at(@sheet, trigger, now)
-      proof telling_is_enough(@sheet, trigger, now)
-      given = Given { at: now, demurrage, despatch }
-      if @fired.get(name) is some(heard) {
-        was_due = heard.due
-        doubt = Doubt { name, send: :correction, given }
-        prepare(self, doubt, told)
-        fail_if_canceled()
-        @fired[name] = told
-        shift = Shift { name, trigger, was_due, due, now, demurrage, despatch, statement }
-        correct(name, shift, alarm.correction) catch failure {
-          @doubts.push(doubt)
-          fail failure
-        }
-      } else if due is some(time) {
-        doubt = Doubt { name, send: :action, given }
-        prepare(self, doubt, told)
-        fail_if_canceled()
-        @fired[name] = told
-        firing = Firing { name, trigger, due: time, now, demurrage, despatch, statement }
-        fire(name, firing, alarm.action) catch failure {
-          @doubts.push(doubt)
-          fail failure
-        }
-      }
+      @send(place, owed, Bulletin { latest, now, statement }, prepare)
     }
   }
 
   prove every _, alarm in @alarms { Int(alarm.trigger) < Trigger.all.size }
   prove every name, alarm in @alarms { @is_up_to_date(name, alarm.trigger, now) }
   proof stops_at_completion(@sheet, now)
+}
+
+// Makes one send, for the alarm at a place in the order of registration. `prepare` may save it.
+// It's shown the doubt that losing the send would leave, and what its owner will have heard.
+fn Alarms.send<E>(
+  edit self,
+  place: Size,
+  owed: Owed,
+  bulletin: Bulletin,
+  prepare: fn(Alarms, Doubt, Fired) fails E | Canceled,
+) fails ActionFailed | Canceled | E {
+  require place < @alarms.size
+
+  name = @alarms.key_at(place)
+  doubt = bulletin.doubt(name, owed)
+  told = bulletin.latest.told(bulletin.statement.demurrage, bulletin.statement.despatch)
+
+  // The order is what keeps a send safe. It's saved first, so that a crash can't repeat it. A
+  // cancel may have come during the save, and then it has to stay due. Otherwise it's recorded
+  // before it runs, so that a failure can't repeat it either.
+  prepare(self, doubt, told)
+  fail_if_canceled()
+  @fired[name] = told
+  @alarms.value_at(place).run(name, owed, bulletin) catch failure {
+    @doubts.push(doubt)
+    fail failure
+  }
+}
+
+fn Bulletin.doubt(self, name: Str, owed: Owed) -> Doubt {
+  given = Given { at: @now, demurrage: @statement.demurrage, despatch: @statement.despatch }
+  Doubt { name, send: if owed is :action(_) { :action } else { :correction }, given }
+}
+
+fn Alarm.run(self, name: Str, owed: Owed, bulletin: Bulletin) fails ActionFailed {
+  (trigger, now, statement) = (@trigger, bulletin.now, bulletin.statement)
+  (demurrage, despatch) = (statement.demurrage, statement.despatch)
+  match owed {
+    :action(due) => {
+      firing = Firing { name, trigger, due, now, demurrage, despatch, statement }
+      fire(name, firing, @action)
+    }
+    :correction(was_due) => {
+      due = bulletin.latest.due()
+      shift = Shift { name, trigger, was_due, due, now, demurrage, despatch, statement }
+      correct(name, shift, @correction)
+    }
+  }
 }
 
 // A signal only becomes a cancel while this task waits. That takes two turns of the other tasks, or
@@ -219,6 +211,27 @@ spec fn is_first_run(alarms: Alarms, given: Alarms) -> Bool {
 }
 
 spec fn is_told(owner: Str) -> Bool { fire(name: owner) called or correct(name: owner) called }
+
+// The state of a run that began at `start`, and has come to a place in the round for one trigger.
+// The alarms that it has passed are up to date, and the rest haven't been told anything.
+spec fn Alarms.has_run_up_to(
+  self,
+  round: Int,
+  place: Int,
+  start: Alarms,
+  now: Moment,
+  drawn_up: Frozen<Statement>?,
+) -> Bool {
+  identical(self, Alarms { ..start, fired: @fired })
+    and not (fire failed or correct failed)
+    and (if drawn_up is some(kept) { @sheet.is_statement(kept.value, now) })
+    and (every name: Text { @fired.get(name) == start.heard_by(name, is_told(name), now) })
+    and every name, alarm in @alarms {
+      is_passed = Int(alarm.trigger) < round
+        or (Int(alarm.trigger) == round and @alarms.position(name) is some(at) and at < place)
+      if is_passed { @is_up_to_date(name, alarm.trigger, now) } else { not is_told(name) }
+    }
+}
 
 // What an alarm's owner has last heard: the latest news, if they've just been told it.
 spec fn Alarms.heard_by(self, name: Str, is_just_told: Bool, now: Moment) -> Fired? {
