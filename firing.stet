@@ -20,24 +20,9 @@ fn Alarms.run_due<E>(edit self, now: Moment, prepare: fn(Alarms, Doubt, Fired) f
 
   claim before fire(each, _, _) { not (old @fired).has(each) and fire(name: each) never called }
 
-  // Each is told its own name and trigger, and the times, the amounts and the statement by the
-  // sheet as it stands.
-  claim before fire(each, firing, _) {
-    (old @alarms).get(each) is some(alarm)
-      and (firing.name, firing.trigger, firing.now) == (each, alarm.trigger, now)
-      and firing.due == (old @sheet).due(alarm.trigger)
-      and firing.demurrage == (old @sheet).demurrage(now)
-      and firing.despatch == (old @sheet).despatch(now)
-      and (old @sheet).is_statement(firing.statement.value, now)
-  }
-
-  claim before correct(each, shift, _) {
-    (old @alarms).get(each) is some(alarm)
-      and (shift.name, shift.trigger, shift.now) == (each, alarm.trigger, now)
-      and shift.demurrage == (old @sheet).demurrage(now)
-      and shift.despatch == (old @sheet).despatch(now)
-      and (old @sheet).is_statement(shift.statement.value, now)
-  }
+  // Each send is told the truth.
+  claim before fire(each, firing, _) { (old self).is_right_firing(each, firing, now) }
+  claim before correct(each, shift, _) { (old self).is_right_shift(each, shift, now) }
 
   // An invoice that waits for the cap is for the cap exactly, and nobody is quoted more.
   claim before fire(_, firing, _) {
@@ -47,50 +32,20 @@ fn Alarms.run_due<E>(edit self, now: Moment, prepare: fn(Alarms, Doubt, Fired) f
 
   claim before correct(_, shift, _) { 0 <= shift.demurrage <= (old @sheet).terms.cap }
 
-  // Only an action that had fired is corrected, and only if there's news for its owner or the rest
-  // of their bill has accrued.
+  // No correction is sent without a reason, or twice.
   claim before correct(each, shift, _) {
-    (old @fired).get(each) is some(heard)
-      and (old @alarms).get(each) is some(alarm)
-      and shift.was_due == heard.due
-      and heard.needs_correction(old @sheet, now)
-      and shift.due == (old @sheet).due(alarm.trigger)
-      and correct(name: each) never called
+    (old self).has_reason_for(each, shift, now) and correct(name: each) never called
   }
 
-  // A follow-up gives the final amounts, so it's never early, and never repeats what was given.
   claim before correct(each, shift, _) {
     if (old @fired).get(each) is some(heard) and not heard.is_stale(old @sheet) {
-      shift.was_due == shift.due
-        and shift.demurrage == (old @sheet).final_demurrage()
-        and match shift.trigger {
-          :expiry => false
-          :cap => heard.amount is some(given) and given < shift.demurrage
-          :settlement => (old @sheet).is_complete(now)
-            and (heard.amount != shift.demurrage or heard.despatch != shift.despatch)
-        }
+      heard.is_followed_up_by(shift, old @sheet, now)
     }
   }
 
-  // Once demurrage has stopped accruing, no invoice is left at any other amount.
-  claim if succeeds and @sheet.is_final(now) {
-    every name, alarm in @alarms {
-      if alarm.trigger == :cap and @fired.get(name) is some(heard) and heard.amount is some(given) {
-        given == @sheet.demurrage(now)
-      }
-    }
-  }
-
-  // Once the work is complete, every settlement has been sent, and none is left at other amounts.
-  claim if succeeds and @sheet.is_complete(now) {
-    every name, alarm in @alarms {
-      if alarm.trigger == :settlement {
-        @fired.get(name) is some(heard)
-          and heard.amount == @sheet.demurrage(now)
-          and heard.despatch == @sheet.despatch(now)
-      }
-    }
-  }
+  // Once the amounts have stopped changing, nobody is left with any others.
+  claim if succeeds and @sheet.is_final(now) { @are_invoices_right(now) }
+  claim if succeeds and @sheet.is_complete(now) { @are_settlements_right(now) }
 
   // What an owner last heard changes only when they're told, and nobody is skipped.
   claim every each, heard in old @fired { @fired.get(each) == heard or correct(name: each) called }
@@ -204,6 +159,68 @@ internal fn store<E>(snapshot: Snapshot, save: fn(Snapshot) fails E) fails E {
 }
 
 // The rest is only for proofs.
+
+// An action is told its own name and trigger, and the time, the amounts and the statement by the
+// sheet as it stands.
+spec fn Alarms.is_right_firing(self, name: Str, firing: Firing, now: Moment) -> Bool {
+  @alarms.get(name) is some(alarm)
+    and (firing.name, firing.trigger, firing.now) == (name, alarm.trigger, now)
+    and firing.due == @sheet.due(alarm.trigger)
+    and firing.demurrage == @sheet.demurrage(now)
+    and firing.despatch == @sheet.despatch(now)
+    and @sheet.is_statement(firing.statement.value, now)
+}
+
+// The same goes for a correction.
+spec fn Alarms.is_right_shift(self, name: Str, shift: Shift, now: Moment) -> Bool {
+  @alarms.get(name) is some(alarm)
+    and (shift.name, shift.trigger, shift.now) == (name, alarm.trigger, now)
+    and shift.due == @sheet.due(alarm.trigger)
+    and shift.demurrage == @sheet.demurrage(now)
+    and shift.despatch == @sheet.despatch(now)
+    and @sheet.is_statement(shift.statement.value, now)
+}
+
+// The action has fired, the correction starts from the time that its owner last heard, and there's
+// news for them or the rest of their bill has accrued.
+spec fn Alarms.has_reason_for(self, name: Str, shift: Shift, now: Moment) -> Bool {
+  @fired.get(name) is some(heard)
+    and shift.was_due == heard.due
+    and heard.needs_correction(@sheet, now)
+}
+
+// A follow-up gives the final amounts, so it's never early, and never repeats what was given.
+spec fn Fired.is_followed_up_by(self, shift: Shift, sheet: TimeSheet, now: Moment) -> Bool {
+  shift.was_due == shift.due
+    and shift.demurrage == sheet.final_demurrage()
+    and match shift.trigger {
+      :expiry => false
+      :cap => @amount is some(given) and given < shift.demurrage
+      :settlement =>
+        sheet.is_complete(now) and (@amount != shift.demurrage or @despatch != shift.despatch)
+    }
+}
+
+// Each cap action that has fired was last given the demurrage as of `now`, if it's known what it
+// was given.
+spec fn Alarms.are_invoices_right(self, now: Moment) -> Bool {
+  every name, alarm in @alarms {
+    if alarm.trigger == :cap and @fired.get(name) is some(heard) and heard.amount is some(given) {
+      given == @sheet.demurrage(now)
+    }
+  }
+}
+
+// Every settlement has been sent, and was last given both amounts as of `now`.
+spec fn Alarms.are_settlements_right(self, now: Moment) -> Bool {
+  every name, alarm in @alarms {
+    if alarm.trigger == :settlement {
+      @fired.get(name) is some(heard)
+        and heard.amount == @sheet.demurrage(now)
+        and heard.despatch == @sheet.despatch(now)
+    }
+  }
+}
 
 // `run_due` hasn't been called yet, and the alarms are still as the caller gave them.
 spec fn is_first_run(alarms: Alarms, given: Alarms) -> Bool {
