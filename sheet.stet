@@ -38,7 +38,12 @@ LogError is Shown {
   }
 }
 
-const end_of_time = Moment.epoch() + (1 << 59) * 1us
+// A Moment is at most this far from 1970, which is about 18,000 years. `forever` is far shorter.
+const range_of_moments = (1 << 59) * 1us
+
+// The last Moment that there is. It stands for the completion while there's none, so that the clock
+// runs on to any time that a caller can ask about.
+const end_of_time = Moment.epoch() + range_of_moments
 
 pub fn TimeSheet.new(terms: Terms) -> TimeSheet { TimeSheet { terms } }
 
@@ -177,26 +182,24 @@ fn TimeSheet.lines(self, at: Moment) -> List<Line> {
   end = min(at, @end())
   if end <= notice { return [] }
 
-  // Laytime runs out while the clock is running, so no stopped line is cut in two here.
+  // The turn is where laytime gives way to demurrage. Laytime runs out while the clock is running,
+  // so no stopped line is cut in two there.
   turn = min(@expiry() else end, end)
   proof turns_at(self, notice, turn, end)
   proof clock.adds_up(notice, turn, end, @stoppages.values())
-  proof clock.runs_through(turn, turn, end, [])
+
+  // Under "once on demurrage, always on demurrage", no stoppage holds the clock after the turn.
+  no_stoppages = Map<Text, Stoppage>()
+  after_turn = if @terms.is_always_on_demurrage { no_stoppages } else { @stoppages }
+
+  // With no stoppages, the demurrage lines add up to all the time from the turn to the end, which
+  // is the overrun under that clause.
+  proof clock.runs_through(turn, turn, end, no_stoppages.values())
   laytime = lines_between(notice, turn, :laytime, @stoppages)
-  demurrage = if @terms.is_always_on_demurrage {
-    lines_between(turn, end, :demurrage, Map())
-  } else {
-    lines_between(turn, end, :demurrage, @stoppages)
-  }
+  demurrage = lines_between(turn, end, :demurrage, after_turn)
 
   proof has_none_of(laytime, :laytime, :demurrage, @stoppages.values())
-  proof has_none_of(
-    demurrage,
-    :demurrage,
-    :laytime,
-    if @terms.is_always_on_demurrage { [] } else { @stoppages.values() },
-  )
-
+  proof has_none_of(demurrage, :demurrage, :laytime, after_turn.values())
   proof joins(laytime, demurrage, notice, turn, end)
   prove every line in demurrage { @is_right(line) }
   laytime + demurrage

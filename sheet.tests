@@ -49,6 +49,10 @@ test "laytime that outlasts the calendar never runs out" {
   expect sheet.expiry() is none
 }
 
+test "no time is later than the end of time" (time: Moment) {
+  expect time <= end_of_time and end_of_time + 1us == end_of_time
+}
+
 test "demurrage accrues from expiry to the cap" {
   sheet = sheet_with_notice(hour(10))
   expect sheet.demurrage(hour(82)) == 0 and sheet.demurrage(hour(106)) == 24_000
