@@ -132,15 +132,21 @@ fn News.told(self, demurrage: Amount, despatch: Amount) -> Fired {
 // The rest is only for proofs. It states the same rules from the sheet alone, so that the code
 // above is checked against something other than itself.
 
-spec fn News.is_true_of(self, sheet: TimeSheet, trigger: Trigger) -> Bool {
-  @due() == sheet.due(trigger) and match self {
-    :expiry(_) => trigger == :expiry
-    :cap(cap) => trigger == :cap and cap.is_true_of(sheet)
-    :settlement(account) => trigger == :settlement
-      and if account is some(owed) {
-        owed.demurrage == sheet.demurrage(owed.due) and owed.despatch == sheet.despatch(owed.due)
-      }
+spec fn News.trigger(self) -> Trigger {
+  match self {
+    :expiry(_) => :expiry
+    :cap(_) => :cap
+    :settlement(_) => :settlement
   }
+}
+
+spec fn News.is_true_of(self, sheet: TimeSheet, trigger: Trigger) -> Bool {
+  @trigger() == trigger
+    and @due() == sheet.due(trigger)
+    and (if self is :cap(cap) { cap.is_true_of(sheet) })
+    and if self is :settlement(some(owed)) {
+      owed.demurrage == sheet.demurrage(owed.due) and owed.despatch == sheet.despatch(owed.due)
+    }
 }
 
 spec fn CapNews.is_true_of(self, sheet: TimeSheet) -> Bool {
@@ -192,6 +198,7 @@ spec fn Fired.can_follow_up(self, sheet: TimeSheet, now: Moment) -> Bool {
 }
 
 spec fn Fired.needs_correction(self, sheet: TimeSheet, now: Moment) -> Bool {
+  opaque
   @is_stale(sheet) or (@needs_follow_up(sheet) and @can_follow_up(sheet, now))
 }
 

@@ -49,10 +49,7 @@ fn Alarms.run_due<E>(edit self, now: Moment, prepare: fn(Alarms, Doubt, Fired) f
 
   // What an owner last heard changes only when they're told, and nobody is skipped.
   claim every each, heard in old @fired { @fired.get(each) == heard or correct(name: each) called }
-  claim if succeeds {
-    every name, alarm in @alarms { @is_up_to_date(name, alarm.trigger, now) }
-  }
-
+  claim if succeeds { @are_all_up_to_date(now) }
   claim adds_only_what_failed(old @doubts, @doubts)
   claim (fails ActionFailed) == (fire failed or correct failed)
   claim identical(@sheet, old @sheet) and identical(@alarms, old @alarms)
@@ -61,21 +58,27 @@ fn Alarms.run_due<E>(edit self, now: Moment, prepare: fn(Alarms, Doubt, Fired) f
   var drawn_up: Frozen<Statement>? = none
   for round, trigger in Trigger.all {
     invariant @has_run_up_to(round, 0, old self, now, drawn_up)
+    invariant @has_sent_up_to(round, 0, old self, now)
 
     latest = @awaited_news(trigger) else continue
     for place in 0..@alarms.size {
       invariant @has_run_up_to(round, place, old self, now, drawn_up)
+      invariant @has_sent_up_to(round, place, old self, now)
 
       if @alarms.value_at(place).trigger != trigger { continue }
-      owed = latest.owed(@fired.get(@alarms.key_at(place)), now) else continue
+      name = @alarms.key_at(place)
+      prove (latest.owed(@fired.get(name), now) is none) == @is_up_to_date(name, trigger, now)
+      owed = latest.owed(@fired.get(name), now) else continue
       statement = drawn_up else Frozen.of(@sheet.statement(now))
       drawn_up = statement
+      prove latest.told(statement.demurrage, statement.despatch) == told_at(@sheet, trigger, now)
+      proof telling_is_enough(@sheet, trigger, now)
       @send(place, owed, Bulletin { latest, now, statement }, prepare)
     }
   }
 
   prove every _, alarm in @alarms { Int(alarm.trigger) < Trigger.all.size }
-  prove every name, alarm in @alarms { @is_up_to_date(name, alarm.trigger, now) }
+  prove @are_all_up_to_date(now)
   proof stops_at_completion(@sheet, now)
 }
 
@@ -89,6 +92,8 @@ fn Alarms.send<E>(
   prepare: fn(Alarms, Doubt, Fired) fails E | Canceled,
 ) fails ActionFailed | Canceled | E {
   require place < @alarms.size
+  proved require bulletin.latest.trigger() == @alarms.value_at(place).trigger
+  proved require (owed is :correction(_)) == @fired.has(@alarms.key_at(place))
 
   name = @alarms.key_at(place)
   doubt = bulletin.doubt(name, owed)
@@ -229,8 +234,8 @@ spec fn is_first_run(alarms: Alarms, given: Alarms) -> Bool {
 
 spec fn is_told(owner: Str) -> Bool { fire(name: owner) called or correct(name: owner) called }
 
-// The state of a run that began at `start`, and has come to a place in the round for one trigger.
-// The alarms that it has passed are up to date, and the rest haven't been told anything.
+// A run that began at `start` has come to a place in the round for one trigger. It has changed
+// nothing but `fired`, and the alarms that it has passed are up to date.
 spec fn Alarms.has_run_up_to(
   self,
   round: Int,
@@ -240,14 +245,31 @@ spec fn Alarms.has_run_up_to(
   drawn_up: Frozen<Statement>?,
 ) -> Bool {
   identical(self, Alarms { ..start, fired: @fired })
-    and not (fire failed or correct failed)
     and (if drawn_up is some(kept) { @sheet.is_statement(kept.value, now) })
-    and (every name: Text { @fired.get(name) == start.heard_by(name, is_told(name), now) })
-    and every name, alarm in @alarms {
-      is_passed = Int(alarm.trigger) < round
-        or (Int(alarm.trigger) == round and @alarms.position(name) is some(at) and at < place)
-      if is_passed { @is_up_to_date(name, alarm.trigger, now) } else { not is_told(name) }
+    and every at in 0..@alarms.size {
+      (name, trigger) = (@alarms.key_at(at), @alarms.value_at(at).trigger)
+      if is_passed(trigger, at, round, place) {
+        @is_up_to_date(name, trigger, now)
+      } else {
+        @fired.get(name) == start.fired.get(name)
+      }
     }
+}
+
+// Nothing in that run has failed, and its sends were recorded, and went to alarms that it has
+// passed.
+// Keep this apart from `has_run_up_to`: the claims that aren't about calls can't be proved from an
+// invariant that is.
+spec fn Alarms.has_sent_up_to(self, round: Int, place: Int, start: Alarms, now: Moment) -> Bool {
+  not (fire failed or correct failed or store failed or fail_if_canceled failed)
+    and (every name: Text { @fired.get(name) == start.heard_by(name, is_told(name), now) })
+    and every at in 0..@alarms.size {
+      is_passed(@alarms.value_at(at).trigger, at, round, place) or not is_told(@alarms.key_at(at))
+    }
+}
+
+spec fn is_passed(trigger: Trigger, at: Int, round: Int, place: Int) -> Bool {
+  Int(trigger) < round or (Int(trigger) == round and at < place)
 }
 
 // What an alarm's owner has last heard: the latest news, if they've just been told it.
@@ -291,4 +313,8 @@ spec fn Alarms.is_up_to_date(self, name: Str, trigger: Trigger, now: Moment) -> 
     some(heard) => not heard.needs_correction(@sheet, now)
     none => not @sheet.has_reached(trigger, now)
   }
+}
+
+spec fn Alarms.are_all_up_to_date(self, now: Moment) -> Bool {
+  every name, alarm in @alarms { @is_up_to_date(name, alarm.trigger, now) }
 }

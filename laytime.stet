@@ -345,9 +345,7 @@ pub fn Alarms.fire_due(edit self, now: Moment) fails ActionFailed | Canceled use
   }
 
   claim identical(@sheet, old @sheet) and identical(@alarms, old @alarms)
-  claim if succeeds {
-    every name, alarm in @alarms { @is_up_to_date(name, alarm.trigger, now) }
-  }
+  claim if succeeds { @are_all_up_to_date(now) }
 
   claim adds_only_what_failed(old @doubts, @doubts)
   claim fails == (fire failed or correct failed or fail_if_canceled failed)
@@ -367,9 +365,7 @@ pub fn Alarms.fire_due_saving<E>(edit self, now: Moment, save: fn(Snapshot) fail
   }
 
   claim identical(@sheet, old @sheet) and identical(@alarms, old @alarms)
-  claim if succeeds {
-    every name, alarm in @alarms { @is_up_to_date(name, alarm.trigger, now) }
-  }
+  claim if succeeds { @are_all_up_to_date(now) }
 
   // Nothing is sent until the latest snapshot says that it has been.
   claim before fire(name, firing, _) {
