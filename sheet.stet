@@ -200,6 +200,8 @@ fn TimeSheet.lines(self, at: Moment) -> List<Line> {
 
   proof has_none_of(laytime, :laytime, :demurrage, @stoppages.values())
   proof has_none_of(demurrage, :demurrage, :laytime, after_turn.values())
+
+  // The two stretches meet at the turn with lines of different kinds, so together they're unbroken.
   proof joins(laytime, demurrage, notice, turn, end)
   prove every line in demurrage { @is_right(line) }
   laytime + demurrage
