@@ -132,21 +132,15 @@ fn News.told(self, demurrage: Amount, despatch: Amount) -> Fired {
 // The rest is only for proofs. It states the same rules from the sheet alone, so that the code
 // above is checked against something other than itself.
 
-spec fn News.trigger(self) -> Trigger {
-  match self {
-    :expiry(_) => :expiry
-    :cap(_) => :cap
-    :settlement(_) => :settlement
-  }
-}
-
 spec fn News.is_true_of(self, sheet: TimeSheet, trigger: Trigger) -> Bool {
-  @trigger() == trigger
-    and @due() == sheet.due(trigger)
-    and (if self is :cap(cap) { cap.is_true_of(sheet) })
-    and if self is :settlement(some(owed)) {
-      owed.demurrage == sheet.demurrage(owed.due) and owed.despatch == sheet.despatch(owed.due)
-    }
+  @due() == sheet.due(trigger) and match self {
+    :expiry(_) => trigger == :expiry
+    :cap(cap) => trigger == :cap and cap.is_true_of(sheet)
+    :settlement(none) => trigger == :settlement
+    :settlement(some(owed)) => trigger == :settlement
+      and owed.demurrage == sheet.demurrage(owed.due)
+      and owed.despatch == sheet.despatch(owed.due)
+  }
 }
 
 spec fn CapNews.is_true_of(self, sheet: TimeSheet) -> Bool {

@@ -6,12 +6,12 @@ part of laytime
 claim never uses fire except [Alarms.run_due]
 claim never uses correct except [Alarms.run_due]
 
-// What each send for one trigger is made from.
-data Bulletin { latest: News, now: Moment, statement: Frozen<Statement> }
+// What one send is made from.
+type Letter { name: Str, owed: Owed, latest: News, now: Moment, statement: Frozen<Statement> }
 
-// Makes each send that's owed, by trigger and then in the order of registration. See `send` for
-// `prepare`.
-fn Alarms.run_due<E>(edit self, now: Moment, prepare: fn(Alarms, Doubt, Fired) fails E | Canceled)
+// Makes each send that's owed, by trigger and then in the order of registration. Each is first
+// shown to `prepare`, which may save it, and which stops the run if it fails.
+fn Alarms.run_due<E>(edit self, now: Moment, prepare: fn(Alarms, Letter) fails E | Canceled)
     fails ActionFailed | Canceled | E {
   // No action fires early or twice.
   claim before fire(each, _, _) {
@@ -57,23 +57,24 @@ fn Alarms.run_due<E>(edit self, now: Moment, prepare: fn(Alarms, Doubt, Fired) f
   // Most calls have nothing to run, so the statement is only drawn up for the first that does.
   var drawn_up: Frozen<Statement>? = none
   for round, trigger in Trigger.all {
-    invariant @has_run_up_to(round, 0, old self, now, drawn_up)
-    invariant @has_sent_up_to(round, 0, old self, now)
+    invariant @has_run_up_to(round, SpecMap.of(@alarms), old self, now, drawn_up)
+    invariant @has_sent_up_to(round, SpecMap.of(@alarms), old self, now)
 
     latest = @awaited_news(trigger) else continue
-    for place in 0..@alarms.size {
-      invariant @has_run_up_to(round, place, old self, now, drawn_up)
-      invariant @has_sent_up_to(round, place, old self, now)
+    for name, alarm in @alarms {
+      invariant @has_run_up_to(round, _rest, old self, now, drawn_up)
+      invariant @has_sent_up_to(round, _rest, old self, now)
 
-      if @alarms.value_at(place).trigger != trigger { continue }
-      name = @alarms.key_at(place)
+      if alarm.trigger != trigger { continue }
       prove (latest.owed(@fired.get(name), now) is none) == @is_up_to_date(name, trigger, now)
       owed = latest.owed(@fired.get(name), now) else continue
       statement = drawn_up else Frozen.of(@sheet.statement(now))
       drawn_up = statement
-      prove latest.told(statement.demurrage, statement.despatch) == told_at(@sheet, trigger, now)
+      letter = Letter { name, owed, latest, now, statement }
+      prove letter.told() == told_at(@sheet, trigger, now)
       proof telling_is_enough(@sheet, trigger, now)
-      @send(place, owed, Bulletin { latest, now, statement }, prepare)
+      prepare(self, letter)
+      alarm.send(letter, edit @fired, edit @doubts)
     }
   }
 
@@ -82,54 +83,44 @@ fn Alarms.run_due<E>(edit self, now: Moment, prepare: fn(Alarms, Doubt, Fired) f
   proof stops_at_completion(@sheet, now)
 }
 
-// Makes one send, for the alarm at a place in the order of registration. `prepare` may save it.
-// It's shown the doubt that losing the send would leave, and what its owner will have heard.
-fn Alarms.send<E>(
-  edit self,
-  place: Size,
-  owed: Owed,
-  bulletin: Bulletin,
-  prepare: fn(Alarms, Doubt, Fired) fails E | Canceled,
-) fails ActionFailed | Canceled | E {
-  require place < @alarms.size
-  proved require bulletin.latest.trigger() == @alarms.value_at(place).trigger
-  proved require (owed is :correction(_)) == @fired.has(@alarms.key_at(place))
-
-  name = @alarms.key_at(place)
-  doubt = bulletin.doubt(name, owed)
-  told = bulletin.latest.told(bulletin.statement.demurrage, bulletin.statement.despatch)
-
-  // The order is what keeps a send safe. It's saved first, so that a crash can't repeat it. A
-  // cancel may have come during the save, and then it has to stay due. Otherwise it's recorded
-  // before it runs, so that a failure can't repeat it either.
-  prepare(self, doubt, told)
+// Makes one send. The order is what keeps it safe:
+// 1. The caller has saved it, if it saves at all, so that a crash can't repeat it.
+// 2. A cancel may have come during that save, and then the send has to stay due.
+// 3. It's recorded before it runs, so that a failure can't repeat it either.
+// 4. It runs, and is in doubt if it fails.
+fn Alarm.send(self, letter: Letter, edit fired: Map<Text, Fired>, edit doubts: List<Doubt>)
+    fails ActionFailed | Canceled {
   fail_if_canceled()
-  @fired[name] = told
-  @alarms.value_at(place).run(name, owed, bulletin) catch failure {
-    @doubts.push(doubt)
+  fired[letter.name] = letter.told()
+  @run(letter) catch failure {
+    doubts.push(letter.doubt())
     fail failure
   }
 }
 
-fn Bulletin.doubt(self, name: Str, owed: Owed) -> Doubt {
-  given = Given { at: @now, demurrage: @statement.demurrage, despatch: @statement.despatch }
-  Doubt { name, send: if owed is :action(_) { :action } else { :correction }, given }
-}
-
-fn Alarm.run(self, name: Str, owed: Owed, bulletin: Bulletin) fails ActionFailed {
-  (trigger, now, statement) = (@trigger, bulletin.now, bulletin.statement)
-  (demurrage, despatch) = (statement.demurrage, statement.despatch)
+fn Alarm.run(self, letter: Letter) fails ActionFailed {
+  Letter { name, owed, latest, now, statement } = letter
+  (trigger, demurrage, despatch) = (@trigger, statement.demurrage, statement.despatch)
   match owed {
     :action(due) => {
       firing = Firing { name, trigger, due, now, demurrage, despatch, statement }
       fire(name, firing, @action)
     }
     :correction(was_due) => {
-      due = bulletin.latest.due()
+      due = latest.due()
       shift = Shift { name, trigger, was_due, due, now, demurrage, despatch, statement }
       correct(name, shift, @correction)
     }
   }
+}
+
+// Returns what the alarm's owner will have heard.
+fn Letter.told(self) -> Fired { @latest.told(@statement.demurrage, @statement.despatch) }
+
+// Returns the doubt that losing this send would leave.
+fn Letter.doubt(self) -> Doubt {
+  given = Given { at: @now, demurrage: @statement.demurrage, despatch: @statement.despatch }
+  Doubt { name: @name, send: if @owed is :action(_) { :action } else { :correction }, given }
 }
 
 // A signal only becomes a cancel while this task waits. That takes two turns of the other tasks, or
@@ -234,22 +225,21 @@ spec fn is_first_run(alarms: Alarms, given: Alarms) -> Bool {
 
 spec fn is_told(owner: Str) -> Bool { fire(name: owner) called or correct(name: owner) called }
 
-// A run that began at `start` has come to a place in the round for one trigger. It has changed
-// nothing but `fired`, and the alarms that it has passed are up to date.
+// A run that began at `start` is in the round for one trigger, with the alarms in `rest` still to
+// look at. It has changed nothing but `fired`, and the alarms that it has passed are up to date.
 spec fn Alarms.has_run_up_to(
   self,
   round: Int,
-  place: Int,
+  rest: SpecMap<Text, Alarm>,
   start: Alarms,
   now: Moment,
   drawn_up: Frozen<Statement>?,
 ) -> Bool {
   identical(self, Alarms { ..start, fired: @fired })
     and (if drawn_up is some(kept) { @sheet.is_statement(kept.value, now) })
-    and every at in 0..@alarms.size {
-      (name, trigger) = (@alarms.key_at(at), @alarms.value_at(at).trigger)
-      if is_passed(trigger, at, round, place) {
-        @is_up_to_date(name, trigger, now)
+    and every name, alarm in @alarms {
+      if is_passed(alarm.trigger, name, round, rest) {
+        @is_up_to_date(name, alarm.trigger, now)
       } else {
         @fired.get(name) == start.fired.get(name)
       }
@@ -260,16 +250,22 @@ spec fn Alarms.has_run_up_to(
 // passed.
 // Keep this apart from `has_run_up_to`: the claims that aren't about calls can't be proved from an
 // invariant that is.
-spec fn Alarms.has_sent_up_to(self, round: Int, place: Int, start: Alarms, now: Moment) -> Bool {
+spec fn Alarms.has_sent_up_to(
+  self,
+  round: Int,
+  rest: SpecMap<Text, Alarm>,
+  start: Alarms,
+  now: Moment,
+) -> Bool {
   not (fire failed or correct failed or store failed or fail_if_canceled failed)
-    and (every name: Text { @fired.get(name) == start.heard_by(name, is_told(name), now) })
-    and every at in 0..@alarms.size {
-      is_passed(@alarms.value_at(at).trigger, at, round, place) or not is_told(@alarms.key_at(at))
+    and (every each: Text { @fired.get(each) == start.heard_by(each, is_told(each), now) })
+    and every name, alarm in @alarms {
+      is_passed(alarm.trigger, name, round, rest) or not is_told(name)
     }
 }
 
-spec fn is_passed(trigger: Trigger, at: Int, round: Int, place: Int) -> Bool {
-  Int(trigger) < round or (Int(trigger) == round and at < place)
+spec fn is_passed(trigger: Trigger, name: Str, round: Int, rest: SpecMap<Text, Alarm>) -> Bool {
+  Int(trigger) < round or (Int(trigger) == round and not rest.has(name))
 }
 
 // What an alarm's owner has last heard: the latest news, if they've just been told it.

@@ -350,7 +350,7 @@ pub fn Alarms.fire_due(edit self, now: Moment) fails ActionFailed | Canceled use
   claim adds_only_what_failed(old @doubts, @doubts)
   claim fails == (fire failed or correct failed or fail_if_canceled failed)
 
-  @run_due(now, (_, _, _) => {})
+  @run_due(now, (_, _) => {})
 }
 
 // Like `fire_due`, for alarms that have to survive a restart. It saves before each action or
@@ -409,11 +409,11 @@ pub fn Alarms.fire_due_saving<E>(edit self, now: Moment, save: fn(Snapshot) fail
 
   claim fails == (fire failed or correct failed or store failed or fail_if_canceled failed)
 
-  @run_due(now, (alarms, doubt, told) => {
+  @run_due(now, (alarms, letter) => {
     // A send that's saved and then can't begin takes a second save to put right.
     fail_if_canceled()
     var snapshot = alarms.snapshot()
-    snapshot.record_send(doubt, told)
+    snapshot.record_send(letter.doubt(), letter.told())
     store(snapshot, save)
   }) catch Canceled(canceled) {
     // The last snapshot may record something that now won't run.
