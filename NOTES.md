@@ -9,7 +9,7 @@
 6. No correction is sent twice for the same change, and no follow-up is sent early or twice.
 7. Once a call to fire succeeds, a registered alarm's owner was last given exactly what's owed by the sheet as it stands: for a settlement, from the settlement time, and for a cap action that has fired, from when the final demurrage has accrued. If an older snapshot doesn't say what was given, this starts with that alarm's next correction.
 8. With `fire_due_saving`, nothing is sent before it's saved, and each snapshot has the whole stoppage log. So a crash repeats nothing and fires nothing early, and what it may have lost is named.
-9. No send begins in a task that's canceled or past its deadline, even if the signal came while the send or the save before it was computing. It stays due, within the limits that README.md gives.
+9. No send begins in a task that's canceled or past its deadline, even if the signal came while the send or the save before it was computing. It stays due, within the limits that README.md gives under "Shutting down".
 10. Each send that may have been lost has its own doubt, which stays listed until someone acknowledges it, even if its alarm is removed. One acknowledgment clears one doubt. Nothing on the list is run again, and the list holds nothing up.
 11. A statement has no gap or overlap. Its laytime lines add up to the laytime used, and its demurrage lines, priced and capped, to the demurrage.
 
